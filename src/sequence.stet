@@ -1,0 +1,122 @@
+// Turns text, bytes or a caller's own tokens into the symbols that profiles count.
+
+import fnv
+import unicode
+
+pub type Symbol = u32
+
+// In text, this stands for a run of white space, and for each end of the text.
+const space: Symbol = 0x20
+
+// No character has this bit, so a hash that has it can't be mistaken for one.
+const hash_bit: Symbol = 1 << 31
+
+// A sample to learn from, or an input to identify. It remembers where each symbol came from, so
+// that results are given as positions in the source.
+pub type Sequence {
+  pub readonly symbols: List<Symbol>,
+  // Where each symbol starts in the source, and then where the source ends.
+  offsets: List<Size>,
+  is_text: Bool,
+}
+  claim @offsets.size == @symbols.size + 1 and @offsets[0] == 0
+  claim every late in 0..@offsets.size {
+    every early in 0..=late { @offsets[early] <= @offsets[late] }
+  }
+
+// Reads text with no regard to case or to which digit is which. Positions are byte offsets.
+pub fn Sequence.of_text(text: Str) -> Sequence {
+  claim result.source_size() == text.size
+
+  read_text(text, is_folded: true)
+}
+
+// Like of_text, but tells capitals from small letters, and one digit from another.
+pub fn Sequence.of_exact_text(text: Str) -> Sequence {
+  claim result.source_size() == text.size
+
+  read_text(text, is_folded: false)
+}
+
+// Takes anything that you can number, such as words, notes or events. Positions are indexes.
+pub fn Sequence.of_symbols(take symbols: List<Symbol>) -> Sequence {
+  claim result.symbols == old symbols and result.source_size() == old symbols.size
+
+  offsets = List<Size>.filled_by(symbols.size + 1, at => at)
+  Sequence { symbols, offsets, is_text: false }
+}
+
+// Takes each byte as a symbol. Positions are indexes.
+pub fn Sequence.of_bytes(bytes: [u8]) -> Sequence {
+  claim result.source_size() == bytes.size
+
+  Sequence.of_symbols(bytes.map(byte => Symbol(byte)))
+}
+
+// The size of what the sequence was made from.
+pub fn Sequence.source_size(self) -> Size { @offsets[@symbols.size] }
+
+// Where a symbol starts in the source. One past the last symbol is the end of the source.
+pub fn Sequence.offset(self, at: Int) -> Size {
+  require 0 <= at <= @symbols.size
+
+  @offsets[at]
+}
+
+// Counts the symbols in start..end, leaving out the white space of a text.
+pub fn Sequence.length(self, start: Int, end: Int) -> Size {
+  require 0 <= start <= end <= @symbols.size
+
+  @symbols[start..end].count(symbol => not (@is_text and symbol == space))
+}
+
+// A space goes at each end, so that a field's first word looks like a word in a sentence does.
+// Those two spaces may have no width in the source. Blank text is a single space.
+fn read_text(text: Str, is_folded: Bool) -> Sequence {
+  claim result.source_size() == text.size
+
+  var symbols: List<Symbol> = [space], offsets: List<Size> = [0], at = 0
+  for grapheme in unicode.graphemes(text) {
+    symbol = symbol_of(grapheme, is_folded)
+    if symbol != space or symbols.last() != space {
+      symbols.push(symbol)
+      offsets.push(at)
+    }
+
+    at += grapheme.size
+  }
+
+  if symbols.last() != space {
+    symbols.push(space)
+    offsets.push(text.size)
+  }
+
+  offsets.push(text.size)
+  Sequence { symbols, offsets, is_text: true }
+}
+
+// Each character that a person sees is one symbol, so no result can part a letter from its accent.
+fn symbol_of(grapheme: Str, is_folded: Bool) -> Symbol {
+  if only_char(grapheme) is some(char) and Int(char) < 0x300 {
+    return symbol_of_char(char, is_folded)  // Normalizing changes nothing below U+0300.
+  }
+
+  if grapheme == "\r\n" { return space }
+
+  composed = unicode.nfc(grapheme)
+  if only_char(composed) is some(char) { return symbol_of_char(char, is_folded) }
+
+  spelling = if is_folded { unicode.nfc(unicode.fold_simple(composed)) } else { composed }
+  fnv.hash_32(spelling) | hash_bit
+}
+
+fn symbol_of_char(char: Char, is_folded: Bool) -> Symbol {
+  if char.is_space() { return space }
+  if not is_folded { return Symbol(Int(char)) }
+  if unicode.is_digit(char) { '0' } else { Symbol(Int(unicode.fold_char(char))) }
+}
+
+fn only_char(text: Str) -> Char? {
+  (char, size) = try text.bytes.decode_char(0)
+  if size == text.size { char } else { none }
+}

@@ -1,0 +1,45 @@
+fn spelled(sequence: Sequence) -> Text {
+  var text = ""
+  for symbol in sequence.symbols { text.push_char(Char.of(symbol) else '#') }
+  text
+}
+
+fn folded(text: Str) -> Text { spelled(Sequence.of_text(text)) }
+
+test folded {
+  ""                 => " "
+  " \t\r\n"          => " "
+  "Été 2027"         => " été 0000 "
+  "  a \r\n\u{a0}b " => " a b "
+  "ΟΔΟΣ ٤٢"          => " οδοσ 00 "
+  "e\u{301}"         => " é "
+  "🇫🇷!"              => " #! "
+}
+
+test "exact text keeps its case and its digits" {
+  expect spelled(Sequence.of_exact_text("E\u{301}té  27")) == " Été 27 "
+}
+
+test "a letter with an accent that doesn't compose is folded too" {
+  expect Sequence.of_text("Q\u{301}").symbols == Sequence.of_text("q\u{301}").symbols
+  expect Sequence.of_text("q\u{300}").symbols != Sequence.of_text("q\u{301}").symbols
+}
+
+test "positions in text are byte offsets" {
+  expect Sequence.of_text(" é  e\u{301}x").offsets == [0, 1, 3, 5, 8, 9, 9]
+}
+
+test "how a text's accents are encoded makes no difference" (text: Text) {
+  expect Sequence.of_text(unicode.nfd(text)).symbols == Sequence.of_text(text).symbols
+}
+
+test "only a text's white space is left out of its length" {
+  expect Sequence.of_text("a b").length(0, 5) == 2
+  expect Sequence.of_bytes("a b").length(0, 3) == 3
+}
+
+test "bytes are symbols as they are" (bytes: List<u8>) {
+  sequence = Sequence.of_bytes(bytes)
+  expect sequence.symbols.map(symbol => Int(symbol)) == bytes.map(byte => Int(byte))
+  for at in 0..=bytes.size { expect sequence.offset(at) == at }
+}
