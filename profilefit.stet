@@ -2,7 +2,10 @@
 
 pub module
 
+import ./src/profile
 import ./src/sequence
 
 pub type Symbol = sequence.Symbol
 pub type Sequence = sequence.Sequence
+pub type Order = profile.Order
+pub type Profile = profile.Profile

@@ -1,0 +1,78 @@
+// Counts the short runs of symbols in a set of samples.
+
+import ./sequence { Sequence, Symbol }
+
+// How many symbols the longest counted fragment has.
+pub type Order = Int where it >= 1
+
+pub const default_order: Order = 4
+
+// A profile holds nothing but counts, and is only smoothed when a classifier is made from it. That
+// is what lets two of them be merged exactly.
+pub type Profile { pub readonly order: Order, pub readonly counts: Map<List<Symbol>, Int> }
+  claim every fragment, count in @counts { 1 <= fragment.size <= @order and count >= 1 }
+
+pub Profile is Equal
+
+pub fn Profile.new(order: Order = default_order) -> Profile {
+  claim result.order == order and result.counts.is_empty()
+
+  Profile { order, counts: Map() }
+}
+
+// How often a fragment was seen. That's 0 for one that's longer than the order.
+pub fn Profile.count(self, fragment: [Symbol]) -> Int { @counts.get(fragment) else 0 }
+
+// Counts each fragment of the sample. No fragment runs on from one sample into the next.
+pub fn Profile.learn(edit self, sample: Sequence) {
+  claim @order == old @order
+  claim every fragment: List<Symbol> {
+    @count(fragment) == (old self).count(fragment) + occurrences(fragment, sample.symbols, @order)
+  }
+
+  symbols = sample.symbols
+  for start in 0..symbols.size {
+    invariant @order == old @order
+    invariant every fragment: List<Symbol> {
+      @count(fragment)
+        == (old self).count(fragment)
+          + if 1 <= fragment.size <= @order {
+            range_list(0, start).count(at => is_at(fragment, symbols, at))
+          } else {
+            0
+          }
+    }
+
+    @count_prefixes(symbols[start..].first_items(@order))
+  }
+}
+
+fn Profile.count_prefixes(edit self, run: [Symbol]) {
+  proved require run.size <= @order
+
+  claim @order == old @order
+  claim every fragment: List<Symbol> {
+    @count(fragment)
+      == (old self).count(fragment) + Int(fragment.size >= 1 and is_at(fragment, run, 0))
+  }
+
+  for last in 0..run.size {
+    invariant @order == old @order
+    invariant every fragment: List<Symbol> {
+      @count(fragment)
+        == (old self).count(fragment) + Int(1 <= fragment.size <= last and is_at(fragment, run, 0))
+    }
+
+    @counts.get_or_insert(run[..last + 1], 0) += 1
+  }
+}
+
+// What one sample should add to a fragment's count.
+pub spec fn occurrences(fragment: [Symbol], symbols: [Symbol], order: Int) -> Int {
+  if not (1 <= fragment.size <= order) { return 0 }
+  range_list(0, symbols.size).count(at => is_at(fragment, symbols, at))
+}
+
+spec fn is_at(fragment: [Symbol], symbols: [Symbol], at: Int) -> Bool {
+  0 <= at and at + fragment.size <= symbols.size and symbols[at..at + fragment.size] == fragment
+}
