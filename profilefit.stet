@@ -9,3 +9,4 @@ pub type Symbol = sequence.Symbol
 pub type Sequence = sequence.Sequence
 pub type Order = profile.Order
 pub type Profile = profile.Profile
+pub type DifferentOrders = profile.DifferentOrders

@@ -14,10 +14,40 @@ pub type Profile { pub readonly order: Order, pub readonly counts: Map<List<Symb
 
 pub Profile is Equal
 
+// Profiles of different orders can't be merged, since the lower one lacks the longer fragments.
+pub data DifferentOrders { first: Order, second: Order }
+
+pub DifferentOrders is Shown {
+  fn text(self) -> Text {
+    "can't merge a profile of order {@first} with one of order {@second}"
+  }
+}
+
 pub fn Profile.new(order: Order = default_order) -> Profile {
   claim result.order == order and result.counts.is_empty()
 
   Profile { order, counts: Map() }
+}
+
+// Makes a profile that has learned each of the samples.
+pub fn Profile.of(samples: [Sequence], order: Order = default_order) -> Profile {
+  claim result.order == order
+  claim every fragment: List<Symbol> {
+    result.count(fragment) == samples.sum(sample => occurrences(fragment, sample.symbols, order))
+  }
+
+  var profile = Profile.new(order)
+  for done, sample in samples {
+    invariant profile.order == order
+    invariant every fragment: List<Symbol> {
+      profile.count(fragment)
+        == samples[..done].sum(each => occurrences(fragment, each.symbols, order))
+    }
+
+    profile.learn(sample)
+  }
+
+  profile
 }
 
 // How often a fragment was seen. That's 0 for one that's longer than the order.
@@ -65,6 +95,23 @@ fn Profile.count_prefixes(edit self, run: [Symbol]) {
 
     @counts.get_or_insert(run[..last + 1], 0) += 1
   }
+}
+
+// Returns the profile that learning the samples of both would have made.
+pub fn Profile.merged(self, other: Profile) -> Profile fails DifferentOrders {
+  claim fails == (@order != other.order)
+  claim if succeeds { result.order == @order }
+  claim if succeeds {
+    every fragment: List<Symbol> {
+      result.count(fragment) == @count(fragment) + other.count(fragment)
+    }
+  }
+
+  if @order != other.order { fail DifferentOrders { first: @order, second: other.order } }
+
+  var counts = @counts
+  for fragment, count in other.counts { counts.get_or_insert(fragment, 0) += count }
+  Profile { order: @order, counts }
 }
 
 // What one sample should add to a fragment's count.

@@ -17,3 +17,22 @@ test "no fragment spans two samples" { expect learned(["ab", "cd"], 2).count_tex
 test "an order beyond any sample's size does no harm" {
   expect learned(["abc"], Int.max_value()).counts == learned(["abc"], 3).counts
 }
+
+test "merging adds up the counts" {
+  merged = learned(["banana"], 2).merged(learned(["nab"], 2))
+  expect ["a", "na", "ab", "ba"].map(fragment => merged.count_text(fragment)) == [4, 3, 1, 1]
+}
+
+test "profiles of different orders aren't merged" {
+  expect learned(["a"], 2).merged(learned(["a"], 3)) fails DifferentOrders { first: 2, second: 3 }
+  expect "{DifferentOrders { first: 2, second: 3 }}"
+    == "can't merge a profile of order 2 with one of order 3"
+}
+
+test "merging either way round is like learning both sets" (left: List<Text>, right: List<Text>) {
+  order = each(1, 4)
+  first = Profile.of(left.map(text => Sequence.of_text(text)), order)
+  second = Profile.of(right.map(text => Sequence.of_text(text)), order)
+  both = Profile.of((left + right).map(text => Sequence.of_text(text)), order)
+  expect first.merged(second) == both and second.merged(first) == both
+}
