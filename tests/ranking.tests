@@ -1,0 +1,32 @@
+import profilefit { Classifier, EmptyProfile, Profile, Sequence }
+import ./samples { sample_classifier, sample_profiles }
+
+fn ranked(classifier: Classifier, text: Str) -> List<Text> {
+  classifier.rank(Sequence.of_text(text)).map(candidate => candidate.label)
+}
+
+test "text that no sample has is ranked by its language" {
+  classifier = sample_classifier()
+  expect ranked(classifier, "Le chat dort sous la table") == ["french", "german", "parts"]
+  expect ranked(classifier, "DIE KATZE SCHLÄFT UNTER DEM TISCH") == ["german", "french", "parts"]
+  expect ranked(classifier, "QX-90210-B")[0] == "parts"
+}
+
+test "a tie goes to the label that sorts first" {
+  profile = Profile.of([Sequence.of_text("twins")])
+  classifier = Classifier.new(Map.of_pairs([("pollux", profile), ("castor", profile)]))
+  expect ranked(classifier, "twins") == ["castor", "pollux"]
+}
+
+test "training gives each label its own samples, in whatever order they come" {
+  (one, two, three) = (Sequence.of_text("one"), Sequence.of_text("two"), Sequence.of_text("three"))
+  expect profilefit.train([("odd", one), ("even", two), ("odd", three)], order: 2)
+    == Map.of_pairs([("even", Profile.of([two], 2)), ("odd", Profile.of([three, one], 2))])
+}
+
+test "a profile that has learned nothing is refused" {
+  var profiles = sample_profiles()
+  profiles["dutch"] = Profile.new()
+  expect Classifier.new(profiles) fails EmptyProfile { label: "dutch" }
+  expect "{EmptyProfile { label: "dutch" }}" == "the profile dutch has learned nothing"
+}
