@@ -5,6 +5,11 @@ pub module
 import ./src/classifier
 import ./src/profile
 import ./src/sequence
+import ./src/norm
+
+pub type Tolerance = norm.Tolerance
+
+pub type Length = classifier.Length
 
 pub type Symbol = sequence.Symbol
 pub type Sequence = sequence.Sequence
@@ -12,6 +17,9 @@ pub type Order = profile.Order
 pub type Profile = profile.Profile
 pub type DifferentOrders = profile.DifferentOrders
 pub type Classifier = classifier.Classifier
+pub type Settings = classifier.Settings
+pub type Identification = classifier.Identification
+pub type Verdict = classifier.Verdict
 pub type Candidate = classifier.Candidate
 pub type EmptyProfile = classifier.EmptyProfile
 

@@ -18,8 +18,8 @@ pub type Model {
   fallbacks: List<Move>,
 }
 
-pub fn Model.new(profile: Profile) -> Model {
-  smoothing = Smoothing.new(profile)
+pub fn Model.new(smoothing: Smoothing) -> Model {
+  profile = smoothing.profile
   var moves = Map<(Size, Symbol), Move>()
   var fallbacks: List<Move> = [
     Move { cost: cost_of(smoothing.share_left([]) * blind_chance), state: no_context },

@@ -32,7 +32,8 @@ test "the costs are those of a plain search of the samples" (
   order = each(1, 2, 4)
   samples = lists.map(list => symbols_of(list))
   input = symbols_of(letters)
-  model = Model.new(Profile.of(samples.map(sample => Sequence.of_symbols(sample)), order))
+  profile = Profile.of(samples.map(sample => Sequence.of_symbols(sample)), order)
+  model = Model.new(Smoothing.new(profile))
   for at, cost in model.costs(input) {
     // Each of up to `order` moves is rounded to the nearest thousandth of a bit.
     error = F64(cost) - 1000.0 * plain_bits(samples, order, input, at)
@@ -41,6 +42,7 @@ test "the costs are those of a plain search of the samples" (
 }
 
 test "a familiar run costs less than its symbols in another order" {
-  model = Model.new(Profile.of([Sequence.of_bytes("abcabcabc")]))
+  profile = Profile.of([Sequence.of_bytes("abcabcabc")])
+  model = Model.new(Smoothing.new(profile))
   expect model.costs(['a', 'b', 'c']).sum() < model.costs(['c', 'b', 'a']).sum()
 }

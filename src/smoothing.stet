@@ -23,7 +23,7 @@ const novelty_weight = 3.0
 // What came after a context: how many symbols, and how many different ones.
 data Followers { total: F64 = 0.0, kinds: F64 = 0.0 }
 
-pub type Smoothing { profile: read Profile, contexts: Map<List<Symbol>, Followers> }
+pub type Smoothing { pub readonly profile: read Profile, contexts: Map<List<Symbol>, Followers> }
 
 pub fn Smoothing.new(profile: Profile) -> Smoothing {
   var contexts = Map<List<Symbol>, Followers>()
@@ -42,6 +42,23 @@ pub fn Smoothing.chance(self, fragment: [Symbol]) -> F64 {
   for start in reverse 0..fragment.size {
     followers = @contexts.get(fragment[start..fragment.size - 1]) else break
     chance = followers.mix(F64(@profile.count(fragment[start..])), chance)
+  }
+
+  chance
+}
+
+// The same for a fragment of the samples, as if that one sighting of its last symbol had been left
+// out. It shows how the profile will take new material of its own kind.
+pub fn Smoothing.held_out_chance(self, fragment: [Symbol]) -> F64 {
+  require @profile.counts.has(fragment)
+
+  var chance = blind_chance
+  for start in reverse 0..fragment.size {
+    count = @profile.count(fragment[start..]) - 1
+    all = @contexts[fragment[start..fragment.size - 1]]
+    others = Followers { total: all.total - 1.0, kinds: all.kinds - F64(Int(count == 0)) }
+    if others.kinds == 0.0 { break }
+    chance = others.mix(F64(count), chance)
   }
 
   chance

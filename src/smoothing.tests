@@ -30,6 +30,20 @@ test "after any context, the chances add up to 1" (
   expect is_near(total, 1.0)
 }
 
+test "a held-out chance is what the profile without that symbol gives" (
+  before: List<Letter>,
+  last: Letter,
+) {
+  symbols = (before + [last]).map(letter => Symbol(letter))
+  whole = Profile.of([Sequence.of_symbols(symbols)], 3)
+  without = Profile.of([Sequence.of_symbols(symbols[..before.size])], 3)
+  fragment = symbols.last_items(3)
+  expect is_near(
+    Smoothing.new(whole).held_out_chance(fragment),
+    Smoothing.new(without).chance(fragment),
+  )
+}
+
 test cost_of {
   1.0 => 0
   0.5 => 1000

@@ -2,7 +2,7 @@ import profilefit { Classifier, EmptyProfile, Profile, Sequence }
 import ./samples { sample_classifier, sample_profiles }
 
 fn ranked(classifier: Classifier, text: Str) -> List<Text> {
-  classifier.rank(Sequence.of_text(text)).map(candidate => candidate.label)
+  classifier.identify(Sequence.of_text(text)).ranking.map(candidate => candidate.label)
 }
 
 test "text that no sample has is ranked by its language" {

@@ -1,0 +1,143 @@
+// Measures how odd a profile finds a symbol, and how much oddness is normal for that profile.
+//
+// A cost alone can't say whether input fits. Chinese costs more than French does under their own
+// profiles, and a long row of digits is cheap under any profile that has seen a year. So input is
+// measured in two ways, each against what the profile's own samples score. Misplacement catches
+// familiar symbols in a strange order, and rarity catches a strange mix of symbols. They're tested
+// apart, since in one sum a row of digits makes up in order for what it lacks in mix.
+//
+// The constants were chosen by trials on translated program messages, and on made-up codes.
+
+import ./profile { Profile }
+import ./sequence { Symbol }
+import ./smoothing { Cost, Smoothing, bit, cost_of }
+
+// A symbol is misplaced as far as its context fails to take this much off its cost.
+const expected_help = 1 * bit
+
+// No symbol scores more on either measure, so that one stray symbol doesn't condemn a sentence.
+const max_score = 8 * bit
+
+// A profile of a few symbols finds even its own samples odd, and without these two limits it would
+// put up with anything.
+const max_mean = 2 * bit
+const max_spread = 2 * bit
+
+// Samples of a rigid format hardly vary, and without this it would put up with nothing else.
+const min_spread = bit / 2
+
+// However short the input is, it may be this many spreads over its allowance.
+const slack_spreads = 3
+
+// How far above the samples' mean an input may score, in standard deviations of one symbol's score.
+// At 16, everything fits.
+pub type Tolerance = F64 where 0.0 <= it <= 16.0
+
+pub type Norm {
+  // The cost of each symbol that was seen, with no context.
+  lone_costs: Map<Symbol, Cost>,
+  mean_lone_cost: Int,
+  misplacement: Limit,
+  rarity: Limit,
+}
+
+// Input may score the allowance for each of its symbols, and the slack once on top of that.
+data Limit { allowance: Int, slack: Int }
+
+data Oddness { misplacement: Int, rarity: Int }
+
+// The symbols of the samples that come with the same context, each as if it had been left out.
+data HeldOut { cost: Cost, lone_cost: Cost, is_seen: Bool, count: Int }
+
+pub fn Norm.new(smoothing: Smoothing, tolerance: Tolerance) -> Norm {
+  require not smoothing.profile.counts.is_empty()
+
+  var lone_costs = Map<Symbol, Cost>()
+  for fragment, _ in smoothing.profile.counts {
+    if fragment is [symbol] { lone_costs[symbol] = cost_of(smoothing.chance(fragment)) }
+  }
+
+  samples = held_out(smoothing)
+  mean_lone_cost = average(samples, sample => sample.lone_cost)
+  Norm {
+    lone_costs,
+    mean_lone_cost,
+    misplacement: Limit.of(
+      samples,
+      tolerance,
+      sample => sample.oddness(mean_lone_cost).misplacement,
+    ),
+    rarity: Limit.of(samples, tolerance, sample => sample.oddness(mean_lone_cost).rarity),
+  }
+}
+
+// Whether these symbols are no odder than new material of the profile's own kind is likely to be.
+pub fn Norm.fits(self, symbols: [Symbol], costs: [Cost]) -> Bool {
+  require costs.size == symbols.size
+
+  var misplacement = 0, rarity = 0
+  for at, symbol in symbols {
+    oddness = @oddness(symbol, costs[at])
+    misplacement += oddness.misplacement - @misplacement.allowance
+    rarity += oddness.rarity - @rarity.allowance
+  }
+
+  misplacement <= @misplacement.slack and rarity <= @rarity.slack
+}
+
+fn Norm.oddness(self, symbol: Symbol, cost: Cost) -> Oddness {
+  lone_cost = @lone_costs.get(symbol) else return Oddness.unseen()
+  Oddness.of(cost, lone_cost, @mean_lone_cost)
+}
+
+fn HeldOut.oddness(self, mean_lone_cost: Int) -> Oddness {
+  if @is_seen { Oddness.of(@cost, @lone_cost, mean_lone_cost) } else { Oddness.unseen() }
+}
+
+fn Oddness.of(cost: Int, lone_cost: Int, mean_lone_cost: Int) -> Oddness {
+  Oddness {
+    misplacement: (cost + expected_help - lone_cost).clamp(0, max_score),
+    rarity: (lone_cost - mean_lone_cost).clamp(0, max_score),
+  }
+}
+
+// A symbol that was never seen is as rare as can be, and no context helps it.
+fn Oddness.unseen() -> Oddness { Oddness { misplacement: expected_help, rarity: max_score } }
+
+fn Limit.of(samples: [HeldOut], tolerance: Tolerance, score: fn(HeldOut) -> Int) -> Limit {
+  mean = average(samples, score)
+  variance = average(samples, sample => (score(sample) - mean).pow(2))
+  spread = variance.isqrt().clamp(min_spread, max_spread)
+  leeway = (tolerance * F64(spread)).to_int() else panic("a tolerance is a small number")
+  Limit { allowance: min(mean, max_mean) + leeway, slack: slack_spreads * spread }
+}
+
+// This works from the counts, so a merged profile has the norm of one that learned all the samples.
+fn held_out(smoothing: Smoothing) -> List<HeldOut> {
+  longest_fragments(smoothing.profile).map((fragment, count) => {
+    last = fragment.last_items(1)
+    HeldOut {
+      cost: cost_of(smoothing.held_out_chance(fragment)),
+      lone_cost: cost_of(smoothing.held_out_chance(last)),
+      is_seen: smoothing.profile.count(last) > 1,
+      count,
+    }
+  })
+}
+
+// Counts each symbol of the samples once, under the longest fragment that ends with it. That's
+// shorter than the order at the start of a sample, which in a short format is much of it.
+fn longest_fragments(profile: Profile) -> Map<List<Symbol>, Int> {
+  var counts = profile.counts
+  for fragment, count in profile.counts {
+    if fragment.size > 1 { counts[fragment[1..]] -= count }
+  }
+
+  counts.retain((_, count) => count > 0)
+  counts
+}
+
+fn average(samples: [HeldOut], measure: fn(HeldOut) -> Int) -> Int {
+  weighted = samples.sum(sample => i128(measure(sample)) * sample.count)
+  Int(weighted / samples.sum(sample => i128(sample.count)))
+}

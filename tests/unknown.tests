@@ -1,0 +1,72 @@
+import profilefit { Classifier, Profile, Sequence, Settings, Verdict }
+import ./samples { sample_classifier, sample_profiles }
+
+fn verdict(classifier: Classifier, text: Str) -> Verdict {
+  classifier.identify(Sequence.of_text(text)).verdict
+}
+
+test "new input of a known kind gets its label" {
+  classifier = sample_classifier()
+  expect verdict(classifier, "Le chat dort sous la table") == :known("french")
+  expect verdict(classifier, "Merci pour le cadeau 🎁") == :known("french")
+  expect verdict(classifier, "Die Katze schläft unter dem Tisch") == :known("german")
+  expect verdict(classifier, "QX-90210-B") == :known("parts")
+}
+
+test "other languages, other formats and noise are unfamiliar" {
+  classifier = sample_classifier()
+  for text in [
+    "Kissa nukkuu pöydän alla koko päivän",
+    "Kot śpi pod stołem przez cały dzień",
+    "The quick brown fox would jump over anything",
+    "Кошка спит под столом",
+    "猫がテーブルの下で寝ている",
+    "https://example.org/a?b=c",
+    "qwxz vbkj plmq zzxw",
+    "aaaaaaaaaaaaaaaaaaaa",
+  ] {
+    expect (text, verdict(classifier, text)) == (text, :unfamiliar)
+  }
+}
+
+test "a row of digits isn't taken for a language that has seen a few" {
+  var profiles = sample_profiles()
+  profiles.swap_remove("parts")
+  profiles["french"].learn(Sequence.of_text("Il y avait 15000 habitants en 2020."))
+  expect verdict(Classifier.new(profiles), "0033612345678901") == :unfamiliar
+}
+
+test "input is too short below the minimum, however much white space it has" {
+  classifier = sample_classifier()
+  expect verdict(classifier, each("", " \n\t    ", "nous", "  n o u s  ", "éééé")) == :too_short
+  expect verdict(classifier, "votre") == :known("french")
+  expect verdict(Classifier.new(sample_profiles(), Settings { min_length: 4 }), "nous")
+    == :known("french")
+}
+
+test "with no profiles, everything is unfamiliar" {
+  found = Classifier.new(Map()).identify(Sequence.of_text("anything at all"))
+  expect found.verdict == :unfamiliar and found.ranking.is_empty()
+}
+
+test "at the highest tolerance, everything fits" {
+  classifier = Classifier.new(sample_profiles(), Settings { tolerance: 16.0 })
+  expect verdict(classifier, "Кошка спит под столом") is :known(_)
+}
+
+test "symbols that were never seen fit no profile, however little it has learned" (
+  sample: List<u8>,
+  size: u8,
+) {
+  profile = Profile.of([Sequence.of_bytes(sample + [0])])
+  classifier = Classifier.new(Map.of_pairs([("bytes", profile)]))
+  input = Sequence.of_symbols(List.filled(5 + Int(size), u32(256)))
+  expect classifier.identify(input).verdict == :unfamiliar
+}
+
+test "a format with one shape takes that shape, and not another" {
+  dates = Profile.of(["2026-01-07", "1999-12-31", "2004-06-15"].map(date => Sequence.of_text(date)))
+  classifier = Classifier.new(Map.of_pairs([("date", dates)]))
+  expect verdict(classifier, "1848-02-24") == :known("date")
+  expect verdict(classifier, each("24/02/1848", "18480224", "AB-02-24")) == :unfamiliar
+}
