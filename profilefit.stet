@@ -3,25 +3,34 @@
 pub module
 
 import ./src/classifier
-import ./src/profile
-import ./src/sequence
+import ./src/evidence
 import ./src/norm
+import ./src/profile
+import ./src/reading
+import ./src/sequence
+import ./src/settings
 
+// What goes in.
+pub type Sequence = sequence.Sequence
+pub type Symbol = sequence.Symbol
+
+// What's learned from it.
+pub type Profile = profile.Profile
+pub type Order = profile.Order
+pub type DifferentOrders = profile.DifferentOrders
+
+// What compares new input with the profiles.
+pub type Classifier = classifier.Classifier
+pub type EmptyProfile = classifier.EmptyProfile
+pub type Settings = settings.Settings
+pub type Length = settings.Length
 pub type Tolerance = norm.Tolerance
 
-pub type Length = classifier.Length
-
-pub type Symbol = sequence.Symbol
-pub type Sequence = sequence.Sequence
-pub type Order = profile.Order
-pub type Profile = profile.Profile
-pub type DifferentOrders = profile.DifferentOrders
-pub type Classifier = classifier.Classifier
-pub type Settings = classifier.Settings
+// What comes out.
 pub type Identification = classifier.Identification
-pub type Verdict = classifier.Verdict
+pub type Verdict = reading.Verdict
 pub type Candidate = classifier.Candidate
-pub type EmptyProfile = classifier.EmptyProfile
+pub type Fragment = evidence.Fragment
 
 // Makes one profile for each label, from all the samples that have it.
 pub fn train(

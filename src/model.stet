@@ -60,6 +60,9 @@ pub fn Model.costs(self, symbols: [Symbol]) -> List<Cost> {
   costs
 }
 
+// The cost of a symbol with nothing before it.
+pub fn Model.lone_cost(self, symbol: Symbol) -> Cost { @read(no_context, symbol).cost }
+
 fn Model.read(self, from: Size, symbol: Symbol) -> Move {
   var state = from, cost: Cost = 0
   loop {

@@ -85,6 +85,12 @@ pub fn Norm.fits(self, symbols: [Symbol], costs: [Cost]) -> Bool {
   misplacement <= @misplacement.slack and rarity <= @rarity.slack
 }
 
+// How far a symbol is over its allowance, on the measure where it does worse.
+pub fn Norm.excess(self, symbol: Symbol, cost: Cost) -> Int {
+  oddness = @oddness(symbol, cost)
+  max(oddness.misplacement - @misplacement.allowance, oddness.rarity - @rarity.allowance)
+}
+
 fn Norm.oddness(self, symbol: Symbol, cost: Cost) -> Oddness {
   lone_cost = @lone_costs.get(symbol) else return Oddness.unseen()
   Oddness.of(cost, lone_cost, @mean_lone_cost)

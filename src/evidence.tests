@@ -1,0 +1,21 @@
+test "a fragment's weights are added up, and those that speak against the verdict are left out" {
+  weights = [1, 5, -9, 4, 2, 2]
+  expect most_telling(Sequence.of_bytes("ababcd"), 0, 6, 2, 9, at => weights[at]) == [
+    Fragment { start: 0, end: 2, count: 2, weight: 9 },
+    Fragment { start: 3, end: 5, count: 1, weight: 2 },
+    Fragment { start: 4, end: 6, count: 1, weight: 2 },
+    Fragment { start: 0, end: 1, count: 1, weight: 1 },
+  ]
+}
+
+test "no fragment reaches outside the range, and only the heaviest are kept" {
+  expect most_telling(Sequence.of_bytes("abcdef"), 2, 5, 3, 2, at => 9 - at) == [
+    Fragment { start: 2, end: 3, count: 1, weight: 7 },
+    Fragment { start: 2, end: 4, count: 1, weight: 6 },
+  ]
+}
+
+test "the spaces that are added around a text aren't shown" {
+  expect most_telling(Sequence.of_text("é"), 0, 3, 1, 9, _ => 1)
+    == [Fragment { start: 0, end: 2, count: 1, weight: 1 }]
+}

@@ -1,0 +1,77 @@
+// Reads one input with every profile, so that any part of it can then be judged.
+
+import ./evidence { Fragment, are_telling, most_telling }
+import ./model { Model }
+import ./norm { Norm }
+import ./profile { Order }
+import ./ranking { Standing, rank }
+import ./sequence { Sequence }
+import ./settings { Settings }
+import ./smoothing { Cost }
+
+// The last two are the reasons that input can be unknown.
+pub type Verdict = known(Text) | too_short | unfamiliar
+
+// All that a classifier keeps of a profile.
+pub data Entry { label: Text, order: Order, model: Model, norm: Norm }
+
+pub type Reading {
+  entries: [Entry],
+  settings: Settings,
+  input: read Sequence,
+  // For each entry, the cost of each symbol.
+  columns: List<List<Cost>>,
+}
+  claim @columns.size == @entries.size
+  claim every column in @columns { column.size == @input.symbols.size }
+
+pub fn Reading.new(entries: [Entry], settings: Settings, input: Sequence) -> Reading {
+  Reading {
+    entries,
+    settings,
+    input,
+    columns: entries.map(entry => entry.model.costs(input.symbols)),
+  }
+}
+
+// Ranks the entries by the symbols in start..end.
+pub fn Reading.standings(self, start: Size, end: Size) -> List<Standing> {
+  rank(@columns, start, end)
+}
+
+pub fn Reading.verdict(self, start: Size, end: Size) -> Verdict {
+  if @input.length(start, end) < @settings.min_length { return :too_short }
+
+  // Only the best is asked. A vaguer profile might put up with the input, but it isn't the answer.
+  best = @standings(start, end).first() else return :unfamiliar
+  entry = @entries[best.index]
+  is_fit = entry.norm.fits(@input.symbols[start..end], @columns[best.index][start..end])
+  if is_fit { :known(entry.label) } else { :unfamiliar }
+}
+
+// Lists the fragments in start..end that did most for the verdict on it.
+pub fn Reading.telling(self, start: Size, end: Size, verdict: Verdict) -> List<Fragment> {
+  require start <= end <= @input.symbols.size
+
+  claim result.size <= @settings.max_fragments
+  claim are_telling(result, @input.offset(start), @input.offset(end))
+
+  standings = @standings(start, end)
+  if verdict is :too_short or standings.is_empty() { return [] }
+
+  entry = @entries[standings[0].index]
+  costs = @columns[standings[0].index]
+  most_telling(@input, start, end, entry.order, @settings.max_fragments, at => {
+    symbol = @input.symbols[at]
+    if verdict is :unfamiliar { return entry.norm.excess(symbol, costs[at]) }
+
+    // With no runner-up, a profile is compared with itself without its contexts.
+    rival_cost = if standings.get(1) is some(rival) {
+      @columns[rival.index][at]
+    } else {
+      entry.model.lone_cost(symbol)
+    }
+
+    Int(rival_cost) - costs[at]
+  })
+}

@@ -1,0 +1,43 @@
+import profilefit { Classifier, Profile, Sequence, Settings }
+import ./samples { sample_classifier, sample_profiles }
+
+fn telling(classifier: Classifier, text: Str) -> List<Text> {
+  found = classifier.identify(Sequence.of_text(text))
+  found.telling.map(fragment => "{text[fragment.start..fragment.end]}")
+}
+
+fn classifier_of(samples: [(Text, Text)]) -> Classifier {
+  Classifier.new(profilefit.train(samples.map(((label, text)) => (label, Sequence.of_text(text)))))
+}
+
+test "a label's fragments are those that set it apart from the runner-up" {
+  classifier = classifier_of([
+    ("british", "the colour of the harbour, the flavour of the month"),
+    ("american", "the color of the harbor, the flavor of the month"),
+    ("numbers", "12 345 6789"),
+  ])
+
+  expect telling(classifier, "the colour of the month")[0] == "olou"
+  expect telling(classifier, "the color of the month")[0] == "olor"
+}
+
+test "with one profile, they're those whose ends it predicts best" {
+  classifier = classifier_of([("tune", "do re mi fa sol, do re mi fa sol, la la ti")])
+
+  // The samples don't have "a do", but they do show that its o is sure to follow its d.
+  expect telling(classifier, "la do re mi") == ["o re", "do r", "re m", "e mi", "a do"]
+}
+
+test "unfamiliar input's fragments are those that were strangest" {
+  text = "nous vous ЖЖЖЖЖЖЖЖ remercions"
+  found = sample_classifier().identify(Sequence.of_text(text))
+  expect found.verdict == :unfamiliar
+  expect telling(sample_classifier(), text)[0] == "ЖЖЖЖ" and found.telling[0].count == 5
+}
+
+test "there are none if nothing was decided, or none were asked for" {
+  expect telling(sample_classifier(), "oui") == []
+  expect telling(Classifier.new(Map()), "merci beaucoup") == []
+  expect telling(Classifier.new(sample_profiles(), Settings { max_fragments: 0 }), "merci beaucoup")
+    == []
+}
