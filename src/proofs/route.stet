@@ -1,0 +1,111 @@
+// Why the route is the cheapest: some route has each ending's price, and no leg can improve on one.
+
+part of route
+
+spec fn are_reached(endings: [Ending], columns: [[Cost]], penalties: [Size]) -> Bool {
+  endings.size >= 1 and endings[0].price == 0 and every end in 1..endings.size {
+    endings[end].start < end
+      and endings[end].choice < columns.size
+      and endings[end].price
+        == endings[endings[end].start].price
+          + leg_price(endings[end].start, end, endings[end].choice, columns, penalties)
+  }
+}
+
+spec fn are_unbeaten(endings: [Ending], columns: [[Cost]], penalties: [Size]) -> Bool {
+  every end in 1..endings.size {
+    every start in 0..end {
+      every choice in 0..columns.size {
+        endings[end].price
+          <= endings[start].price + leg_price(start, end, choice, columns, penalties)
+      }
+    }
+  }
+}
+
+// No route through `end` symbols that ends in this choice is cheaper than the runner.
+spec fn is_best_runner(
+  runner: Ending,
+  choice: Int,
+  end: Int,
+  endings: [Ending],
+  columns: [[Cost]],
+  penalties: [Size],
+) -> Bool {
+  runner.choice == choice
+    and end <= endings.size
+    and runner.start < endings.size
+    and (runner.start < end or runner.start == 0)
+    and runner.price
+      == endings[runner.start].price + leg_price(runner.start, end, choice, columns, penalties)
+    and every start in 0..end {
+      runner.price <= endings[start].price + leg_price(start, end, choice, columns, penalties)
+    }
+}
+
+spec fn is_advanced(before: Ending, after: Ending, at: Int, switch_price: Int, cost: Int) -> Bool {
+  after.choice == before.choice
+    and after.price == min(before.price, switch_price) + cost
+    and after.start == if switch_price < before.price { at } else { before.start }
+}
+
+proof fn leg_grows(start: Int, end: Int, choice: Int, columns: [[Cost]], penalties: [Size]) {
+  require 0 <= choice < columns.size and columns[choice].size == penalties.size
+  require 0 <= start <= end < penalties.size
+
+  claim leg_price(start, end + 1, choice, columns, penalties)
+    == columns[choice][end]
+      + if start < end {
+        leg_price(start, end, choice, columns, penalties)
+      } else if start == 0 {
+        0
+      } else {
+        penalties[start]
+      }
+}
+
+proof fn runner_stays_best(
+  before: Ending,
+  after: Ending,
+  choice: Int,
+  at: Int,
+  endings: [Ending],
+  columns: [[Cost]],
+  penalties: [Size],
+) {
+  require 0 <= choice < columns.size and columns[choice].size == penalties.size
+  require 0 <= at < penalties.size and endings.size == at + 1
+  require is_best_runner(before, choice, at, endings, columns, penalties)
+  require is_advanced(before, after, at, endings[at].price + penalties[at], columns[choice][at])
+
+  claim is_best_runner(after, choice, at + 1, endings, columns, penalties)
+
+  prove leg_price(0, 0, choice, columns, penalties) == 0
+
+  leg_grows(after.start, at, choice, columns, penalties)
+  prove every start in 0..at + 1 {
+    after.price <= endings[start].price + leg_price(start, at + 1, choice, columns, penalties)
+  } by {
+    leg_grows(start, at, choice, columns, penalties)
+  }
+}
+
+proof fn no_route_is_cheaper(
+  legs: [Leg],
+  end: Int,
+  endings: [Ending],
+  columns: [[Cost]],
+  penalties: [Size],
+) {
+  require 0 <= end < endings.size
+    and endings[0].price == 0
+    and are_unbeaten(endings, columns, penalties)
+  require is_route(legs, columns.size, 0, end)
+
+  claim endings[end].price <= price(legs, columns, penalties)
+
+  if legs.last() is some(last) {
+    earlier = legs[..legs.size - 1]
+    no_route_is_cheaper(earlier, last.start, endings, columns, penalties)
+  }
+}

@@ -1,0 +1,133 @@
+// Finds the cheapest way to share out a row of symbols among some choices, when each switch from
+// one choice to another has a penalty. This is Viterbi's algorithm. Since a penalty doesn't depend
+// on the choices, it only has to remember one leg for each symbol.
+
+part proofs/route
+
+import ./smoothing { Cost }
+
+// The symbols in start..end go to one choice.
+pub data Leg { start: Size, end: Size, choice: Size }
+
+// A route up to some point: where its last leg starts, that leg's choice, and the whole price.
+data Ending { start: Size, choice: Size, price: Int }
+
+// Each column has one choice's cost for each symbol. `penalties[at]` is charged for a switch just
+// before the symbol at that index.
+pub fn cheapest_route(columns: [[Cost]], penalties: [Size]) -> List<Leg> {
+  require not columns.is_empty() and columns.all(column => column.size == penalties.size)
+
+  claim is_route(result, columns.size, 0, penalties.size)
+  claim every other: List<Leg> {
+    if is_route(other, columns.size, 0, penalties.size) {
+      price(result, columns, penalties) <= price(other, columns, penalties)
+    }
+  }
+
+  endings = best_endings(columns, penalties)
+  legs = trace_back(endings, columns, penalties)
+  prove every other: List<Leg> {
+    if is_route(other, columns.size, 0, penalties.size) {
+      endings[penalties.size].price <= price(other, columns, penalties)
+    }
+  } by {
+    no_route_is_cheaper(other, penalties.size, endings, columns, penalties)
+  }
+
+  legs
+}
+
+// For each number of symbols, how the cheapest route through that many ends.
+fn best_endings(columns: [[Cost]], penalties: [Size]) -> List<Ending> {
+  proved require not columns.is_empty() and columns.all(column => column.size == penalties.size)
+
+  claim result.size == penalties.size + 1
+  claim are_reached(result, columns, penalties) and are_unbeaten(result, columns, penalties)
+
+  // Each runner is the cheapest route so far that ends in its choice.
+  var runners = List.filled_by(columns.size, choice => Ending { start: 0, choice, price: 0 })
+  var endings: List<Ending> = [runners[0]]
+  for at, penalty in penalties {
+    invariant endings.size == at + 1 and runners.size == columns.size
+    invariant are_reached(endings, columns, penalties) and are_unbeaten(endings, columns, penalties)
+    invariant every choice, runner in runners {
+      is_best_runner(runner, choice, at, endings, columns, penalties)
+    }
+
+    spec before = runners
+    advance(edit runners, columns, at, endings[at].price + penalty)
+    prove every choice, runner in runners {
+      is_best_runner(runner, choice, at + 1, endings, columns, penalties)
+    } by {
+      runner_stays_best(before[choice], runner, choice, at, endings, columns, penalties)
+    }
+
+    endings.push(runners.min_by(runner => runner.price) else panic("there is a choice"))
+  }
+
+  endings
+}
+
+// Takes each runner past one symbol. It first starts afresh from the leader, if that's cheaper.
+fn advance(edit runners: [Ending], columns: [[Cost]], at: Size, switch_price: Int) {
+  proved require runners.size == columns.size and columns.all(column => at < column.size)
+
+  claim every choice, runner in runners {
+    is_advanced((old runners)[choice], runner, at, switch_price, columns[choice][at])
+  }
+
+  for choice, edit runner in runners {
+    if switch_price < runner.price {
+      runner.start = at
+      runner.price = switch_price
+    }
+
+    runner.price += columns[choice][at]
+  }
+}
+
+fn trace_back(endings: [Ending], columns: [[Cost]], penalties: [Size]) -> List<Leg> {
+  proved require endings.size == penalties.size + 1 and are_reached(endings, columns, penalties)
+
+  claim is_route(result, columns.size, 0, penalties.size)
+  claim price(result, columns, penalties) == endings[penalties.size].price
+
+  var legs = List<Leg>(), end = penalties.size
+  while end > 0 {
+    invariant 0 <= end <= penalties.size
+    invariant is_route(legs.reversed(), columns.size, end, penalties.size)
+    invariant price(legs, columns, penalties) == endings[penalties.size].price - endings[end].price
+    decreases end
+
+    ending = endings[end]
+    legs.push(Leg { start: ending.start, end, choice: ending.choice })
+    end = ending.start
+  }
+
+  legs.reverse()
+  legs
+}
+
+// The legs lead from start to end, one after another, and none is empty.
+pub spec fn is_route(legs: [Leg], choices: Int, start: Int, end: Int) -> Bool {
+  if legs.is_empty() { return start == end }
+  legs[0].start == start
+    and legs[legs.size - 1].end == end
+    and (every leg in legs { start <= leg.start < leg.end <= end and leg.choice < choices })
+    and every at in 1..legs.size { legs[at - 1].end == legs[at].start }
+}
+
+// What the symbols cost under their legs' choices, and a penalty for each leg but the first.
+pub spec fn price(legs: [Leg], columns: [[Cost]], penalties: [Size]) -> Int {
+  legs.sum(leg => leg_price(leg.start, leg.end, leg.choice, columns, penalties))
+}
+
+spec fn leg_price(start: Int, end: Int, choice: Int, columns: [[Cost]], penalties: [Size]) -> Int {
+  opaque
+  if not (0 <= choice < columns.size
+      and 0 <= start < end <= min(penalties.size, columns[choice].size)) {
+    return 0
+  }
+
+  columns[choice][start..end].sum() + if start == 0 { 0 } else { penalties[start] }
+}
