@@ -9,6 +9,7 @@ import ./src/profile
 import ./src/reading
 import ./src/sequence
 import ./src/settings
+import ./src/stretches
 
 // What goes in.
 pub type Sequence = sequence.Sequence
@@ -24,12 +25,14 @@ pub type Classifier = classifier.Classifier
 pub type EmptyProfile = classifier.EmptyProfile
 pub type Settings = settings.Settings
 pub type Length = settings.Length
+pub type Penalty = settings.Penalty
 pub type Tolerance = norm.Tolerance
 
 // What comes out.
 pub type Identification = classifier.Identification
 pub type Verdict = reading.Verdict
 pub type Candidate = classifier.Candidate
+pub type Stretch = stretches.Stretch
 pub type Fragment = evidence.Fragment
 
 // Makes one profile for each label, from all the samples that have it.

@@ -8,6 +8,7 @@ import ./reading { Entry, Reading, Verdict }
 import ./sequence { Sequence }
 import ./settings { Settings }
 import ./smoothing { Smoothing }
+import ./stretches { Stretch, are_apart, covers, stretches_of }
 
 // A profile's place in a ranking. The cost is how surprising the input is to it, in thousandths of
 // a bit, so a profile that costs 1,000 less than another finds the input twice as likely.
@@ -70,6 +71,17 @@ pub fn Classifier.identify(self, input: Sequence) -> Identification {
     .map(standing => Candidate { label: @entries[standing.index].label, cost: standing.cost })
 
   Identification { verdict, ranking, telling: reading.telling(0, end, verdict) }
+}
+
+// Divides the input into stretches that each have one label, or are unknown.
+pub fn Classifier.divide(self, input: Sequence) -> List<Stretch> {
+  claim covers(result, input.source_size()) and are_apart(result)
+  claim every stretch in result {
+    are_telling(stretch.telling, stretch.start, stretch.end)
+      and stretch.telling.size <= @settings.max_fragments
+  }
+
+  stretches_of(Reading.new(@entries, @settings, input))
 }
 
 pub spec fn is_ranking(ranking: [Candidate], labels: [Text]) -> Bool {

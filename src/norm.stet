@@ -91,6 +91,25 @@ pub fn Norm.excess(self, symbol: Symbol, cost: Cost) -> Int {
   max(oddness.misplacement - @misplacement.allowance, oddness.rarity - @rarity.allowance)
 }
 
+// Prices each symbol three ways: as familiar, as part of something out of order, and as part of
+// something rare. The last two pay a measure's allowance in place of its score, so they're cheaper
+// just where the symbols are over that allowance.
+pub fn Norm.explanations(self, symbols: [Symbol], costs: [Cost]) -> [List<Cost>; 3] {
+  require costs.size == symbols.size
+
+  claim every column in result { column.size == symbols.size }
+
+  var familiar = List<Cost>(), misplaced = List<Cost>(), rare = List<Cost>()
+  for at, symbol in symbols {
+    oddness = @oddness(symbol, costs[at])
+    familiar.push(Cost(oddness.misplacement + oddness.rarity))
+    misplaced.push(Cost(@misplacement.allowance + oddness.rarity))
+    rare.push(Cost(oddness.misplacement + @rarity.allowance))
+  }
+
+  [familiar, misplaced, rare]
+}
+
 fn Norm.oddness(self, symbol: Symbol, cost: Cost) -> Oddness {
   lone_cost = @lone_costs.get(symbol) else return Oddness.unseen()
   Oddness.of(cost, lone_cost, @mean_lone_cost)

@@ -5,6 +5,7 @@ import ./model { Model }
 import ./norm { Norm }
 import ./profile { Order }
 import ./ranking { Standing, rank }
+import ./route { Leg, cheapest_route }
 import ./sequence { Sequence }
 import ./settings { Settings }
 import ./smoothing { Cost }
@@ -12,13 +13,21 @@ import ./smoothing { Cost }
 // The last two are the reasons that input can be unknown.
 pub type Verdict = known(Text) | too_short | unfamiliar
 
+// The label, or none if the input is unknown for either reason.
+pub fn Verdict.label(self) -> Str? {
+  match self {
+    :known(label) => label
+    :too_short | :unfamiliar => none
+  }
+}
+
 // All that a classifier keeps of a profile.
 pub data Entry { label: Text, order: Order, model: Model, norm: Norm }
 
 pub type Reading {
   entries: [Entry],
-  settings: Settings,
-  input: read Sequence,
+  pub readonly settings: Settings,
+  pub readonly input: read Sequence,
   // For each entry, the cost of each symbol.
   columns: List<List<Cost>>,
 }
@@ -39,8 +48,12 @@ pub fn Reading.standings(self, start: Size, end: Size) -> List<Standing> {
   rank(@columns, start, end)
 }
 
+pub fn Reading.is_too_short(self, start: Size, end: Size) -> Bool {
+  @input.length(start, end) < @settings.min_length
+}
+
 pub fn Reading.verdict(self, start: Size, end: Size) -> Verdict {
-  if @input.length(start, end) < @settings.min_length { return :too_short }
+  if @is_too_short(start, end) { return :too_short }
 
   // Only the best is asked. A vaguer profile might put up with the input, but it isn't the answer.
   best = @standings(start, end).first() else return :unfamiliar
@@ -74,4 +87,49 @@ pub fn Reading.telling(self, start: Size, end: Size, verdict: Verdict) -> List<F
 
     Int(rival_cost) - costs[at]
   })
+}
+
+// Cuts the input where the best profile changes, and then where that profile starts or stops
+// fitting. Returns the index at which each piece ends.
+//
+// One route can't do both. Profiles are compared by their costs, but each has its own idea of a
+// poor fit, so there's no one cost that could stand for unfamiliar material.
+pub fn Reading.piece_ends(self) -> List<Size> {
+  claim rise_to(result, @input.symbols.size)
+
+  if @entries.is_empty() or @input.symbols.is_empty() { return [@input.symbols.size] }
+
+  penalty = @settings.switch_penalty
+  penalties = List<Size>.filled_by(@input.symbols.size, at => if @input.is_clean_cut(at) {
+    penalty
+  } else {
+    2 * penalty
+  })
+
+  legs = cheapest_route(@columns, penalties)
+  var ends = List<Size>()
+  for done, leg in legs {
+    invariant if done == 0 { ends.is_empty() } else { rise_to(ends, legs[done - 1].end) }
+
+    ends.append(@piece_ends_in(leg, penalties))
+  }
+
+  ends
+}
+
+fn Reading.piece_ends_in(self, leg: Leg, penalties: [Size]) -> List<Size> {
+  require leg.start < leg.end
+
+  claim rise_to(result, leg.end) and result.all(end => end >= leg.start)
+
+  Leg { start, end, choice } = leg
+  explanations =
+    @entries[choice].norm.explanations(@input.symbols[start..end], @columns[choice][start..end])
+  cheapest_route(explanations, penalties[start..end]).map(piece => start + piece.end)
+}
+
+pub spec fn rise_to(ends: [Size], last: Int) -> Bool {
+  ends.last() == last
+    and (every end in ends { end <= last })
+    and every at in 1..ends.size { ends[at - 1] <= ends[at] }
 }

@@ -14,7 +14,7 @@ data Ending { start: Size, choice: Size, price: Int }
 
 // Each column has one choice's cost for each symbol. `penalties[at]` is charged for a switch just
 // before the symbol at that index.
-pub fn cheapest_route(columns: [[Cost]], penalties: [Size]) -> List<Leg> {
+pub fn cheapest_route(columns: [List<Cost>], penalties: [Size]) -> List<Leg> {
   require not columns.is_empty() and columns.all(column => column.size == penalties.size)
 
   claim is_route(result, columns.size, 0, penalties.size)
@@ -38,7 +38,7 @@ pub fn cheapest_route(columns: [[Cost]], penalties: [Size]) -> List<Leg> {
 }
 
 // For each number of symbols, how the cheapest route through that many ends.
-fn best_endings(columns: [[Cost]], penalties: [Size]) -> List<Ending> {
+fn best_endings(columns: [List<Cost>], penalties: [Size]) -> List<Ending> {
   proved require not columns.is_empty() and columns.all(column => column.size == penalties.size)
 
   claim result.size == penalties.size + 1
@@ -69,7 +69,7 @@ fn best_endings(columns: [[Cost]], penalties: [Size]) -> List<Ending> {
 }
 
 // Takes each runner past one symbol. It first starts afresh from the leader, if that's cheaper.
-fn advance(edit runners: [Ending], columns: [[Cost]], at: Size, switch_price: Int) {
+fn advance(edit runners: [Ending], columns: [List<Cost>], at: Size, switch_price: Int) {
   proved require runners.size == columns.size and columns.all(column => at < column.size)
 
   claim every choice, runner in runners {
@@ -86,7 +86,7 @@ fn advance(edit runners: [Ending], columns: [[Cost]], at: Size, switch_price: In
   }
 }
 
-fn trace_back(endings: [Ending], columns: [[Cost]], penalties: [Size]) -> List<Leg> {
+fn trace_back(endings: [Ending], columns: [List<Cost>], penalties: [Size]) -> List<Leg> {
   proved require endings.size == penalties.size + 1 and are_reached(endings, columns, penalties)
 
   claim is_route(result, columns.size, 0, penalties.size)
@@ -118,11 +118,17 @@ pub spec fn is_route(legs: [Leg], choices: Int, start: Int, end: Int) -> Bool {
 }
 
 // What the symbols cost under their legs' choices, and a penalty for each leg but the first.
-pub spec fn price(legs: [Leg], columns: [[Cost]], penalties: [Size]) -> Int {
+pub spec fn price(legs: [Leg], columns: [List<Cost>], penalties: [Size]) -> Int {
   legs.sum(leg => leg_price(leg.start, leg.end, leg.choice, columns, penalties))
 }
 
-spec fn leg_price(start: Int, end: Int, choice: Int, columns: [[Cost]], penalties: [Size]) -> Int {
+spec fn leg_price(
+  start: Int,
+  end: Int,
+  choice: Int,
+  columns: [List<Cost>],
+  penalties: [Size],
+) -> Int {
   opaque
   if not (0 <= choice < columns.size
       and 0 <= start < end <= min(penalties.size, columns[choice].size)) {

@@ -1,5 +1,5 @@
 fn route(columns: [List<Cost>], penalty: Size) -> List<(Int, Int, Int)> {
-  legs = cheapest_route(columns.map(column => column[..]), List.filled(columns[0].size, penalty))
+  legs = cheapest_route(columns, List.filled(columns[0].size, penalty))
   legs.map(leg => (Int(leg.start), Int(leg.end), Int(leg.choice)))
 }
 
@@ -27,7 +27,7 @@ fn plain_price(steps: [Step], choices: [Int]) -> Int {
 
 test "no way to choose for each symbol is cheaper" (steps: Steps) {
   columns = List.filled_by(3, choice => steps.map(step => Cost(step.costs[choice])))
-  legs = cheapest_route(columns.map(column => column[..]), steps.map(step => Size(step.penalty)))
+  legs = cheapest_route(columns, steps.map(step => Size(step.penalty)))
   found =
     plain_price(steps, legs.flat_map(leg => List.filled(leg.end - leg.start, Int(leg.choice))))
   for way in 0..3.pow(steps.size) {

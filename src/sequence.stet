@@ -70,6 +70,13 @@ pub fn Sequence.length(self, start: Int, end: Int) -> Size {
   @symbols[start..end].count(symbol => not (@is_text and symbol == space))
 }
 
+// Whether a cut just before this symbol would be a clean one. In text, that's only after a space.
+pub fn Sequence.is_clean_cut(self, at: Int) -> Bool {
+  require 0 <= at < @symbols.size
+
+  not @is_text or at == 0 or @symbols[at - 1] == space
+}
+
 // A space goes at each end, so that a field's first word looks like a word in a sentence does.
 // Those two spaces may have no width in the source. Blank text is a single space.
 fn read_text(text: Str, is_folded: Bool) -> Sequence {

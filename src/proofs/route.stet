@@ -2,7 +2,7 @@
 
 part of route
 
-spec fn are_reached(endings: [Ending], columns: [[Cost]], penalties: [Size]) -> Bool {
+spec fn are_reached(endings: [Ending], columns: [List<Cost>], penalties: [Size]) -> Bool {
   endings.size >= 1 and endings[0].price == 0 and every end in 1..endings.size {
     endings[end].start < end
       and endings[end].choice < columns.size
@@ -12,7 +12,7 @@ spec fn are_reached(endings: [Ending], columns: [[Cost]], penalties: [Size]) -> 
   }
 }
 
-spec fn are_unbeaten(endings: [Ending], columns: [[Cost]], penalties: [Size]) -> Bool {
+spec fn are_unbeaten(endings: [Ending], columns: [List<Cost>], penalties: [Size]) -> Bool {
   every end in 1..endings.size {
     every start in 0..end {
       every choice in 0..columns.size {
@@ -29,7 +29,7 @@ spec fn is_best_runner(
   choice: Int,
   end: Int,
   endings: [Ending],
-  columns: [[Cost]],
+  columns: [List<Cost>],
   penalties: [Size],
 ) -> Bool {
   runner.choice == choice
@@ -49,7 +49,7 @@ spec fn is_advanced(before: Ending, after: Ending, at: Int, switch_price: Int, c
     and after.start == if switch_price < before.price { at } else { before.start }
 }
 
-proof fn leg_grows(start: Int, end: Int, choice: Int, columns: [[Cost]], penalties: [Size]) {
+proof fn leg_grows(start: Int, end: Int, choice: Int, columns: [List<Cost>], penalties: [Size]) {
   require 0 <= choice < columns.size and columns[choice].size == penalties.size
   require 0 <= start <= end < penalties.size
 
@@ -70,7 +70,7 @@ proof fn runner_stays_best(
   choice: Int,
   at: Int,
   endings: [Ending],
-  columns: [[Cost]],
+  columns: [List<Cost>],
   penalties: [Size],
 ) {
   require 0 <= choice < columns.size and columns[choice].size == penalties.size
@@ -94,7 +94,7 @@ proof fn no_route_is_cheaper(
   legs: [Leg],
   end: Int,
   endings: [Ending],
-  columns: [[Cost]],
+  columns: [List<Cost>],
   penalties: [Size],
 ) {
   require 0 <= end < endings.size

@@ -1,0 +1,94 @@
+// Judges the pieces of an input, and joins them into stretches.
+
+import ./evidence { Fragment, are_telling }
+import ./reading { Reading, Verdict }
+
+// The part of the source in start..end.
+pub data Stretch { start: Size, end: Size, verdict: Verdict, telling: List<Fragment> }
+
+// The same, by the indexes of its symbols.
+data Run { start: Size, end: Size, verdict: Verdict }
+
+pub fn stretches_of(reading: Reading) -> List<Stretch> {
+  claim covers(result, reading.input.source_size()) and are_apart(result)
+  claim every stretch in result {
+    are_telling(stretch.telling, stretch.start, stretch.end)
+      and stretch.telling.size <= reading.settings.max_fragments
+  }
+
+  runs_of(reading).map(run => Stretch {
+    start: reading.input.offset(run.start),
+    end: reading.input.offset(run.end),
+    verdict: run.verdict,
+    telling: reading.telling(run.start, run.end, run.verdict),
+  })
+}
+
+fn runs_of(reading: Reading) -> List<Run> {
+  claim runs_reach(result, reading, reading.input.source_size())
+
+  input = reading.input
+  ends = reading.piece_ends()
+  var runs = List<Run>(), start: Size = 0
+  for done, end in ends {
+    invariant start <= input.symbols.size and runs_reach(runs, reading, input.offset(start))
+    invariant if runs.last() is some(last) { last.end == start } else { start == 0 }
+    invariant if done == 0 {
+      start == 0
+    } else {
+      start <= ends[done - 1] and input.offset(start) == input.offset(ends[done - 1])
+    }
+
+    // The space that's added at each end of a text has no width, so it can't be a stretch.
+    if input.offset(end) == input.offset(start) { continue }
+
+    verdict = reading.verdict(start, end)
+    if edit runs.last() is some(last) and last.verdict.label() == verdict.label() {
+      last.end = end
+      if last.verdict is :too_short and not reading.is_too_short(last.start, end) {
+        last.verdict = :unfamiliar
+      }
+    } else {
+      runs.push(Run { start, end, verdict })
+    }
+
+    start = end
+  }
+
+  runs
+}
+
+// The runs follow one another up to an offset in the source. Each has some width, differs from the
+// last in its label, and is called too short exactly if it is.
+spec fn runs_reach(runs: [Run], reading: Reading, offset: Int) -> Bool {
+  if runs.is_empty() { return offset == 0 }
+  input = reading.input
+  (every run in runs {
+    run.start < run.end <= input.symbols.size
+      and input.offset(run.start) < input.offset(run.end)
+      and (run.verdict is :too_short)
+        == (input.length(run.start, run.end) < reading.settings.min_length)
+  })
+    and runs[0].start == 0
+    and input.offset(runs[runs.size - 1].end) == offset
+    and every at in 1..runs.size {
+      runs[at - 1].end == runs[at].start
+        and runs[at - 1].verdict.label() != runs[at].verdict.label()
+    }
+}
+
+// The stretches lead from 0 to size with no gap and no overlap, and none is empty.
+pub spec fn covers(stretches: [Stretch], size: Int) -> Bool {
+  if stretches.is_empty() { return size == 0 }
+  stretches[0].start == 0
+    and stretches[stretches.size - 1].end == size
+    and (every stretch in stretches { stretch.start < stretch.end })
+    and every at in 1..stretches.size { stretches[at - 1].end == stretches[at].start }
+}
+
+// No two neighbors have the same label, or are both unknown.
+pub spec fn are_apart(stretches: [Stretch]) -> Bool {
+  every at in 1..stretches.size {
+    stretches[at - 1].verdict.label() != stretches[at].verdict.label()
+  }
+}

@@ -1,0 +1,99 @@
+import profilefit { Classifier, Profile, Sequence, Settings }
+import unicode
+import ./samples { sample_classifier, sample_profiles }
+
+// Writes each stretch as [verdict:text].
+fn marked(classifier: Classifier, text: Str) -> Text {
+  classifier.divide(Sequence.of_text(text))
+    .map(stretch => {
+      name = stretch.verdict.label() else "{stretch.verdict}"
+      "[{name}:{text[stretch.start..stretch.end]}]"
+    })
+    .join("")
+}
+
+fn with_penalty(switch_penalty: profilefit.Penalty) -> Classifier {
+  Classifier.new(sample_profiles(), Settings { switch_penalty })
+}
+
+const french = "Le chat dort sous la table de la cuisine. "
+const german = "Die Katze schläft unter dem Tisch. "
+
+test "mixed input is divided where its language or format changes" {
+  expect marked(sample_classifier(), "{french}{german}KT-4471-B ZX-209 {french}")
+    == "[french:{french}][german:{german}][parts:KT-4471-B ZX-209 ][french:{french}]"
+}
+
+test "unfamiliar material gets a stretch of its own" {
+  stranger = each("Кошка спит под столом. ", "qwxz vbkj plmq zzxw kkjh ")
+  expect marked(sample_classifier(), "{french}{stranger}{french}")
+    == "[french:{french}][unfamiliar:{stranger}][french:{french}]"
+}
+
+test "a borrowed word doesn't pay for two switches, unless they're cheap" {
+  text = "Nous avons mangé un bon Schnitzel avec des pommes de terre"
+  expect marked(sample_classifier(), text) == "[french:{text}]"
+  expect marked(with_penalty(4000), text).contains("[german:Schnitzel ]")
+}
+
+test "empty input has no stretches, and blank or short input has one" {
+  classifier = sample_classifier()
+  expect marked(classifier, "") == ""
+  expect marked(classifier, " \n ") == "[too_short: \n ]"
+  expect marked(classifier, "oui") == "[too_short:oui]"
+  expect marked(Classifier.new(Map()), french) == "[unfamiliar:{french}]"
+}
+
+test "a sequence that isn't text is divided by its indexes" {
+  rising = List.filled_by(40, at => u32(at % 4))
+  falling = rising.reversed()
+  classifier = Classifier.new(profilefit.train([
+    ("rising", Sequence.of_symbols(rising)),
+    ("falling", Sequence.of_symbols(falling)),
+  ]))
+  stretches = classifier.divide(Sequence.of_symbols(rising + falling))
+  expect stretches.map(
+    stretch => "{stretch.start}..{stretch.end} {stretch.verdict.label() else "?"}"
+  ) == ["0..40 rising", "40..80 falling"]
+}
+
+// Random text is nearly all unfamiliar, so the input is built from words of each kind too.
+type Word = merci | beaucoup | danke | nicht | part | accent | other(Text)
+
+fn text_of(words: [Word]) -> Text {
+  words
+    .map(word => match word {
+      :merci => "merci "
+      :beaucoup => "beaucoup pour votre "
+      :danke => "danke "
+      :nicht => "ich weiß nicht "
+      :part => "KT-4471 "
+      :accent => "e\u{301}\u{302}"
+      :other(text) => text
+    })
+    .join("")
+}
+
+const classifiers = [with_penalty(0), with_penalty(2000), sample_classifier()]
+const never_switching = with_penalty(1 << 55)
+
+test "stretches are whole characters, and only a long enough one has a label" (words: List<Word>) {
+  text = text_of(words)
+  var rebuilt = List<Text>()
+  for stretch in classifiers[each(0..3)].divide(Sequence.of_text(text)) {
+    characters = unicode.graphemes(text[stretch.start..stretch.end]).list()
+    rebuilt.append(characters.map(character => "{character}"))
+    visible = characters.count(character => not unicode.trim(character).is_empty())
+    expect (stretch.verdict == :too_short) == (visible < 5)
+  }
+
+  expect rebuilt == unicode.graphemes(text).map(character => "{character}")
+}
+
+test "with no switch, a stretch is judged as the whole input is" (words: List<Word>) {
+  text = "{text_of(words)}."
+  whole = never_switching.identify(Sequence.of_text(text))
+  expect never_switching.divide(Sequence.of_text(text)) == [
+    profilefit.Stretch { start: 0, end: text.size, verdict: whole.verdict, telling: whole.telling },
+  ]
+}
