@@ -35,6 +35,11 @@ pub type Classifier { entries: List<Entry>, pub readonly settings: Settings }
 
 pub fn Classifier.new(profiles: Map<Text, Profile>, settings: Settings = Settings {}) -> Classifier
     fails EmptyProfile {
+  claim fails == profiles.any((_, profile) => profile.counts.is_empty())
+  claim if succeeds {
+    is_permutation(result.labels(), profiles.keys()) and identical(result.settings, settings)
+  }
+
   // They're sorted so that a tie doesn't depend on the order of the samples.
   entries =
     profiles.keys().sorted().map(label => entry_of(label, profiles[label], settings.tolerance))
@@ -61,6 +66,18 @@ pub fn Classifier.identify(self, input: Sequence) -> Identification {
   claim if result.verdict is :known(label) { result.ranking.first()?.label == label }
   claim (result.verdict is :too_short)
     == (input.length(0, input.symbols.size) < @settings.min_length)
+
+  // Input only gets the label of a profile that it fits, and is only refused if the best doesn't.
+  claim if result.verdict is :known(label) {
+    any entry in @entries { entry.label == label and entry.fits(input) }
+  }
+
+  claim if result.verdict is :unfamiliar and not @entries.is_empty() {
+    any entry in @entries {
+      entry.label == result.ranking[0].label and not entry.fits(input)
+    }
+  }
+
   claim are_telling(result.telling, 0, input.source_size())
   claim result.telling.size <= @settings.max_fragments
 

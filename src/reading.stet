@@ -24,6 +24,11 @@ pub fn Verdict.label(self) -> Str? {
 // All that a classifier keeps of a profile.
 pub data Entry { label: Text, order: Order, model: Model, norm: Norm }
 
+// Whether the profile puts up with the input as a whole. This is for the claims on `identify`.
+pub fn Entry.fits(self, input: Sequence) -> Bool {
+  @norm.fits(input.symbols, @model.costs(input.symbols))
+}
+
 pub type Reading {
   entries: [Entry],
   pub readonly settings: Settings,
