@@ -30,3 +30,15 @@ test "a profile that has learned nothing is refused" {
   expect Classifier.new(profiles) fails EmptyProfile { label: "dutch" }
   expect "{EmptyProfile { label: "dutch" }}" == "the profile dutch has learned nothing"
 }
+
+test "a profile answers the same whichever way round it was merged" (
+  left: Text,
+  right: Text,
+  text: Text,
+) {
+  (first, second) = (Profile.of([Sequence.of_text(left)]), Profile.of([Sequence.of_text(right)]))
+  one_way = Classifier.new(Map.of_pairs([("both", first.merged(second))]))
+  other_way = Classifier.new(Map.of_pairs([("both", second.merged(first))]))
+  input = Sequence.of_text("{left} {text}")
+  expect one_way.identify(input) == other_way.identify(input)
+}

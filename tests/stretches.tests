@@ -1,4 +1,4 @@
-import profilefit { Classifier, Profile, Sequence, Settings }
+import profilefit { Classifier, Sequence, Settings }
 import unicode
 import ./samples { sample_classifier, sample_profiles }
 
@@ -96,4 +96,29 @@ test "with no switch, a stretch is judged as the whole input is" (words: List<Wo
   expect never_switching.divide(Sequence.of_text(text)) == [
     profilefit.Stretch { start: 0, end: text.size, verdict: whole.verdict, telling: whole.telling },
   ]
+}
+
+// Whether "aaaaaaaa{gap}bbbbbbbb" is cut in two.
+fn is_cut(gap: Str, switch_penalty: profilefit.Penalty) -> Bool {
+  profiles = profilefit.train(
+    [("a", Sequence.of_text("a".repeat(99))), ("b", Sequence.of_text("b".repeat(99)))],
+    order: 1,
+  )
+  classifier = Classifier.new(profiles, Settings { switch_penalty, tolerance: 16.0 })
+  classifier.divide(Sequence.of_text("aaaaaaaa{gap}bbbbbbbb")).size == 2
+}
+
+// A switch saves just under 20 bits on each of eight letters, which is 160 in all.
+test is_cut {
+  " ", 150_000 => true
+  " ", 170_000 => false
+  "", 75_000   => true
+  "", 85_000   => false
+}
+
+test "each stretch has the fragments that tell of its own label" {
+  text = "{french}{german}"
+  stretches = sample_classifier().divide(Sequence.of_text(text))
+  expect stretches.map(stretch => "{text[stretch.telling[0].start..stretch.telling[0].end]}")
+    == [" la ", "ie K"]
 }

@@ -70,3 +70,12 @@ test "a format with one shape takes that shape, and not another" {
   expect verdict(classifier, "1848-02-24") == :known("date")
   expect verdict(classifier, each("24/02/1848", "18480224", "AB-02-24")) == :unfamiliar
 }
+
+test "a bare number is told from a part number once it has a profile of its own" {
+  var profiles = sample_profiles()
+  profiles["number"] =
+    Profile.of(["4471", "0612345678", "250", "90210"].map(number => Sequence.of_text(number)))
+  classifier = Classifier.new(profiles)
+  expect verdict(classifier, "0198765432") == :known("number")
+  expect verdict(classifier, "KT-4471") == :known("parts")
+}
