@@ -4,6 +4,8 @@
 - SPEC.md says that input which "fits every profile poorly" is unknown, but not what happens when
   the first profile in the ranking fits poorly and a later, vaguer one would put up with the input.
   The answer here is unknown: a wrong label hurts an import more than a missing one.
+- SPEC.md doesn't ask for profiles to be saved, so they have no file format. A program learns them
+  when it starts, or in a `const` when it's built.
 
 ## Rules that must always hold
 1. The stretches cover my input from start to end, with no gaps and no overlaps.
@@ -12,3 +14,19 @@
 4. The ranking has every profile once, best first, and a label is always that of the first.
 5. Mixed input is only divided where the better fit pays for the switch.
 6. The fragments that I'm shown are parts of my input, and speak for the answer that I got.
+
+## Other rules
+- In text, a symbol is a character as a person sees it, however its accents are encoded. A run of
+  white space is one symbol, and each end of the text counts as white space.
+- No fragment runs on from one sample into the next.
+- A tie in the ranking goes to the label that sorts first.
+- Unknown input still gets a ranking. Input that is too short gets no telling fragments.
+- With no profiles, all input that is long enough is unfamiliar.
+- With only one profile, a label's fragments are those whose last symbols it predicts best.
+- A fragment that occurs several times is listed once, at its first place, with a count.
+- Empty input has no stretches, and blank input has one that is too short.
+- A piece that pays for its switches but is too short, such as a number in a sentence whose profile
+  has seen no digits, is an unknown stretch. It isn't given to a neighbor.
+- Unknown pieces that touch become one stretch, which is unfamiliar unless it's still too short.
+- A stretch is judged after the symbols that come before it, so `identify` may answer otherwise for
+  its text alone.

@@ -1,4 +1,112 @@
 # profilefit
 
 Tells which language, format or style a text or another sequence is in, from profiles that it
-learns from your samples.
+learns from your samples. It divides mixed input into stretches, shows the fragments that gave each
+away, and says "unknown" for input that is too short or like none of the samples.
+
+Add it to a project with `stet add PATH/TO/THIS/FOLDER local/profilefit`, and then:
+
+```stet
+import local/profilefit { Classifier, Sequence }
+
+fn main() {
+  profiles = profilefit.train([
+    ("french", Sequence.of_text("Nous avons bien reçu votre commande, et nous vous remercions.")),
+    ("french", Sequence.of_text("Le colis sera livré dans les trois jours, avec la facture.")),
+    ("german", Sequence.of_text("Wir haben Ihre Bestellung erhalten und danken Ihnen dafür.")),
+    ("german", Sequence.of_text("Das Paket wird in drei Tagen mit der Rechnung geliefert.")),
+  ])
+
+  classifier = Classifier.new(profiles)
+
+  for field in ["Nous avons votre colis", "Спасибо за заказ", "ja"] {
+    match classifier.identify(Sequence.of_text(field)).verdict {
+      :known(label) => Console.print(label)
+      :too_short | :unfamiliar => Console.print("unknown")
+    }
+  }
+
+  mixed = "Nous avons livré votre commande. Wir haben die Rechnung erhalten."
+  for stretch in classifier.divide(Sequence.of_text(mixed)) {
+    Console.print("{stretch.verdict.label() else "unknown"}: {mixed[stretch.start..stretch.end]}")
+  }
+}
+```
+
+```text
+french
+unknown
+unknown
+french: Nous avons livré votre commande. 
+german: Wir haben die Rechnung erhalten.
+```
+
+Real profiles need more samples than that: see "How well it does". demo/main.stet is a larger
+example, with part numbers and telling fragments. Build it with `stet build demo/main.stet -o
+tmp/demo`, and try `tmp/demo "Guten Morgen" KT-4471`.
+
+## Calls
+
+| Call | What it does |
+|-|-|
+| `Sequence.of_text(text)` | Reads text with no regard to case or to which digit is which. Positions in results are byte offsets. |
+| `Sequence.of_exact_text(text)` | The same, but keeps case and digits. |
+| `Sequence.of_bytes(bytes)`, `Sequence.of_symbols(numbers)` | Read anything else, such as numbered words or notes. Positions are indexes. |
+| `train(samples, order)` | Makes a Map from each label to its `Profile`. The order is the size of the longest fragment that's counted, 4 by default. |
+| `Profile.of(samples, order)`, `profile.learn(sample)` | Make or add to one profile. `count(symbols)` and `counts` show what it holds. |
+| `profile.merged(other)` | Returns the profile of both sets of samples. It fails if their orders differ. |
+| `Classifier.new(profiles, settings)` | Smooths the profiles. Make it once and keep it. It fails if a profile has learned nothing. |
+| `classifier.identify(input)` | Returns a `verdict`, the `ranking` of every profile, and the `telling` fragments. |
+| `classifier.divide(input)` | Returns stretches, each with a `start`, an `end`, a `verdict` and `telling` fragments. |
+
+Read the samples and the input with the same kind of `Sequence`.
+
+Costs, weights and penalties are in thousandths of a bit: a profile that costs 1,000 less than
+another finds the input twice as likely. A label's fragments are those that most favored it over the
+runner-up, and unfamiliar input's are those that were strangest.
+
+| Field of `Settings` | Default | What it sets |
+|-|-|-|
+| `min_length` | 5 | Input or a stretch with fewer symbols is too short. A text's white space doesn't count. |
+| `tolerance` | 0.35 | How much odder than a profile's own samples input may be, from 0 to 16. Raise it if your own kinds are called unfamiliar, and lower it if strangers get a label. |
+| `switch_penalty` | 16,000 | What a switch has to save. In text it's doubled unless the switch comes just after white space. |
+| `max_fragments` | 5 | How many telling fragments a result may have. |
+
+## How well it does
+
+These are from translated program messages of about a line each, with profiles of French, German,
+English, Russian, Japanese and Hindi. The defaults were chosen on messages from the same source.
+
+| Samples for each profile | Those six: right | unknown | wrong | Unknown, with no profile: Finnish | Korean | Dutch |
+|-|-|-|-|-|-|-|
+| 50 lines | 87 to 97% | 1 to 12% | up to 4% | 96% | 99% | 60% |
+| 600 lines | 87 to 94% | 5 to 13% | under 1% | 99% | 99% | 97% |
+
+- A close relative of a known language needs many samples to be noticed, as Dutch does here.
+- Short fragments can't show what's missing. A bare number fits a profile of part numbers that are
+  mostly digits, so if both can occur, give numbers a profile too.
+- Time grows in step with the input and with the number of profiles. With two profiles, 20 MB took
+  1.6 s to learn, 2 s to identify and 3 s to divide, and the run peaked at 1 GB. Each further
+  profile holds 4 bytes for each symbol of the input.
+
+## What's proved
+
+- The stretches cover the input from start to end, with no gap, no overlap and no empty stretch. No
+  two neighbors have the same label, or are both unknown.
+- Learning adds to each fragment's count just the times that it occurs in the sample's symbols.
+  Merging two profiles of one order gives exactly the counts of training on both sets of samples.
+- The ranking has every profile once, in order of cost, and a label is that of the first.
+- Input or a stretch is called too short exactly when it has fewer symbols than `min_length`.
+  `identify` gives any other input a label exactly when it passes the first profile's test of fit.
+- The search for cuts finds a division that no other beats, for the costs and penalties that it's
+  given.
+- Each telling fragment is a part of its input or stretch that isn't empty and has a positive
+  weight, and the heaviest of them comes first.
+
+These are about calls that return. Indexes and sums are checked at run time where they aren't proved,
+so a count that merging takes past 2^63 panics.
+
+Only tested: how text becomes symbols and which of them count as white space, how `train` sorts
+samples by label, the smoothed costs (against a plain search of the samples), the test of fit and
+its use on stretches, the costs and penalties that the search is given, the fragments' weights and
+that the heaviest are the ones kept, and that no cut parts a letter from its accent.
