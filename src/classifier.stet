@@ -8,7 +8,7 @@ import ./reading { Entry, Reading, Verdict }
 import ./sequence { Sequence }
 import ./settings { Settings }
 import ./smoothing { Smoothing }
-import ./stretches { Stretch, are_apart, covers, stretches_of }
+import ./stretches { Stretch, are_apart, covers, is_measured, stretches_of }
 
 // A profile's place in a ranking. The cost is how surprising the input is to it, in thousandths of
 // a bit, so a profile that costs 1,000 less than another finds the input twice as likely.
@@ -63,6 +63,12 @@ pub fn Classifier.labels(self) -> List<Text> { @entries.map(entry => entry.label
 // Ranks the profiles for the input as a whole, and says whether the best of them fits it.
 pub fn Classifier.identify(self, input: Sequence) -> Identification {
   claim is_ranking(result.ranking, @labels())
+  claim every candidate in result.ranking {
+    any entry in @entries {
+      entry.label == candidate.label and candidate.cost == entry.model.costs(input.symbols).sum()
+    }
+  }
+
   claim if result.verdict is :known(label) { result.ranking.first()?.label == label }
   claim (result.verdict is :too_short)
     == (input.length(0, input.symbols.size) < @settings.min_length)
@@ -93,6 +99,7 @@ pub fn Classifier.identify(self, input: Sequence) -> Identification {
 // Divides the input into stretches that each have one label, or are unknown.
 pub fn Classifier.divide(self, input: Sequence) -> List<Stretch> {
   claim covers(result, input.source_size()) and are_apart(result)
+  claim every stretch in result { is_measured(stretch, input, @settings.min_length) }
   claim every stretch in result {
     are_telling(stretch.telling, stretch.start, stretch.end)
       and stretch.telling.size <= @settings.max_fragments

@@ -2,6 +2,7 @@
 
 import ./evidence { Fragment, are_telling }
 import ./reading { Reading, Verdict }
+import ./sequence { Sequence }
 
 // The part of the source in start..end.
 pub data Stretch { start: Size, end: Size, verdict: Verdict, telling: List<Fragment> }
@@ -11,6 +12,10 @@ data Run { start: Size, end: Size, verdict: Verdict }
 
 pub fn stretches_of(reading: Reading) -> List<Stretch> {
   claim covers(result, reading.input.source_size()) and are_apart(result)
+  claim every stretch in result {
+    is_measured(stretch, reading.input, reading.settings.min_length)
+  }
+
   claim every stretch in result {
     are_telling(stretch.telling, stretch.start, stretch.end)
       and stretch.telling.size <= reading.settings.max_fragments
@@ -90,5 +95,16 @@ pub spec fn covers(stretches: [Stretch], size: Int) -> Bool {
 pub spec fn are_apart(stretches: [Stretch]) -> Bool {
   every at in 1..stretches.size {
     stretches[at - 1].verdict.label() != stretches[at].verdict.label()
+  }
+}
+
+// The stretch is made of whole symbols, and is called too short exactly if they're too few.
+pub spec fn is_measured(stretch: Stretch, input: Sequence, min_length: Int) -> Bool {
+  any end in 0..=input.symbols.size {
+    any start in 0..end {
+      input.offset(start) == stretch.start
+        and input.offset(end) == stretch.end
+        and (stretch.verdict is :too_short) == (input.length(start, end) < min_length)
+    }
   }
 }
