@@ -103,8 +103,8 @@ English, Russian, Japanese and Hindi. The defaults were chosen on messages from 
 - Each telling fragment is a part of its input or stretch that isn't empty and has a positive
   weight, and the heaviest of them comes first.
 
-These are about calls that return. Indexes and sums are checked at run time where they aren't proved,
-so a count that merging takes past 2^63 panics.
+These are about calls that return. Indexes and sums are checked at run time where they aren't
+proved, so a count that merging takes past 2^63 panics.
 
 Only tested: how text becomes symbols and which of them count as white space, how `train` sorts
 samples by label, the smoothed costs (against a plain search of the samples), the test of fit and

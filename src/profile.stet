@@ -37,15 +37,7 @@ pub fn Profile.of(samples: [Sequence], order: Order = default_order) -> Profile 
   }
 
   var profile = Profile.new(order)
-  for done, sample in samples {
-    invariant profile.order == order
-    invariant every fragment: List<Symbol> {
-      profile.count(fragment)
-        == samples[..done].sum(each => occurrences(fragment, each.symbols, order))
-    }
-
-    profile.learn(sample)
-  }
+  for sample in samples { profile.learn(sample) }
 
   profile
 }
@@ -62,7 +54,6 @@ pub fn Profile.learn(edit self, sample: Sequence) {
 
   symbols = sample.symbols
   for start in 0..symbols.size {
-    invariant @order == old @order
     invariant every fragment: List<Symbol> {
       @count(fragment)
         == (old self).count(fragment)
@@ -87,7 +78,6 @@ fn Profile.count_prefixes(edit self, run: [Symbol]) {
   }
 
   for last in 0..run.size {
-    invariant @order == old @order
     invariant every fragment: List<Symbol> {
       @count(fragment)
         == (old self).count(fragment) + Int(1 <= fragment.size <= last and is_at(fragment, run, 0))

@@ -48,8 +48,9 @@ fn best_endings(columns: [List<Cost>], penalties: [Size]) -> List<Ending> {
   var runners = List.filled_by(columns.size, choice => Ending { start: 0, choice, price: 0 })
   var endings: List<Ending> = [runners[0]]
   for at, penalty in penalties {
-    invariant endings.size == at + 1 and runners.size == columns.size
     invariant are_reached(endings, columns, penalties) and are_unbeaten(endings, columns, penalties)
+
+    // This is the heart of the proof: no route that ends in a runner's choice can beat that runner.
     invariant every choice, runner in runners {
       is_best_runner(runner, choice, at, endings, columns, penalties)
     }
@@ -94,7 +95,6 @@ fn trace_back(endings: [Ending], columns: [List<Cost>], penalties: [Size]) -> Li
 
   var legs = List<Leg>(), end = penalties.size
   while end > 0 {
-    invariant 0 <= end <= penalties.size
     invariant is_route(legs.reversed(), columns.size, end, penalties.size)
     invariant price(legs, columns, penalties) == endings[penalties.size].price - endings[end].price
     decreases end

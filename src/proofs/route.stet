@@ -49,21 +49,6 @@ spec fn is_advanced(before: Ending, after: Ending, at: Int, switch_price: Int, c
     and after.start == if switch_price < before.price { at } else { before.start }
 }
 
-proof fn leg_grows(start: Int, end: Int, choice: Int, columns: [List<Cost>], penalties: [Size]) {
-  require 0 <= choice < columns.size and columns[choice].size == penalties.size
-  require 0 <= start <= end < penalties.size
-
-  claim leg_price(start, end + 1, choice, columns, penalties)
-    == columns[choice][end]
-      + if start < end {
-        leg_price(start, end, choice, columns, penalties)
-      } else if start == 0 {
-        0
-      } else {
-        penalties[start]
-      }
-}
-
 proof fn runner_stays_best(
   before: Ending,
   after: Ending,
@@ -79,15 +64,6 @@ proof fn runner_stays_best(
   require is_advanced(before, after, at, endings[at].price + penalties[at], columns[choice][at])
 
   claim is_best_runner(after, choice, at + 1, endings, columns, penalties)
-
-  prove leg_price(0, 0, choice, columns, penalties) == 0
-
-  leg_grows(after.start, at, choice, columns, penalties)
-  prove every start in 0..at + 1 {
-    after.price <= endings[start].price + leg_price(start, at + 1, choice, columns, penalties)
-  } by {
-    leg_grows(start, at, choice, columns, penalties)
-  }
 }
 
 proof fn no_route_is_cheaper(
