@@ -7,8 +7,8 @@ import ./sequence { Sequence }
 // The part of the source in start..end.
 pub data Stretch { start: Size, end: Size, verdict: Verdict, telling: List<Fragment> }
 
-// The same, by the indexes of its symbols.
-data Run { start: Size, end: Size, verdict: Verdict }
+// The same, by the indexes of its symbols. A joined run has more than one piece.
+data Run { start: Size, end: Size, verdict: Verdict, is_joined: Bool = false }
 
 pub fn stretches_of(reading: Reading) -> List<Stretch> {
   claim covers(result, reading.input.source_size()) and are_apart(result)
@@ -29,7 +29,36 @@ pub fn stretches_of(reading: Reading) -> List<Stretch> {
   })
 }
 
+// The test of fit gives each piece its own slack, so pieces that each pass it may not pass
+// together. Such a run loses its label.
 fn runs_of(reading: Reading) -> List<Run> {
+  claim runs_reach(result, reading, reading.input.source_size())
+
+  joined = joined_pieces(reading)
+  var runs = List<Run>()
+  for done, run in joined {
+    invariant if runs.last() is some(last) {
+      done > 0 and last.end == joined[done - 1].end
+    } else {
+      done == 0
+    }
+
+    invariant runs_reach(
+      runs,
+      reading,
+      if done == 0 { 0 } else { reading.input.offset(joined[done - 1].end) },
+    )
+
+    is_misfit = run.is_joined
+      and run.verdict is :known(_)
+      and reading.verdict(run.start, run.end) != run.verdict
+    add_run(edit runs, if is_misfit { Run { ..run, verdict: :unfamiliar } } else { run }, reading)
+  }
+
+  runs
+}
+
+fn joined_pieces(reading: Reading) -> List<Run> {
   claim runs_reach(result, reading, reading.input.source_size())
 
   input = reading.input
@@ -47,20 +76,24 @@ fn runs_of(reading: Reading) -> List<Run> {
     // The space that's added at each end of a text has no width, so it can't be a stretch.
     if input.offset(end) == input.offset(start) { continue }
 
-    verdict = reading.verdict(start, end)
-    if edit runs.last() is some(last) and last.verdict.label() == verdict.label() {
-      last.end = end
-      if last.verdict is :too_short and not reading.is_too_short(last.start, end) {
-        last.verdict = :unfamiliar
-      }
-    } else {
-      runs.push(Run { start, end, verdict })
-    }
-
+    add_run(edit runs, Run { start, end, verdict: reading.verdict(start, end) }, reading)
     start = end
   }
 
   runs
+}
+
+// Joins the run to the last one if they have the same label, or are both unknown.
+fn add_run(edit runs: List<Run>, take run: Run, reading: Reading) {
+  if edit runs.last() is some(last) and last.verdict.label() == run.verdict.label() {
+    last.end = run.end
+    last.is_joined = true
+    if last.verdict is :too_short and not reading.is_too_short(last.start, run.end) {
+      last.verdict = :unfamiliar
+    }
+  } else {
+    runs.push(run)
+  }
 }
 
 // The runs follow one another up to an offset in the source. Each has some width, differs from the

@@ -30,6 +30,18 @@ test "unfamiliar material gets a stretch of its own" {
     == "[french:{french}][unfamiliar:{stranger}][french:{french}]"
 }
 
+test "pieces that each just fit get no label if together they don't" {
+  var profiles = sample_profiles()
+  profiles.retain((label, _) => label == "french")
+  classifier = Classifier.new(profiles, Settings { switch_penalty: 0, min_length: 1 })
+  text = "casa vida ".repeat(each(1, 20))
+  expect classifier.identify(Sequence.of_text(text)).verdict == :unfamiliar
+  expect marked(classifier, text) == "[unfamiliar:{text}]"
+
+  // Such a stretch then joins its unknown neighbors.
+  expect marked(classifier, "ЖЖЖ{text}") == "[unfamiliar:ЖЖЖ{text}]"
+}
+
 test "a borrowed word doesn't pay for two switches, unless they're cheap" {
   text = "Nous avons mangé un bon Schnitzel avec des pommes de terre"
   expect marked(sample_classifier(), text) == "[french:{text}]"
