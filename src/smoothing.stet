@@ -20,6 +20,10 @@ pub const blind_chance = 1.0 / 65536.0
 // more.
 const novelty_weight = 3.0
 
+// A surprise after a hundred rigid contexts has a chance that rounds to 0. This stands in for it,
+// and changes no score, since those are capped at a few bits.
+const min_held_out_chance = 1e-300
+
 // What came after a context: how many symbols, and how many different ones.
 data Followers { total: F64 = 0.0, kinds: F64 = 0.0 }
 
@@ -61,7 +65,7 @@ pub fn Smoothing.held_out_chance(self, fragment: [Symbol]) -> F64 {
     chance = others.mix(F64(count), chance)
   }
 
-  chance
+  max(chance, min_held_out_chance)
 }
 
 // The share of the chance that a context leaves to the next shorter one.

@@ -79,3 +79,9 @@ test "a bare number is told from a part number once it has a profile of its own"
   expect verdict(classifier, "0198765432") == :known("number")
   expect verdict(classifier, "KT-4471") == :known("parts")
 }
+
+test "a profile of a high order may have one surprise after a long, rigid run" {
+  profile = Profile.of([Sequence.of_bytes("a".repeat(3000) + "b")], order: 120)
+  classifier = Classifier.new(Map.of_pairs([("a", profile)]))
+  expect classifier.identify(Sequence.of_bytes("aaaaaaa")).verdict == :known("a")
+}
