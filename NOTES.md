@@ -23,7 +23,8 @@
 - Unknown input still gets a ranking. Input that is too short gets no telling fragments.
 - With no profiles, all input that is long enough is unfamiliar.
 - With only one profile, a label's fragments are those whose last symbols it predicts best.
-- A fragment that occurs several times is listed once, at its first place, with a count.
+- A fragment that occurs several times is listed once, at its first place, with a count. The
+  white space that an end of the text counts as is no fragment by itself.
 - Empty input has no stretches, and blank input has one that is too short.
 - A piece that pays for its switches but is too short, such as a number in a sentence whose profile
   has seen no digits, is an unknown stretch. It isn't given to a neighbor.

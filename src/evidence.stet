@@ -31,7 +31,7 @@ pub fn most_telling(
   var fragments = Map<List<Symbol>, Fragment>()
   for last in start..end {
     invariant every _, fragment in fragments {
-      input.offset(start) <= fragment.start and fragment.end <= input.offset(end)
+      input.offset(start) <= fragment.start < fragment.end <= input.offset(end)
     }
 
     first = max(start, last + 1 - order)
@@ -42,14 +42,15 @@ pub fn most_telling(
       weight: 0,
     }
 
+    // The space that's added at each end of a text has no width, so by itself it shows nothing.
+    if unseen.start == unseen.end { continue }
+
     edit fragment = fragments.get_or_insert(input.symbols[first..last + 1], unseen)
     fragment.count += 1
     fragment.weight += weight_at(last)
   }
 
-  // The space that's added at each end of a text has no width, so by itself it shows nothing.
-  var telling =
-    fragments.values().filter(fragment => fragment.weight > 0 and fragment.start < fragment.end)
+  var telling = fragments.values().filter(fragment => fragment.weight > 0)
   telling.sort_with((a, b) => a.weight > b.weight)
   copy telling.first_items(limit)
 }

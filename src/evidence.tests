@@ -19,3 +19,8 @@ test "the spaces that are added around a text aren't shown" {
   expect most_telling(Sequence.of_text("é"), 0, 3, 1, 9, _ => 1)
     == [Fragment { start: 0, end: 2, count: 1, weight: 1 }]
 }
+
+test "a text's own spaces are shown and counted without those" {
+  expect most_telling(Sequence.of_text("a b c"), 0, 7, 1, 1, _ => 1)
+    == [Fragment { start: 1, end: 2, count: 2, weight: 2 }]
+}
