@@ -75,8 +75,13 @@ pub fn Norm.new(smoothing: Smoothing, tolerance: Tolerance) -> Norm {
 pub fn Norm.fits(self, symbols: [Symbol], costs: [Cost]) -> Bool {
   require costs.size == symbols.size
 
+  claim result == @is_within_limits(symbols, costs)
+
   var misplacement = 0, rarity = 0
   for at, symbol in symbols {
+    invariant misplacement == range_list(0, at).sum(i => @misplacement_excess(symbols[i], costs[i]))
+    invariant rarity == symbols[..at].sum(each => @rarity_excess(each))
+
     oddness = @oddness(symbol, costs[at])
     misplacement += oddness.misplacement - @misplacement.allowance
     rarity += oddness.rarity - @rarity.allowance
@@ -165,4 +170,25 @@ fn longest_fragments(profile: Profile) -> Map<List<Symbol>, Int> {
 fn average(samples: [HeldOut], measure: fn(HeldOut) -> Int) -> Int {
   weighted = samples.sum(sample => i128(measure(sample)) * sample.count)
   Int(weighted / samples.sum(sample => i128(sample.count)))
+}
+
+// On each measure, the symbols are over their allowance by no more than the slack, in all.
+pub spec fn Norm.is_within_limits(self, symbols: [Symbol], costs: [Cost]) -> Bool {
+  opaque
+  costs.size == symbols.size
+    and range_list(0, symbols.size).sum(at => @misplacement_excess(symbols[at], costs[at]))
+      <= @misplacement.slack
+    and symbols.sum(symbol => @rarity_excess(symbol)) <= @rarity.slack
+}
+
+// How far a symbol's misplacement is over the allowance, when it has this cost in its context.
+pub spec fn Norm.misplacement_excess(self, symbol: Symbol, cost: Int) -> Int {
+  help = if @lone_costs.get(symbol) is some(lone_cost) { lone_cost - cost } else { 0 }
+  min(max(expected_help - help, 0), max_score) - @misplacement.allowance
+}
+
+// How far a symbol's rarity is over the allowance.
+pub spec fn Norm.rarity_excess(self, symbol: Symbol) -> Int {
+  lone_cost = @lone_costs.get(symbol) else return max_score - @rarity.allowance
+  min(max(lone_cost - @mean_lone_cost, 0), max_score) - @rarity.allowance
 }

@@ -17,7 +17,10 @@ pub fn rank(columns: [List<Cost>], start: Size, end: Size) -> List<Standing> {
   }
 
   claim every late in 0..result.size {
-    every early in 0..late { result[early].cost <= result[late].cost }
+    every early in 0..late {
+      result[early].cost < result[late].cost
+        or (result[early].cost == result[late].cost and result[early].index < result[late].index)
+    }
   }
 
   var standings = List.filled_by(columns.size, index => Standing {

@@ -38,8 +38,13 @@ pub type Reading {
 }
   claim @columns.size == @entries.size
   claim every column in @columns { column.size == @input.symbols.size }
+  claim every index, entry in @entries { @columns[index] == entry.model.costs(@input.symbols) }
 
 pub fn Reading.new(entries: [Entry], settings: Settings, input: Sequence) -> Reading {
+  claim identical(result.entries, entries)
+    and identical(result.settings, settings)
+    and identical(result.input, input)
+
   Reading {
     entries,
     settings,
@@ -58,6 +63,8 @@ pub fn Reading.is_too_short(self, start: Size, end: Size) -> Bool {
 }
 
 pub fn Reading.verdict(self, start: Size, end: Size) -> Verdict {
+  claim @deserves(start, end, result)
+
   if @is_too_short(start, end) { return :too_short }
 
   // Only the best is asked. A vaguer profile might put up with the input, but it isn't the answer.
@@ -131,6 +138,34 @@ fn Reading.piece_ends_in(self, leg: Leg, penalties: [Size]) -> List<Size> {
   explanations =
     @entries[choice].norm.explanations(@input.symbols[start..end], @columns[choice][start..end])
   cheapest_route(explanations, penalties[start..end]).map(piece => start + piece.end)
+}
+
+// The symbols in start..end get a label exactly if there are enough of them and they fit their best
+// profile, and then it's that profile's.
+pub spec fn Reading.deserves(self, start: Int, end: Int, verdict: Verdict) -> Bool {
+  opaque
+  if not (0 <= start <= end <= @input.symbols.size) { return false }
+  if @input.length(start, end) < @settings.min_length { return verdict is :too_short }
+  if @entries.is_empty() { return verdict is :unfamiliar }
+
+  any best, entry in @entries {
+    @is_best(best, start, end)
+      and if entry.norm.is_within_limits(@input.symbols[start..end], @columns[best][start..end]) {
+        verdict is :known(label) and label == entry.label
+      } else {
+        verdict is :unfamiliar
+      }
+  }
+}
+
+// No entry finds the symbols in start..end cheaper than this one does, and no earlier one as cheap.
+spec fn Reading.is_best(self, best: Int, start: Int, end: Int) -> Bool {
+  0 <= best < @entries.size
+    and 0 <= start <= end <= @input.symbols.size
+    and every other in 0..@entries.size {
+      gap = @columns[other][start..end].sum() - @columns[best][start..end].sum()
+      if other < best { gap > 0 } else { gap >= 0 }
+    }
 }
 
 pub spec fn rise_to(ends: [Size], last: Int) -> Bool {
