@@ -8,7 +8,7 @@ import ./reading { Entry, Reading, Verdict }
 import ./sequence { Sequence }
 import ./settings { Settings }
 import ./smoothing { Smoothing }
-import ./stretches { Stretch, are_apart, covers, is_measured, stretches_of }
+import ./stretches { Stretch, are_apart, covers, is_judged, stretches_of }
 
 // A profile's place in a ranking. The cost is how surprising the input is to it, in thousandths of
 // a bit, so a profile that costs 1,000 less than another finds the input twice as likely.
@@ -98,8 +98,10 @@ pub fn Classifier.identify(self, input: Sequence) -> Identification {
 
 // Divides the input into stretches that each have one label, or are unknown.
 pub fn Classifier.divide(self, input: Sequence) -> List<Stretch> {
+  spec reading = Reading.new(@entries, @settings, input)
+
   claim covers(result, input.source_size()) and are_apart(result)
-  claim every stretch in result { is_measured(stretch, input, @settings.min_length) }
+  claim every stretch in result { is_judged(stretch, reading) }
   claim every stretch in result {
     are_telling(stretch.telling, stretch.start, stretch.end)
       and stretch.telling.size <= @settings.max_fragments

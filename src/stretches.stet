@@ -2,7 +2,6 @@
 
 import ./evidence { Fragment, are_telling }
 import ./reading { Reading, Verdict }
-import ./sequence { Sequence }
 
 // The part of the source in start..end.
 pub data Stretch { start: Size, end: Size, verdict: Verdict, telling: List<Fragment> }
@@ -12,10 +11,7 @@ data Run { start: Size, end: Size, verdict: Verdict, is_joined: Bool = false }
 
 pub fn stretches_of(reading: Reading) -> List<Stretch> {
   claim covers(result, reading.input.source_size()) and are_apart(result)
-  claim every stretch in result {
-    is_measured(stretch, reading.input, reading.settings.min_length)
-  }
-
+  claim every stretch in result { is_judged(stretch, reading) }
   claim every stretch in result {
     are_telling(stretch.telling, stretch.start, stretch.end)
       and stretch.telling.size <= reading.settings.max_fragments
@@ -33,6 +29,7 @@ pub fn stretches_of(reading: Reading) -> List<Stretch> {
 // together. Such a run loses its label.
 fn runs_of(reading: Reading) -> List<Run> {
   claim runs_reach(result, reading, reading.input.source_size())
+  claim every run in result { has_earned_label(run, reading) }
 
   joined = joined_pieces(reading)
   var runs = List<Run>()
@@ -49,6 +46,11 @@ fn runs_of(reading: Reading) -> List<Run> {
       if done == 0 { 0 } else { reading.input.offset(joined[done - 1].end) },
     )
 
+    invariant every earlier in runs { has_earned_label(earlier, reading) }
+    invariant if runs.last() is some(last) and last.verdict is :known(_) {
+      last.verdict == joined[done - 1].verdict
+    }
+
     is_misfit = run.is_joined
       and run.verdict is :known(_)
       and reading.verdict(run.start, run.end) != run.verdict
@@ -60,12 +62,14 @@ fn runs_of(reading: Reading) -> List<Run> {
 
 fn joined_pieces(reading: Reading) -> List<Run> {
   claim runs_reach(result, reading, reading.input.source_size())
+  claim every run in result { run.is_joined or has_earned_label(run, reading) }
 
   input = reading.input
   ends = reading.piece_ends()
   var runs = List<Run>(), start: Size = 0
   for done, end in ends {
     invariant start <= input.symbols.size and runs_reach(runs, reading, input.offset(start))
+    invariant every run in runs { run.is_joined or has_earned_label(run, reading) }
     invariant if runs.last() is some(last) { last.end == start } else { start == 0 }
     invariant if done == 0 {
       start == 0
@@ -115,6 +119,10 @@ spec fn runs_reach(runs: [Run], reading: Reading, offset: Int) -> Bool {
     }
 }
 
+spec fn has_earned_label(run: Run, reading: Reading) -> Bool {
+  run.verdict is not :known(_) or reading.deserves(run.start, run.end, run.verdict)
+}
+
 // The stretches lead from 0 to size with no gap and no overlap, and none is empty.
 pub spec fn covers(stretches: [Stretch], size: Int) -> Bool {
   if stretches.is_empty() { return size == 0 }
@@ -131,13 +139,17 @@ pub spec fn are_apart(stretches: [Stretch]) -> Bool {
   }
 }
 
-// The stretch is made of whole symbols, and is called too short exactly if they're too few.
-pub spec fn is_measured(stretch: Stretch, input: Sequence, min_length: Int) -> Bool {
+// The stretch is made of whole symbols, and is called too short exactly if they're too few. If it
+// has a label, that's the label of the profile that finds them cheapest, and they fit that profile.
+pub spec fn is_judged(stretch: Stretch, reading: Reading) -> Bool {
+  input = reading.input
   any end in 0..=input.symbols.size {
     any start in 0..end {
       input.offset(start) == stretch.start
         and input.offset(end) == stretch.end
-        and (stretch.verdict is :too_short) == (input.length(start, end) < min_length)
+        and (stretch.verdict is :too_short)
+          == (input.length(start, end) < reading.settings.min_length)
+        and (stretch.verdict is not :known(_) or reading.deserves(start, end, stretch.verdict))
     }
   }
 }

@@ -30,6 +30,24 @@ test "unfamiliar material gets a stretch of its own" {
     == "[french:{french}][unfamiliar:{stranger}][french:{french}]"
 }
 
+test "a foreign passage gets no label, however long it is and wherever it stands" {
+  stranger = each("Кошка спит под столом. ", "qwxz vbkj plmq zzxw kkjh ").repeat(each(2, 40, 500))
+
+  // One short sentence may fit too little better than the stranger does to pay for a switch.
+  before = french.repeat(each(0, 3))
+  after = german.repeat(each(0, 3))
+
+  // German is the cheapest profile for this last word, which can't pay for a switch of its own.
+  stray = if after != "" and stranger.ends_with("kkjh ") { "kkjh " } else { "" }
+  expected = [
+    "[french:{before}]",
+    "[unfamiliar:{stranger.trim_suffix(stray)}]",
+    "[german:{stray}{after}]",
+  ]
+  expect marked(sample_classifier(), "{before}{stranger}{after}")
+    == expected.filter(part => not part.ends_with(":]")).join("")
+}
+
 test "pieces that each just fit get no label if together they don't" {
   var profiles = sample_profiles()
   profiles.retain((label, _) => label == "french")
