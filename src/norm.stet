@@ -103,6 +103,10 @@ pub fn Norm.explanations(self, symbols: [Symbol], costs: [Cost]) -> [List<Cost>;
   require costs.size == symbols.size
 
   claim every column in result { column.size == symbols.size }
+  claim every at, symbol in symbols {
+    result[0][at] - result[1][at] == @misplacement_excess(symbol, costs[at])
+      and result[0][at] - result[2][at] == @rarity_excess(symbol)
+  }
 
   var familiar = List<Cost>(), misplaced = List<Cost>(), rare = List<Cost>()
   for at, symbol in symbols {

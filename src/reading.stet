@@ -5,7 +5,7 @@ import ./model { Model }
 import ./norm { Norm }
 import ./profile { Order }
 import ./ranking { Standing, rank }
-import ./route { Leg, cheapest_route }
+import ./route { Leg, cheapest_route, is_cheapest }
 import ./sequence { Sequence }
 import ./settings { Settings }
 import ./smoothing { Cost }
@@ -109,19 +109,25 @@ pub fn Reading.telling(self, start: Size, end: Size, verdict: Verdict) -> List<F
 pub fn Reading.piece_ends(self) -> List<Size> {
   claim rise_to(result, @input.symbols.size)
 
+  // The ends are those of the pieces of each leg of a cheapest route among the profiles.
+  claim if not @entries.is_empty() and not @input.symbols.is_empty() {
+    any legs: List<Leg> {
+      is_cheapest(legs, @columns, @penalties()) and every at in 0..=@input.symbols.size {
+        result.has(at) == legs.any(leg => @piece_ends_in(leg, @penalties()).has(at))
+      }
+    }
+  }
+
   if @entries.is_empty() or @input.symbols.is_empty() { return [@input.symbols.size] }
 
-  penalty = @settings.switch_penalty
-  penalties = List<Size>.filled_by(@input.symbols.size, at => if @input.is_clean_cut(at) {
-    penalty
-  } else {
-    2 * penalty
-  })
-
+  penalties = @penalties()
   legs = cheapest_route(@columns, penalties)
   var ends = List<Size>()
   for done, leg in legs {
     invariant if done == 0 { ends.is_empty() } else { rise_to(ends, legs[done - 1].end) }
+    invariant every at in 0..=@input.symbols.size {
+      ends.has(at) == legs[..done].any(each => @piece_ends_in(each, penalties).has(at))
+    }
 
     ends.append(@piece_ends_in(leg, penalties))
   }
@@ -129,15 +135,48 @@ pub fn Reading.piece_ends(self) -> List<Size> {
   ends
 }
 
+// What a switch is charged just before each symbol.
+fn Reading.penalties(self) -> List<Size> {
+  claim result.size == @input.symbols.size
+  claim every at, charge in result { charge == @penalty_at(at) }
+
+  penalty = @settings.switch_penalty
+  List<Size>.filled_by(@input.symbols.size, at => if @input.is_clean_cut(at) {
+    penalty
+  } else {
+    2 * penalty
+  })
+}
+
 fn Reading.piece_ends_in(self, leg: Leg, penalties: [Size]) -> List<Size> {
   require leg.start < leg.end
 
   claim rise_to(result, leg.end) and result.all(end => end >= leg.start)
 
+  // The ends are those of a cheapest route among the explanations that the leg's profile has for
+  // its symbols, with the penalties for those same places.
+  claim any pieces: List<Leg> {
+    is_cheapest(
+      pieces,
+      @entries[leg.choice].norm.explanations(
+        @input.symbols[leg.start..leg.end],
+        @columns[leg.choice][leg.start..leg.end],
+      ),
+      penalties[leg.start..leg.end],
+    )
+      and result.size == pieces.size
+      and every index, piece in pieces { result[index] == leg.start + piece.end }
+  }
+
   Leg { start, end, choice } = leg
   explanations =
     @entries[choice].norm.explanations(@input.symbols[start..end], @columns[choice][start..end])
   cheapest_route(explanations, penalties[start..end]).map(piece => start + piece.end)
+}
+
+// A switch is charged twice in the middle of a word, and once anywhere else.
+spec fn Reading.penalty_at(self, at: Int) -> Int {
+  @settings.switch_penalty * if @input.is_mid_word(at) { 2 } else { 1 }
 }
 
 // The symbols in start..end get a label exactly if there are enough of them and they fit their best

@@ -17,12 +17,7 @@ data Ending { start: Size, choice: Size, price: Int }
 pub fn cheapest_route(columns: [List<Cost>], penalties: [Size]) -> List<Leg> {
   require not columns.is_empty() and columns.all(column => column.size == penalties.size)
 
-  claim is_route(result, columns.size, 0, penalties.size)
-  claim every other: List<Leg> {
-    if is_route(other, columns.size, 0, penalties.size) {
-      price(result, columns, penalties) <= price(other, columns, penalties)
-    }
-  }
+  claim is_cheapest(result, columns, penalties)
 
   endings = best_endings(columns, penalties)
   legs = trace_back(endings, columns, penalties)
@@ -106,6 +101,15 @@ fn trace_back(endings: [Ending], columns: [List<Cost>], penalties: [Size]) -> Li
 
   legs.reverse()
   legs
+}
+
+// The legs are a route through all the symbols, and no other has a lower price.
+pub spec fn is_cheapest(legs: [Leg], columns: [List<Cost>], penalties: [Size]) -> Bool {
+  is_route(legs, columns.size, 0, penalties.size) and every other: List<Leg> {
+    if is_route(other, columns.size, 0, penalties.size) {
+      price(legs, columns, penalties) <= price(other, columns, penalties)
+    }
+  }
 }
 
 // The legs lead from start to end, one after another, and none is empty.

@@ -26,14 +26,14 @@ pub type Sequence {
 
 // Reads text with no regard to case or to which digit is which. Positions are byte offsets.
 pub fn Sequence.of_text(text: Str) -> Sequence {
-  claim result.source_size() == text.size
+  claim result.source_size() == text.size and result.is_text
 
   read_text(text, is_folded: true)
 }
 
 // Like of_text, but tells capitals from small letters, and one digit from another.
 pub fn Sequence.of_exact_text(text: Str) -> Sequence {
-  claim result.source_size() == text.size
+  claim result.source_size() == text.size and result.is_text
 
   read_text(text, is_folded: false)
 }
@@ -41,6 +41,7 @@ pub fn Sequence.of_exact_text(text: Str) -> Sequence {
 // Takes anything that you can number, such as words, notes or events. Positions are indexes.
 pub fn Sequence.of_symbols(take symbols: List<Symbol>) -> Sequence {
   claim result.symbols == old symbols and result.source_size() == old symbols.size
+  claim not result.is_text
 
   offsets = List<Size>.filled_by(symbols.size + 1, at => at)
   Sequence { symbols, offsets, is_text: false }
@@ -48,7 +49,7 @@ pub fn Sequence.of_symbols(take symbols: List<Symbol>) -> Sequence {
 
 // Takes each byte as a symbol. Positions are indexes.
 pub fn Sequence.of_bytes(bytes: [u8]) -> Sequence {
-  claim result.source_size() == bytes.size
+  claim result.source_size() == bytes.size and not result.is_text
 
   Sequence.of_symbols(bytes.map(byte => Symbol(byte)))
 }
@@ -74,13 +75,20 @@ pub fn Sequence.length(self, start: Int, end: Int) -> Size {
 pub fn Sequence.is_clean_cut(self, at: Int) -> Bool {
   require 0 <= at < @symbols.size
 
+  claim result != @is_mid_word(at)
+
   not @is_text or at == 0 or @symbols[at - 1] == space
+}
+
+// Only text has words. This is for claims, so that they don't rest on is_clean_cut.
+pub spec fn Sequence.is_mid_word(self, at: Int) -> Bool {
+  @is_text and 0 < at < @symbols.size and @symbols[at - 1] != space
 }
 
 // A space goes at each end, so that a field's first word looks like a word in a sentence does.
 // Those two spaces may have no width in the source. Blank text is a single space.
 fn read_text(text: Str, is_folded: Bool) -> Sequence {
-  claim result.source_size() == text.size
+  claim result.source_size() == text.size and result.is_text
 
   var symbols: List<Symbol> = [space], offsets: List<Size> = [0], at = 0
   for grapheme in unicode.graphemes(text) {

@@ -146,6 +146,28 @@ test is_cut {
   "", 85_000   => false
 }
 
+test "bytes and tokens have no words, so a switch among them is charged once" {
+  kind = each(0, 1)
+  sequences = ["a".repeat(99), "b".repeat(99), "aaaaaaaabbbbbbbb"].map(text => if kind == 0 {
+    Sequence.of_bytes(text)
+  } else {
+    Sequence.of_symbols(text.bytes.map(byte => u32(byte)))
+  })
+
+  profiles = profilefit.train([("a", sequences[0]), ("b", sequences[1])], order: 1)
+  (switch_penalty, count) = each((160_000, 2), (180_000, 1))
+  classifier = Classifier.new(profiles, Settings { switch_penalty, tolerance: 16.0 })
+  expect classifier.divide(sequences[2]).size == count
+}
+
+test "unfamiliar material is cut out at spaces, wherever its profile's part of the input starts" {
+  before = "{german}{"ja ".repeat(each(0..4))}{german.repeat(3)}"
+  stranger = "Кошка спит под столом. "
+  after = german.repeat(3)
+  expect marked(sample_classifier(), "{french}{before}{stranger}{after}")
+    == "[french:{french}][german:{before}][unfamiliar:{stranger}][german:{after}]"
+}
+
 test "each stretch has the fragments that tell of its own label" {
   text = "{french}{german}"
   stretches = sample_classifier().divide(Sequence.of_text(text))
