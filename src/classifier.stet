@@ -8,7 +8,9 @@ import ./reading { Entry, Reading, Verdict }
 import ./sequence { Sequence }
 import ./settings { Settings }
 import ./smoothing { Smoothing }
-import ./stretches { Stretch, are_apart, covers, is_judged, stretches_of }
+import ./stretches {
+  Stretch, are_apart, covers, has_paid_end, is_cut_from, is_judged, stretches_of,
+}
 
 // A profile's place in a ranking. The cost is how surprising the input is to it, in thousandths of
 // a bit, so a profile that costs 1,000 less than another finds the input twice as likely.
@@ -102,6 +104,10 @@ pub fn Classifier.divide(self, input: Sequence) -> List<Stretch> {
 
   claim covers(result, input.source_size()) and are_apart(result)
   claim every stretch in result { is_judged(stretch, reading) }
+  claim every stretch in result {
+    has_paid_end(stretch, reading) and is_cut_from(stretch, reading, reading.piece_ends())
+  }
+
   claim every stretch in result {
     are_telling(stretch.telling, stretch.start, stretch.end)
       and stretch.telling.size <= @settings.max_fragments

@@ -18,6 +18,9 @@ pub fn cheapest_route(columns: [List<Cost>], penalties: [Size]) -> List<Leg> {
   require not columns.is_empty() and columns.all(column => column.size == penalties.size)
 
   claim is_cheapest(result, columns, penalties)
+  claim every at in 1..result.size {
+    is_worth_switching(result[at - 1], result[at], columns, penalties)
+  }
 
   endings = best_endings(columns, penalties)
   legs = trace_back(endings, columns, penalties)
@@ -27,6 +30,12 @@ pub fn cheapest_route(columns: [List<Cost>], penalties: [Size]) -> List<Leg> {
     }
   } by {
     no_route_is_cheaper(other, penalties.size, endings, columns, penalties)
+  }
+
+  prove every at in 1..legs.size {
+    is_worth_switching(legs[at - 1], legs[at], columns, penalties)
+  } by {
+    each_switch_pays(legs, at, columns, penalties)
   }
 
   legs
@@ -110,6 +119,42 @@ pub spec fn is_cheapest(legs: [Leg], columns: [List<Cost>], penalties: [Size]) -
       price(legs, columns, penalties) <= price(other, columns, penalties)
     }
   }
+}
+
+// Each of two legs in a row would cost at least the penalty more under the other's choice.
+pub spec fn is_worth_switching(
+  left: Leg,
+  right: Leg,
+  columns: [List<Cost>],
+  penalties: [Size],
+) -> Bool {
+  left.choice < columns.size
+    and right.choice < columns.size
+    and left.end == right.start
+    and right.start < penalties.size
+    and pays(
+      columns[left.choice],
+      columns[right.choice],
+      left.start,
+      right.start,
+      right.end,
+      penalties[right.start],
+    )
+}
+
+// `before` is cheaper than `after` in start..at, and `after` is the cheaper in at..end, each by at
+// least the penalty.
+pub spec fn pays(
+  before: [Cost],
+  after: [Cost],
+  start: Int,
+  at: Int,
+  end: Int,
+  penalty: Int,
+) -> Bool {
+  0 <= start < at < end <= min(before.size, after.size)
+    and after[start..at].sum() - before[start..at].sum() >= penalty
+    and before[at..end].sum() - after[at..end].sum() >= penalty
 }
 
 // The legs lead from start to end, one after another, and none is empty.

@@ -1,7 +1,7 @@
 // Judges the pieces of an input, and joins them into stretches.
 
 import ./evidence { Fragment, are_telling }
-import ./reading { Reading, Verdict }
+import ./reading { Reading, Verdict, rise_to }
 
 // The part of the source in start..end.
 pub data Stretch { start: Size, end: Size, verdict: Verdict, telling: List<Fragment> }
@@ -13,11 +13,15 @@ pub fn stretches_of(reading: Reading) -> List<Stretch> {
   claim covers(result, reading.input.source_size()) and are_apart(result)
   claim every stretch in result { is_judged(stretch, reading) }
   claim every stretch in result {
+    has_paid_end(stretch, reading) and is_cut_from(stretch, reading, reading.piece_ends())
+  }
+
+  claim every stretch in result {
     are_telling(stretch.telling, stretch.start, stretch.end)
       and stretch.telling.size <= reading.settings.max_fragments
   }
 
-  runs_of(reading).map(run => Stretch {
+  runs_of(reading, reading.piece_ends()).map(run => Stretch {
     start: reading.input.offset(run.start),
     end: reading.input.offset(run.end),
     verdict: run.verdict,
@@ -27,11 +31,15 @@ pub fn stretches_of(reading: Reading) -> List<Stretch> {
 
 // The test of fit gives each piece its own slack, so pieces that each pass it may not pass
 // together. Such a run loses its label.
-fn runs_of(reading: Reading) -> List<Run> {
-  claim runs_reach(result, reading, reading.input.source_size())
-  claim every run in result { has_earned_label(run, reading) }
+fn runs_of(reading: Reading, ends: [Size]) -> List<Run> {
+  proved require rise_to(ends, reading.input.symbols.size)
 
-  joined = joined_pieces(reading)
+  claim runs_reach(result, reading, reading.input.source_size())
+  claim every run in result {
+    has_earned_label(run, reading) and is_of_pieces(run, reading, ends)
+  }
+
+  joined = joined_pieces(reading, ends)
   var runs = List<Run>()
   for done, run in joined {
     invariant if runs.last() is some(last) {
@@ -46,7 +54,10 @@ fn runs_of(reading: Reading) -> List<Run> {
       if done == 0 { 0 } else { reading.input.offset(joined[done - 1].end) },
     )
 
-    invariant every earlier in runs { has_earned_label(earlier, reading) }
+    invariant every earlier in runs {
+      has_earned_label(earlier, reading) and is_of_pieces(earlier, reading, ends)
+    }
+
     invariant if runs.last() is some(last) and last.verdict is :known(_) {
       last.verdict == joined[done - 1].verdict
     }
@@ -60,16 +71,17 @@ fn runs_of(reading: Reading) -> List<Run> {
   runs
 }
 
-fn joined_pieces(reading: Reading) -> List<Run> {
+fn joined_pieces(reading: Reading, ends: [Size]) -> List<Run> {
+  proved require rise_to(ends, reading.input.symbols.size)
+
   claim runs_reach(result, reading, reading.input.source_size())
-  claim every run in result { run.is_joined or has_earned_label(run, reading) }
+  claim every run in result { is_of_pieces(run, reading, ends) }
 
   input = reading.input
-  ends = reading.piece_ends()
   var runs = List<Run>(), start: Size = 0
   for done, end in ends {
     invariant start <= input.symbols.size and runs_reach(runs, reading, input.offset(start))
-    invariant every run in runs { run.is_joined or has_earned_label(run, reading) }
+    invariant every run in runs { is_of_pieces(run, reading, ends) }
     invariant if runs.last() is some(last) { last.end == start } else { start == 0 }
     invariant if done == 0 {
       start == 0
@@ -89,6 +101,12 @@ fn joined_pieces(reading: Reading) -> List<Run> {
 
 // Joins the run to the last one if they have the same label, or are both unknown.
 fn add_run(edit runs: List<Run>, take run: Run, reading: Reading) {
+  proved require is_measured(run, reading)
+    and runs_reach(runs, reading, reading.input.offset(run.start))
+  proved require if runs.last() is some(last) { last.end == run.start } else { run.start == 0 }
+
+  claim runs_reach(runs, reading, reading.input.offset(old run.end))
+
   if edit runs.last() is some(last) and last.verdict.label() == run.verdict.label() {
     last.end = run.end
     last.is_joined = true
@@ -100,17 +118,12 @@ fn add_run(edit runs: List<Run>, take run: Run, reading: Reading) {
   }
 }
 
-// The runs follow one another up to an offset in the source. Each has some width, differs from the
-// last in its label, and is called too short exactly if it is.
+// The runs follow one another up to an offset in the source, and each differs from the last in its
+// label.
 spec fn runs_reach(runs: [Run], reading: Reading, offset: Int) -> Bool {
   if runs.is_empty() { return offset == 0 }
   input = reading.input
-  (every run in runs {
-    run.start < run.end <= input.symbols.size
-      and input.offset(run.start) < input.offset(run.end)
-      and (run.verdict is :too_short)
-        == (input.length(run.start, run.end) < reading.settings.min_length)
-  })
+  (every run in runs { is_measured(run, reading) })
     and runs[0].start == 0
     and input.offset(runs[runs.size - 1].end) == offset
     and every at in 1..runs.size {
@@ -119,8 +132,28 @@ spec fn runs_reach(runs: [Run], reading: Reading, offset: Int) -> Bool {
     }
 }
 
+// The run has some width, and is called too short exactly if it is.
+spec fn is_measured(run: Run, reading: Reading) -> Bool {
+  input = reading.input
+  run.start < run.end <= input.symbols.size
+    and input.offset(run.start) < input.offset(run.end)
+    and (run.verdict is :too_short)
+      == (input.length(run.start, run.end) < reading.settings.min_length)
+}
+
 spec fn has_earned_label(run: Run, reading: Reading) -> Bool {
   run.verdict is not :known(_) or reading.deserves(run.start, run.end, run.verdict)
+}
+
+// The run ends where a piece does. Unless another ends inside it, it has the verdict that it
+// deserves.
+spec fn is_of_pieces(run: Run, reading: Reading, ends: [Size]) -> Bool {
+  ends.has(run.end)
+    and if run.is_joined {
+      ends.any(end => run.start < end < run.end)
+    } else {
+      reading.deserves(run.start, run.end, run.verdict)
+    }
 }
 
 // The stretches lead from 0 to size with no gap and no overlap, and none is empty.
@@ -150,6 +183,28 @@ pub spec fn is_judged(stretch: Stretch, reading: Reading) -> Bool {
         and (stretch.verdict is :too_short)
           == (input.length(start, end) < reading.settings.min_length)
         and (stretch.verdict is not :known(_) or reading.deserves(start, end, stretch.verdict))
+    }
+  }
+}
+
+// The stretch ends with the input, or at a cut that saves its penalty.
+pub spec fn has_paid_end(stretch: Stretch, reading: Reading) -> Bool {
+  input = reading.input
+  any end in 0..=input.symbols.size {
+    input.offset(end) == stretch.end and (end == input.symbols.size or reading.is_paid_for(end))
+  }
+}
+
+// The stretch ends where a piece does. If it's only one piece, it isn't refused a label that it
+// deserves.
+pub spec fn is_cut_from(stretch: Stretch, reading: Reading, ends: [Size]) -> Bool {
+  input = reading.input
+  any end in 0..=input.symbols.size {
+    any start in 0..end {
+      input.offset(start) == stretch.start
+        and input.offset(end) == stretch.end
+        and ends.has(end)
+        and (ends.any(cut => start < cut < end) or reading.deserves(start, end, stretch.verdict))
     }
   }
 }

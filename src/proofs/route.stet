@@ -85,3 +85,35 @@ proof fn no_route_is_cheaper(
     no_route_is_cheaper(earlier, last.start, endings, columns, penalties)
   }
 }
+
+// If a switch didn't pay, its two legs would be cheaper as one.
+proof fn each_switch_pays(legs: [Leg], at: Int, columns: [List<Cost>], penalties: [Size]) {
+  require is_cheapest(legs, columns, penalties) and 1 <= at < legs.size
+  require every column in columns { column.size == penalties.size }
+
+  claim is_worth_switching(legs[at - 1], legs[at], columns, penalties)
+
+  joining_saves_nothing(legs, at, legs[at - 1].choice, columns, penalties)
+  joining_saves_nothing(legs, at, legs[at].choice, columns, penalties)
+}
+
+proof fn joining_saves_nothing(
+  legs: [Leg],
+  at: Int,
+  choice: Size,
+  columns: [List<Cost>],
+  penalties: [Size],
+) {
+  require is_cheapest(legs, columns, penalties) and 1 <= at < legs.size and choice < columns.size
+
+  spec left = legs[at - 1]
+  spec right = legs[at]
+
+  claim leg_price(left.start, right.end, choice, columns, penalties)
+    >= leg_price(left.start, left.end, left.choice, columns, penalties)
+      + leg_price(right.start, right.end, right.choice, columns, penalties)
+
+  joined = legs.with_item_at(at - 1, Leg { start: left.start, end: right.end, choice }).without(at)
+  prove is_route(joined, columns.size, 0, penalties.size)
+  prove price(legs, columns, penalties) <= price(joined, columns, penalties)
+}
