@@ -88,6 +88,8 @@ pub fn Classifier.identify(self, input: Sequence) -> Identification {
 
   claim are_telling(result.telling, 0, input.source_size())
   claim result.telling.size <= @settings.max_fragments
+  claim Reading.new(@entries, @settings, input)
+    .speak_for(result.telling, 0, input.symbols.size, result.verdict)
 
   reading = Reading.new(@entries, @settings, input)
   end = input.symbols.size

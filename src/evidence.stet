@@ -27,12 +27,38 @@ pub fn most_telling(
 
   claim result.size <= limit
   claim are_telling(result, input.offset(start), input.offset(end))
+  claim any weights: List<Int> {
+    weights.size == end - start
+      and (every at in start..end {
+        weigh(at, weight_at) returns _ and weights[at - start] == weigh(at, weight_at)
+      })
+      and are_heaviest(result, input, start, order, limit, weights)
+  }
 
   var fragments = Map<List<Symbol>, Fragment>()
+  spec var weights = List<Int>()
   for last in start..end {
+    invariant weights.size == last - start and every at in start..last {
+      weigh(at, weight_at) returns _ and weights[at - start] == weigh(at, weight_at)
+    }
+
     invariant every _, fragment in fragments {
       input.offset(start) <= fragment.start < fragment.end <= input.offset(end)
     }
+
+    invariant every key: List<Symbol> {
+      (fragments.get(key)?.weight else 0) == weight_of(key, input, start, order, weights)
+    }
+
+    invariant every key, fragment in fragments {
+      any at in start..last {
+        key == run_to(at, input, start, order) and is_at(fragment, at, input, start, order)
+      }
+    }
+
+    weight = weigh(last, weight_at)
+    proof weight_grows(input, start, order, weights, weight)
+    spec weights = weights + [weight]
 
     first = max(start, last + 1 - order)
     unseen = Fragment {
@@ -47,12 +73,45 @@ pub fn most_telling(
 
     edit fragment = fragments.get_or_insert(input.symbols[first..last + 1], unseen)
     fragment.count += 1
-    fragment.weight += weight_at(last)
+    fragment.weight += weight
   }
 
-  var telling = fragments.values().filter(fragment => fragment.weight > 0)
+  telling = heaviest(fragments.values(), limit)
+  prove every _, fragment in fragments {
+    fragment.weight <= 0 or is_kept_or_outweighed(fragment, telling, limit)
+  }
+
+  prove every fragment in telling {
+    any _, each in fragments { each == fragment }
+  }
+
+  prove are_heaviest(telling, input, start, order, limit, weights)
+
+  telling
+}
+
+// A claim can say that a call of a named function returns, but can't say that of a closure.
+fn weigh(at: Int, weight_at: pure fn(Int) -> Int) -> Int { weight_at(at) }
+
+fn heaviest(fragments: [Fragment], limit: Size) -> List<Fragment> {
+  claim result.size <= limit
+  claim every fragment in result { fragments.has(fragment) and fragment.weight > 0 }
+  claim every late in 0..result.size {
+    every early in 0..late { result[early].weight >= result[late].weight }
+  }
+
+  claim every fragment in fragments {
+    fragment.weight <= 0 or is_kept_or_outweighed(fragment, result, limit)
+  }
+
+  var telling = fragments.filter(fragment => fragment.weight > 0)
   telling.sort_with((a, b) => a.weight > b.weight)
   copy telling.first_items(limit)
+}
+
+spec fn is_kept_or_outweighed(fragment: Fragment, kept: [Fragment], limit: Int) -> Bool {
+  kept.has(fragment)
+    or (kept.size == limit and every other in kept { other.weight >= fragment.weight })
 }
 
 // Each fragment is a part of start..end that isn't empty and has weight, and the heaviest is first.
@@ -63,4 +122,75 @@ pub spec fn are_telling(fragments: [Fragment], start: Int, end: Int) -> Bool {
     and every late in 0..fragments.size {
       every early in 0..late { fragments[early].weight >= fragments[late].weight }
     }
+}
+
+// `weights` has one for each symbol from start on. Each fragment has the weight of all the places
+// where its symbols occur, and a run that has weight is only left out if the list is full of others
+// that are at least as heavy.
+pub spec fn are_heaviest(
+  fragments: [Fragment],
+  input: Sequence,
+  start: Int,
+  order: Int,
+  limit: Int,
+  weights: [Int],
+) -> Bool {
+  opaque
+  end = start + weights.size
+  (every fragment in fragments {
+    any last in start..end {
+      is_at(fragment, last, input, start, order)
+        and fragment.weight
+          == weight_of(run_to(last, input, start, order), input, start, order, weights)
+    }
+  })
+    and every last in start..end {
+      run = run_to(last, input, start, order)
+      weight = weight_of(run, input, start, order, weights)
+      weight <= 0
+        or (fragments.size == limit and every fragment in fragments { fragment.weight >= weight })
+        or any fragment in fragments {
+          any at in start..end {
+            run_to(at, input, start, order) == run and is_at(fragment, at, input, start, order)
+          }
+        }
+    }
+}
+
+// Adds up the weights of the symbols at which this run ends.
+spec fn weight_of(run: [Symbol], input: Sequence, start: Int, order: Int, weights: [Int]) -> Int {
+  if run.is_empty() { return 0 }
+  range_list(0, weights.size)
+    .sum(at => if run_to(start + at, input, start, order) == run { weights[at] } else { 0 })
+}
+
+// The symbols that lead up to this one. It's empty if they have no width in the source.
+spec fn run_to(last: Int, input: Sequence, start: Int, order: Int) -> [Symbol] {
+  first = max(start, last + 1 - order)
+  if 0 <= first <= last < input.symbols.size and input.offset(first) < input.offset(last + 1) {
+    input.symbols[first..last + 1]
+  } else {
+    []
+  }
+}
+
+// The fragment is the part of the source that leads up to this symbol.
+spec fn is_at(fragment: Fragment, last: Int, input: Sequence, start: Int, order: Int) -> Bool {
+  first = max(start, last + 1 - order)
+  0 <= first <= last < input.symbols.size
+    and fragment.start == input.offset(first)
+    and fragment.end == input.offset(last + 1)
+}
+
+// One more symbol only adds to the weight of the run that ends with it.
+proof fn weight_grows(input: Sequence, start: Int, order: Int, weights: [Int], next: Int) {
+  claim every run: List<Symbol> {
+    weight_of(run, input, start, order, weights + [next])
+      == weight_of(run, input, start, order, weights)
+        + if not run.is_empty() and run_to(start + weights.size, input, start, order) == run {
+          next
+        } else {
+          0
+        }
+  }
 }

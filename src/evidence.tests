@@ -24,3 +24,40 @@ test "a text's own spaces are shown and counted without those" {
   expect most_telling(Sequence.of_text("a b c"), 0, 7, 1, 1, _ => 1)
     == [Fragment { start: 1, end: 2, count: 2, weight: 2 }]
 }
+
+// With so few letters and weights, fragments often repeat and tie.
+type Letter = u8 where it < 3
+type Weight = Int where -2 <= it <= 3
+
+test "the fragments are those of a plain search" (steps: List<(Letter, Weight)>) {
+  (order, limit, start) = (each(1, 3), each(2, 99), min(each(0, 2), steps.size))
+  letters = steps.map(step => u8(step.0))
+  runs =
+    List.filled_by(steps.size - start, at => copy letters[start..start + at + 1].last_items(order))
+
+  var expected = List<Fragment>()
+  for at, run in runs {
+    if runs[..at].has(run) { continue }
+    var weight = 0
+    for other, each_run in runs {
+      if each_run == run { weight += steps[start + other].1 }
+    }
+
+    end = start + at + 1
+    count = runs.count(other => other == run)
+    if weight > 0 {
+      expected.push(Fragment { start: end - run.size, end, count, weight })
+    }
+  }
+
+  expected.sort_by(fragment => (-fragment.weight, fragment.end))
+  expected.truncate(limit)
+  expect most_telling(
+    Sequence.of_bytes(letters),
+    start,
+    steps.size,
+    order,
+    limit,
+    at => steps[at].1,
+  ) == expected
+}

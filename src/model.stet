@@ -61,7 +61,17 @@ pub fn Model.costs(self, symbols: [Symbol]) -> List<Cost> {
 }
 
 // The cost of a symbol with nothing before it.
-pub fn Model.lone_cost(self, symbol: Symbol) -> Cost { @read(no_context, symbol).cost }
+pub fn Model.lone_cost(self, symbol: Symbol) -> Cost {
+  claim result == @cost_with_no_context(symbol)
+
+  @read(no_context, symbol).cost
+}
+
+// This is for claims, which can't add up the results of a loop that might not end.
+pub spec fn Model.cost_with_no_context(self, symbol: Symbol) -> Int {
+  move = @moves.get((no_context, symbol)) else return @fallbacks.get(no_context)?.cost else 0
+  move.cost
+}
 
 fn Model.read(self, from: Size, symbol: Symbol) -> Move {
   var state = from, cost: Cost = 0

@@ -92,6 +92,8 @@ pub fn Norm.fits(self, symbols: [Symbol], costs: [Cost]) -> Bool {
 
 // How far a symbol is over its allowance, on the measure where it does worse.
 pub fn Norm.excess(self, symbol: Symbol, cost: Cost) -> Int {
+  claim result == max(@misplacement_excess(symbol, cost), @rarity_excess(symbol))
+
   oddness = @oddness(symbol, cost)
   max(oddness.misplacement - @misplacement.allowance, oddness.rarity - @rarity.allowance)
 }

@@ -2,7 +2,7 @@
 
 part proofs/reading
 
-import ./evidence { Fragment, are_telling, most_telling }
+import ./evidence { Fragment, are_heaviest, are_telling, most_telling }
 import ./model { Model }
 import ./norm { Norm }
 import ./profile { Order }
@@ -82,25 +82,29 @@ pub fn Reading.telling(self, start: Size, end: Size, verdict: Verdict) -> List<F
 
   claim result.size <= @settings.max_fragments
   claim are_telling(result, @input.offset(start), @input.offset(end))
+  claim @speak_for(result, start, end, verdict)
 
   standings = @standings(start, end)
   if verdict is :too_short or standings.is_empty() { return [] }
 
-  entry = @entries[standings[0].index]
-  costs = @columns[standings[0].index]
-  most_telling(@input, start, end, entry.order, @settings.max_fragments, at => {
+  best = standings[0].index
+  rival = (standings.get(1) else standings[0]).index
+  entry = @entries[best]
+  costs = @columns[best]
+  prove @is_best(best, start, end)
+  prove @entries.size == 1 or @is_runner_up(rival, best, start, end)
+
+  telling = most_telling(@input, start, end, entry.order, @settings.max_fragments, at => {
     symbol = @input.symbols[at]
     if verdict is :unfamiliar { return entry.norm.excess(symbol, costs[at]) }
 
     // With no runner-up, a profile is compared with itself without its contexts.
-    rival_cost = if standings.get(1) is some(rival) {
-      @columns[rival.index][at]
-    } else {
-      entry.model.lone_cost(symbol)
-    }
-
+    rival_cost = if rival == best { entry.model.lone_cost(symbol) } else { @columns[rival][at] }
     Int(rival_cost) - costs[at]
   })
+
+  prove @are_best_support(telling, start, end, verdict, best, rival)
+  telling
 }
 
 // Cuts the input where the best profile changes, and then where that profile starts or stops
@@ -281,6 +285,80 @@ spec fn Reading.is_best(self, best: Int, start: Int, end: Int) -> Bool {
       gap = @columns[other][start..end].sum() - @columns[best][start..end].sum()
       if other < best { gap > 0 } else { gap >= 0 }
     }
+}
+
+// The fragments are the heaviest in start..end, as weighed by the profiles that do best there.
+pub spec fn Reading.speak_for(
+  self,
+  fragments: [Fragment],
+  start: Int,
+  end: Int,
+  verdict: Verdict,
+) -> Bool {
+  opaque
+  if verdict is :too_short or @entries.is_empty() { return fragments.is_empty() }
+
+  any best in 0..@entries.size {
+    any rival in 0..@entries.size {
+      @is_best(best, start, end)
+        and (@entries.size == 1 or @is_runner_up(rival, best, start, end))
+        and @are_best_support(fragments, start, end, verdict, best, rival)
+    }
+  }
+}
+
+spec fn Reading.are_best_support(
+  self,
+  fragments: [Fragment],
+  start: Int,
+  end: Int,
+  verdict: Verdict,
+  best: Int,
+  rival: Int,
+) -> Bool {
+  opaque
+  0 <= best < @entries.size and any weights: List<Int> {
+    weights.size == end - start
+      and (every at in start..end { weights[at - start] == @support(verdict, best, rival, at) })
+      and are_heaviest(
+        fragments,
+        @input,
+        start,
+        @entries[best].order,
+        @settings.max_fragments,
+        weights,
+      )
+  }
+}
+
+// Of the entries other than the best, none finds the symbols in start..end cheaper than this one.
+spec fn Reading.is_runner_up(self, rival: Int, best: Int, start: Int, end: Int) -> Bool {
+  0 <= rival < @entries.size
+    and rival != best
+    and 0 <= start <= end <= @input.symbols.size
+    and every other in 0..@entries.size {
+      other == best or @columns[rival][start..end].sum() <= @columns[other][start..end].sum()
+    }
+}
+
+// How much one symbol speaks for a verdict: by being odd on either measure, or by favoring the best
+// profile over its rival. A profile that has no rival but itself is compared with itself without
+// its contexts.
+spec fn Reading.support(self, verdict: Verdict, best: Int, rival: Int, at: Int) -> Int {
+  if not (0 <= best < @entries.size
+      and 0 <= rival < @entries.size
+      and 0 <= at < @input.symbols.size) {
+    return 0
+  }
+
+  (entry, symbol, cost) = (@entries[best], @input.symbols[at], @columns[best][at])
+  if verdict is :unfamiliar {
+    max(entry.norm.misplacement_excess(symbol, cost), entry.norm.rarity_excess(symbol))
+  } else if rival == best {
+    entry.model.cost_with_no_context(symbol) - cost
+  } else {
+    @columns[rival][at] - cost
+  }
 }
 
 pub spec fn rise_to(ends: [Size], last: Int) -> Bool {

@@ -174,6 +174,7 @@ pub spec fn are_apart(stretches: [Stretch]) -> Bool {
 
 // The stretch is made of whole symbols, and is called too short exactly if they're too few. If it
 // has a label, that's the label of the profile that finds them cheapest, and they fit that profile.
+// Its fragments are those that speak most for its verdict.
 pub spec fn is_judged(stretch: Stretch, reading: Reading) -> Bool {
   input = reading.input
   any end in 0..=input.symbols.size {
@@ -183,6 +184,7 @@ pub spec fn is_judged(stretch: Stretch, reading: Reading) -> Bool {
         and (stretch.verdict is :too_short)
           == (input.length(start, end) < reading.settings.min_length)
         and (stretch.verdict is not :known(_) or reading.deserves(start, end, stretch.verdict))
+        and reading.speak_for(stretch.telling, start, end, stretch.verdict)
     }
   }
 }

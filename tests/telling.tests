@@ -41,3 +41,25 @@ test "there are none if nothing was decided, or none were asked for" {
   expect telling(Classifier.new(sample_profiles(), Settings { max_fragments: 0 }), "merci beaucoup")
     == []
 }
+
+test "a stretch's fragments set it apart from its own runner-up, whatever else the input has" {
+  classifier = classifier_of([
+    ("british", "the colour of the harbour, the flavour of the month"),
+    ("american", "the color of the harbor, the flavor of the month"),
+    ("numbers", "12 345 6789"),
+  ])
+
+  text = "{"12 345 6789 ".repeat(each(1, 30))}the colour of the month"
+  stretches = classifier.divide(Sequence.of_text(text))
+  expect stretches.map(stretch => stretch.verdict) == [:known("numbers"), :known("british")]
+  expect stretches[1].telling.map(fragment => "{text[fragment.start..fragment.end]}").first_items(3)
+    == ["olou", "lour", "our "]
+}
+
+test "familiar letters in a strange order are shown as unfamiliar input's fragments" {
+  classifier = classifier_of([("cycle", "abcd".repeat(50))])
+  text = "abcdabcdabcdcbadcbadcbadcbadcba"
+  found = classifier.identify(Sequence.of_text(text))
+  expect found.verdict == :unfamiliar
+  expect telling(classifier, text).first_items(4).sorted() == ["adcb", "badc", "cbad", "dcba"]
+}
