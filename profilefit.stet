@@ -40,6 +40,20 @@ pub fn train(
   samples: [(Text, Sequence)],
   order: Order = profile.default_order,
 ) -> Map<Text, Profile> {
+  claim every label: Text {
+    result.has(label) == samples.any(sample => sample.0 == label)
+  }
+
+  claim every label, learned in result {
+    learned.order == order and every fragment: List<Symbol> {
+      learned.count(fragment) == samples.sum(sample => if sample.0 == label {
+        profile.occurrences(fragment, sample.1.symbols, order)
+      } else {
+        0
+      })
+    }
+  }
+
   var profiles = Map<Text, Profile>()
   for (label, sample) in samples {
     profiles.get_or_insert(label, Profile.new(order)).learn(sample)

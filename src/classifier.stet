@@ -34,12 +34,27 @@ pub data Identification {
 
 // It keeps its own smoothed form of the profiles, so make a new one after they've learned more.
 pub type Classifier { entries: List<Entry>, pub readonly settings: Settings }
+  // So no label is ranked twice, and a tie, which goes to the earlier entry, goes to the first
+  // label.
+  claim every late in 0..@entries.size {
+    every early in 0..late { @entries[early].label < @entries[late].label }
+  }
 
 pub fn Classifier.new(profiles: Map<Text, Profile>, settings: Settings = Settings {}) -> Classifier
     fails EmptyProfile {
   claim fails == profiles.any((_, profile) => profile.counts.is_empty())
   claim if succeeds {
     is_permutation(result.labels(), profiles.keys()) and identical(result.settings, settings)
+  }
+
+  // Each label answers for its own profile, with the caller's tolerance.
+  claim if succeeds {
+    every entry in result.entries {
+      profiles.get(entry.label) is some(profile)
+        and entry.order == profile.order
+        and identical(entry.model, Model.new(Smoothing.new(profile)))
+        and identical(entry.norm, Norm.new(Smoothing.new(profile), settings.tolerance))
+    }
   }
 
   // They're sorted so that a tie doesn't depend on the order of the samples.
@@ -122,6 +137,10 @@ pub spec fn is_ranking(ranking: [Candidate], labels: [Text]) -> Bool {
   ranking.size == labels.size
     and (every label in labels { ranking.any(candidate => candidate.label == label) })
     and every late in 0..ranking.size {
-      every early in 0..late { ranking[early].cost <= ranking[late].cost }
+      every early in 0..late {
+        ranking[early].cost < ranking[late].cost
+          or (ranking[early].cost == ranking[late].cost
+            and ranking[early].label < ranking[late].label)
+      }
     }
 }

@@ -68,6 +68,8 @@ pub fn Sequence.offset(self, at: Int) -> Size {
 pub fn Sequence.length(self, start: Int, end: Int) -> Size {
   require 0 <= start <= end <= @symbols.size
 
+  claim result == end - start - if @is_text { @symbols[start..end].count_of(space) } else { 0 }
+
   @symbols[start..end].count(symbol => not (@is_text and symbol == space))
 }
 
