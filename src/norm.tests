@@ -37,3 +37,50 @@ test "input fits up to the limit on each measure, and no further" {
   expect norm.fits(['a', 'a'], [2000, 500]) and not norm.fits(['a', 'a'], [2000, 501])
   expect norm.fits(['a', 'y'], [0, 0]) and not norm.fits(['a', 'z'], [0, 0])
 }
+
+// Scores each symbol of the samples by itself, as (misplacement, rarity), and gives the mean cost
+// alone.
+fn plain_scores(samples: [List<Symbol>], smoothing: Smoothing) -> (List<(Int, Int)>, Int) {
+  all = samples.flat_map(sample => copy sample)
+  fragments = samples.flat_map(
+    sample => List.filled_by(sample.size, at => copy sample[..at + 1].last_items(3))
+  )
+  lone_costs = all.map(symbol => Int(cost_of(smoothing.held_out_chance([symbol]))))
+  mean = lone_costs.sum() / all.size
+  scores = List.filled_by(all.size, at => {
+    if all.count(symbol => symbol == all[at]) == 1 { return (1000, 8000) }
+    cost = Int(cost_of(smoothing.held_out_chance(fragments[at])))
+    ((cost + 1000 - lone_costs[at]).clamp(0, 8000), (lone_costs[at] - mean).clamp(0, 8000))
+  })
+
+  (scores, mean)
+}
+
+// At a tolerance of 0.5.
+fn plain_limit(values: [Int]) -> Limit {
+  mean = values.sum() / values.size
+  spread = (values.sum(value => (value - mean).pow(2)) / values.size).isqrt().clamp(500, 2000)
+  Limit { allowance: min(mean, 2000) + spread / 2, slack: 3 * spread }
+}
+
+// With this many, some letters are common, and others occur once or twice.
+type Letter = u32 where it < 8
+
+test "the limits are those of scoring each symbol of the samples" (
+  first: List<Letter>,
+  second: List<Letter>,
+) {
+  samples = [first + [0], second].map(sample => sample.map(letter => Symbol(letter)))
+  profile = Profile.of(samples.map(sample => Sequence.of_symbols(sample)), 3)
+  smoothing = Smoothing.new(profile)
+  (all_scores, mean_lone_cost) = plain_scores(samples, smoothing)
+
+  norm = Norm.new(smoothing, 0.5)
+  expect norm.mean_lone_cost == mean_lone_cost
+  expect norm.misplacement == plain_limit(all_scores.map(score => score.0))
+  expect norm.rarity == plain_limit(all_scores.map(score => score.1))
+  expect norm.lone_costs == Map.of(
+    samples.flat_map(sample => copy sample),
+    symbol => (symbol, cost_of(smoothing.chance([symbol]))),
+  )
+}
