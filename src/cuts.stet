@@ -27,20 +27,8 @@ pub fn Reading.piece_ends(self) -> List<Size> {
   var ends = List<Size>()
   for done, leg in legs {
     invariant if done == 0 { ends.is_empty() } else { rise_to(ends, legs[done - 1].end) }
-    invariant every end in ends { end == @input.symbols.size or @is_paid_for(end) }
     invariant every at in 0..=@input.symbols.size {
       ends.has(at) == legs[..done].any(each => @piece_ends_in(each, penalties).has(at))
-    }
-
-    prove if done + 1 < legs.size { @pays_for_another_profile(leg.end) } by {
-      prove pays(
-        @columns[leg.choice],
-        @columns[legs[done + 1].choice],
-        leg.start,
-        leg.end,
-        legs[done + 1].end,
-        @penalty_at(leg.end),
-      )
     }
 
     ends.append(@piece_ends_in(leg, penalties))

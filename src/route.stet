@@ -52,6 +52,7 @@ fn best_endings(columns: [List<Cost>], penalties: [Size]) -> List<Ending> {
   var runners = List.filled_by(columns.size, choice => Ending { start: 0, choice, price: 0 })
   var endings: List<Ending> = [runners[0]]
   for at, penalty in penalties {
+    // Some route has each ending's price, and no leg can improve on one.
     invariant are_reached(endings, columns, penalties) and are_unbeaten(endings, columns, penalties)
 
     // This is the heart of the proof: no route that ends in a runner's choice can beat that runner.

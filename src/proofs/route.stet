@@ -115,5 +115,7 @@ proof fn joining_saves_nothing(
 
   joined = legs.with_item_at(at - 1, Leg { start: left.start, end: right.end, choice }).without(at)
   prove is_route(joined, columns.size, 0, penalties.size)
+
+  // The joined route is one of those that the cheapest was compared with.
   prove price(legs, columns, penalties) <= price(joined, columns, penalties)
 }
