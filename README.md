@@ -85,6 +85,8 @@ English, Russian, Japanese and Hindi. The defaults were chosen on messages from 
 - A close relative of a known language needs many samples to be noticed, as Dutch does here.
 - Short fragments can't show what's missing. A bare number fits a profile of part numbers that are
   mostly digits, so if both can occur, give numbers a profile too.
+- With few samples, one short sentence beside an unfamiliar passage may not save enough to pay for a
+  switch, and is then part of the unknown stretch. A cut may also be a word or two out.
 - Time grows in step with the input and with the number of profiles. With two profiles, 20 MB took
   1.6 s to learn, 2 s to identify and 3 s to divide, and the run peaked at 1 GB. Each further
   profile holds 4 bytes for each symbol of the input.
@@ -93,20 +95,38 @@ English, Russian, Japanese and Hindi. The defaults were chosen on messages from 
 
 - The stretches cover the input from start to end, with no gap, no overlap and no empty stretch. No
   two neighbors have the same label, or are both unknown.
-- Learning adds to each fragment's count just the times that it occurs in the sample's symbols.
-  Merging two profiles of one order gives exactly the counts of training on both sets of samples.
-- The ranking has every profile once, in order of cost, and a label is that of the first.
+- Learning adds to each fragment's count just the times that it occurs in the sample's symbols, and
+  `train` counts each sample under its own label. Merging two profiles of one order gives exactly
+  the counts of training on both sets of samples.
+- The ranking has every profile once, in order of cost and then of label, and a label is that of
+  the first. Each label's costs and limits are made from its own profile.
 - Input or a stretch is called too short exactly when it has fewer symbols than `min_length`.
   `identify` gives any other input a label exactly when it passes the first profile's test of fit.
-- The search for cuts finds a division that no other beats, for the costs and penalties that it's
-  given.
+  That test is passed exactly when the symbols are within the profile's limits on both order and
+  rarity.
+- A stretch only has the label of the profile that finds it cheapest, and only if the whole stretch
+  passes that profile's test of fit. A stretch that wasn't joined from several pieces gets that
+  label whenever it's long enough and passes.
+- `divide` only cuts where its searches do. The first finds a division among the profiles that no
+  other beats, and the second does the same within each part, between familiar and odd material.
+  Both charge `switch_penalty`, doubled only in text and only where no white space comes just
+  before.
+- Each cut pays. Some run of symbols just before it is cheaper by at least its penalty one way, and
+  some run just after it is cheaper by as much the other way. The two ways are two profiles, or two
+  of "familiar", "out of order" and "rare" for one profile. Those runs needn't be whole stretches.
 - Each telling fragment is a part of its input or stretch that isn't empty and has a positive
-  weight, and the heaviest of them comes first.
+  weight. The heaviest comes first, and none is left out for a lighter one or while there's room.
+  For a label, the weight is what its profile saves over the runner-up for that same stretch, or
+  over itself with no contexts if it's the only profile. For unfamiliar input, it's how odd the
+  cheapest profile finds the fragment's last symbol, by order or by rarity, whichever is worse.
 
 These are about calls that return. Indexes and sums are checked at run time where they aren't
 proved, so a count that merging takes past 2^63 panics.
 
-Only tested: how text becomes symbols and which of them count as white space, how `train` sorts
-samples by label, the smoothed costs (against a plain search of the samples), the test of fit and
-its use on stretches, the costs and penalties that the search is given, the fragments' weights and
-that the heaviest are the ones kept, and that no cut parts a letter from its accent.
+The proofs take each symbol's cost and each profile's limits as given. These are only tested:
+
+- against plain models: the smoothed costs, how the limits follow from the samples and `tolerance`,
+  that joining pieces loses no label that it needn't, and the fragments' counts, first places and
+  order in a tie, and that none is listed twice
+- on examples and generated text: how text becomes symbols, which of them count as white space, that
+  no cut parts a letter from its accent, and that the limits tell real languages and formats apart
