@@ -29,6 +29,6 @@
 - A piece that pays for its switches but is too short, such as a number in a sentence whose profile
   has seen no digits, is an unknown stretch. It isn't given to a neighbor.
 - Unknown pieces that touch become one stretch, which is unfamiliar unless it's still too short.
-- Pieces with one label that touch become one stretch, which is unfamiliar unless it fits as a whole.
+- Touching pieces with one label become one stretch, which is unfamiliar unless it fits as a whole.
 - A stretch is judged after the symbols that come before it, so `identify` may answer otherwise for
   its text alone.
