@@ -85,3 +85,8 @@ test "a profile of a high order may have one surprise after a long, rigid run" {
   classifier = Classifier.new(Map.of_pairs([("a", profile)]))
   expect classifier.identify(Sequence.of_bytes("aaaaaaa")).verdict == :known("a")
 }
+
+test "one character that no sample has gets no label, even if one is enough" {
+  classifier = Classifier.new(sample_profiles(), Settings { min_length: 1 })
+  expect verdict(classifier, each("Ж", "猫", "🎁")) == :unfamiliar
+}
