@@ -90,3 +90,39 @@ test "one character that no sample has gets no label, even if one is enough" {
   classifier = Classifier.new(sample_profiles(), Settings { min_length: 1 })
   expect verdict(classifier, each("Ж", "猫", "🎁")) == :unfamiliar
 }
+
+// A sample has few enough of these that the input often has others.
+type Letter = u8 where it < 8
+type Letters = List<Letter> where it.size <= 12
+
+fn spelled(letters: [Letter]) -> Text {
+  var text = ""
+  for letter in letters { text.push("  abcdef"[letter]) }
+  text
+}
+
+// From a tolerance of 3 on, a profile may put up with anything.
+test "whatever has a label has a letter that its profile has seen" (
+  first: Letters,
+  second: Letters,
+  letters: Letters,
+) {
+  samples = Map<Text, Text>.of_pairs([("a", "a{spelled(first)}"), ("b", "b{spelled(second)}")])
+  classifier = Classifier.new(
+    profilefit.train(samples.map((label, sample) => (label, Sequence.of_text(sample)))),
+    Settings {
+      min_length: each(1, 5),
+      tolerance: each(0.0, 0.35, 2.9),
+      switch_penalty: each(0, 16_000),
+    },
+  )
+
+  text = spelled(letters)
+  var judged = classifier.divide(Sequence.of_text(text))
+    .map(stretch => (stretch.start, stretch.end, stretch.verdict))
+  judged.push((0, text.size, verdict(classifier, text)))
+  for (start, end, answer) in judged {
+    label = answer.label() else continue
+    expect text[start..end].bytes.any(letter => letter != ' ' and samples[label].has(letter))
+  }
+}
