@@ -21,6 +21,8 @@
 - No fragment runs on from one sample into the next.
 - A tie in the ranking goes to the label that sorts first.
 - Unknown input still gets a ranking. Input that is too short gets no telling fragments.
+- Input never gets the label of a profile that has seen none of its symbols but white space, unless
+  `tolerance` is 3 or more.
 - With no profiles, all input that is long enough is unfamiliar.
 - With only one profile, a label's fragments are those whose last symbols it predicts best.
 - A fragment that occurs several times is listed once, at its first place, with a count. The

@@ -103,7 +103,8 @@ English, Russian, Japanese and Hindi. The defaults were chosen on messages from 
 - Input or a stretch is called too short exactly when it has fewer symbols than `min_length`.
   `identify` gives any other input a label exactly when it passes the first profile's test of fit.
   That test is passed exactly when the symbols are within the profile's limits on both order and
-  rarity.
+  rarity, and the profile has seen one of them that isn't white space. That last part is waived at a
+  `tolerance` so high that the limit on rarity allows any symbol.
 - A stretch only has the label of the profile that finds it cheapest, and only if the whole stretch
   passes that profile's test of fit. A stretch that wasn't joined from several pieces gets that
   label whenever it's long enough and passes.

@@ -9,7 +9,7 @@
 // The constants were chosen by trials on translated program messages, and on made-up codes.
 
 import ./profile { Profile }
-import ./sequence { Symbol }
+import ./sequence { Sequence, Symbol }
 import ./smoothing { Cost, Smoothing, bit, cost_of }
 
 // A symbol is misplaced as far as its context fails to take this much off its cost.
@@ -88,6 +88,22 @@ pub fn Norm.fits(self, symbols: [Symbol], costs: [Cost]) -> Bool {
   }
 
   misplacement <= @misplacement.slack and rarity <= @rarity.slack
+}
+
+// Whether the profile has seen any of the symbols in start..end, other than white space. The limits
+// can't tell, since the spaces around a strange letter or two make up for them. A tolerance that
+// allows for any symbol allows for these too.
+pub fn Norm.knows_any(self, input: Sequence, start: Size, end: Size) -> Bool {
+  require start <= end <= input.symbols.size
+
+  claim result == @has_common_ground(input, start, end)
+
+  if @rarity.allowance >= max_score { return true }
+  for at in start..end {
+    if not input.is_space(at) and @lone_costs.has(input.symbols[at]) { return true }
+  }
+
+  false
 }
 
 // How far a symbol is over its allowance, on the measure where it does worse.
@@ -185,6 +201,14 @@ pub spec fn Norm.is_within_limits(self, symbols: [Symbol], costs: [Cost]) -> Boo
     and range_list(0, symbols.size).sum(at => @misplacement_excess(symbols[at], costs[at]))
       <= @misplacement.slack
     and symbols.sum(symbol => @rarity_excess(symbol)) <= @rarity.slack
+}
+
+pub spec fn Norm.has_common_ground(self, input: Sequence, start: Int, end: Int) -> Bool {
+  opaque
+  0 <= start <= end <= input.symbols.size
+    and (@rarity.allowance >= max_score or any at in start..end {
+      not input.is_space(at) and @lone_costs.has(input.symbols[at])
+    })
 }
 
 // How far a symbol's misplacement is over the allowance, when it has this cost in its context.

@@ -29,6 +29,7 @@ pub data Entry { label: Text, order: Order, model: Model, norm: Norm }
 // Whether the profile puts up with the input as a whole. This is for the claims on `identify`.
 pub fn Entry.fits(self, input: Sequence) -> Bool {
   @norm.fits(input.symbols, @model.costs(input.symbols))
+    and @norm.knows_any(input, 0, input.symbols.size)
 }
 
 pub type Reading {
@@ -73,6 +74,7 @@ pub fn Reading.verdict(self, start: Size, end: Size) -> Verdict {
   best = @standings(start, end).first() else return :unfamiliar
   entry = @entries[best.index]
   is_fit = entry.norm.fits(@input.symbols[start..end], @columns[best.index][start..end])
+    and entry.norm.knows_any(@input, start, end)
   if is_fit { :known(entry.label) } else { :unfamiliar }
 }
 
@@ -116,8 +118,10 @@ pub spec fn Reading.deserves(self, start: Int, end: Int, verdict: Verdict) -> Bo
   if @entries.is_empty() { return verdict is :unfamiliar }
 
   any best, entry in @entries {
+    is_fit = entry.norm.is_within_limits(@input.symbols[start..end], @columns[best][start..end])
+      and entry.norm.has_common_ground(@input, start, end)
     @is_best(best, start, end)
-      and if entry.norm.is_within_limits(@input.symbols[start..end], @columns[best][start..end]) {
+      and if is_fit {
         verdict is :known(label) and label == entry.label
       } else {
         verdict is :unfamiliar

@@ -73,6 +73,13 @@ pub fn Sequence.length(self, start: Int, end: Int) -> Size {
   @symbols[start..end].count(symbol => not (@is_text and symbol == space))
 }
 
+// Only text has white space.
+pub fn Sequence.is_space(self, at: Int) -> Bool {
+  require 0 <= at < @symbols.size
+
+  @is_text and @symbols[at] == space
+}
+
 // Whether a cut just before this symbol would be a clean one. In text, that's only after a space.
 pub fn Sequence.is_clean_cut(self, at: Int) -> Bool {
   require 0 <= at < @symbols.size
