@@ -42,3 +42,15 @@ test "a profile answers the same whichever way round it was merged" (
   input = Sequence.of_text("{left} {text}")
   expect one_way.identify(input) == other_way.identify(input)
 }
+
+test "a column that's mostly empty cells is learned from the others" {
+  var profiles = sample_profiles()
+  for _ in 0..2000 { profiles["parts"].learn(Sequence.of_text("")) }
+  expect Classifier.new(profiles).identify(Sequence.of_text("QX-90210-B")).verdict
+    == :known("parts")
+}
+
+test "a profile of nothing but blank text has learned nothing" {
+  profiles = profilefit.train([("notes", Sequence.of_text(each("", " \n")))])
+  expect Classifier.new(profiles) fails EmptyProfile { label: "notes" }
+}
