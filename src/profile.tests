@@ -36,3 +36,32 @@ test "merging either way round is like learning both sets" (left: List<Text>, ri
   both = Profile.of((left + right).map(text => Sequence.of_text(text)), order)
   expect first.merged(second) == both and second.merged(first) == both
 }
+
+type Cell = blank(List<Space>) | filled(Text)
+type Space = plain | tab | line | unbroken | wide
+
+table spelled(space: Space) -> Str {
+  :plain    => " "
+  :tab      => "\t"
+  :line     => "\r\n"
+  :unbroken => "\u{a0}"
+  :wide     => "\u{3000}"
+}
+
+test "a profile is the same with or without the blank cells of a column" (cells: List<Cell>) {
+  is_exact = each(false, true)
+  var all = List<Sequence>(), filled = List<Sequence>()
+  for cell in cells {
+    text = match cell {
+      :blank(spaces) => spaces.map(space => "{spelled(space)}").join("")
+      :filled(rest) => "x{rest}"
+    }
+
+    sample = if is_exact { Sequence.of_exact_text(text) } else { Sequence.of_text(text) }
+    all.push(sample)
+    if cell is :filled(_) { filled.push(sample) }
+  }
+
+  expect Profile.of(all) == Profile.of(filled)
+  expect Profile.of(all).counts.is_empty() == filled.is_empty()
+}
