@@ -55,7 +55,7 @@ tmp/demo`, and try `tmp/demo "Guten Morgen" KT-4471`.
 | `train(samples, order)` | Makes a Map from each label to its `Profile`. The order is the size of the longest fragment that's counted, 4 by default. |
 | `Profile.of(samples, order)`, `profile.learn(sample)` | Make or add to one profile. `count(symbols)` and `counts` show what it holds. |
 | `profile.merged(other)` | Returns the profile of both sets of samples. It fails if their orders differ. |
-| `Classifier.new(profiles, settings)` | Smooths the profiles. Make it once and keep it. It fails if a profile has learned nothing. |
+| `Classifier.new(profiles, settings)` | Smooths the profiles. Make it once and keep it. It fails if a profile has learned nothing, as when all its samples were blank. |
 | `classifier.identify(input)` | Returns a `verdict`, the `ranking` of every profile, and the `telling` fragments. |
 | `classifier.divide(input)` | Returns stretches, each with a `start`, an `end`, a `verdict` and `telling` fragments. |
 
@@ -95,9 +95,9 @@ English, Russian, Japanese and Hindi. The defaults were chosen on messages from 
 
 - The stretches cover the input from start to end, with no gap, no overlap and no empty stretch. No
   two neighbors have the same label, or are both unknown.
-- Learning adds to each fragment's count just the times that it occurs in the sample's symbols, and
-  `train` counts each sample under its own label. Merging two profiles of one order gives exactly
-  the counts of training on both sets of samples.
+- Learning adds to each fragment's count just the times that it occurs in the sample's symbols, or
+  nothing if the sample is blank, and `train` counts each sample under its own label. Merging two
+  profiles of one order gives exactly the counts of training on both sets of samples.
 - The ranking has every profile once, in order of cost and then of label, and a label is that of
   the first. Each label's costs and limits are made from its own profile.
 - Input or a stretch is called too short exactly when it has fewer symbols than `min_length`.

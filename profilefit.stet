@@ -47,7 +47,7 @@ pub fn train(
   claim every label, learned in result {
     learned.order == order and every fragment: List<Symbol> {
       learned.count(fragment) == samples.sum(sample => if sample.0 == label {
-        profile.occurrences(fragment, sample.1.symbols, order)
+        profile.occurrences(fragment, sample.1, order)
       } else {
         0
       })

@@ -33,7 +33,7 @@ pub fn Profile.new(order: Order = default_order) -> Profile {
 pub fn Profile.of(samples: [Sequence], order: Order = default_order) -> Profile {
   claim result.order == order
   claim every fragment: List<Symbol> {
-    result.count(fragment) == samples.sum(sample => occurrences(fragment, sample.symbols, order))
+    result.count(fragment) == samples.sum(sample => occurrences(fragment, sample, order))
   }
 
   var profile = Profile.new(order)
@@ -49,10 +49,14 @@ pub fn Profile.count(self, fragment: [Symbol]) -> Int { @counts.get(fragment) el
 pub fn Profile.learn(edit self, sample: Sequence) {
   claim @order == old @order
   claim every fragment: List<Symbol> {
-    @count(fragment) == (old self).count(fragment) + occurrences(fragment, sample.symbols, @order)
+    @count(fragment) == (old self).count(fragment) + occurrences(fragment, sample, @order)
   }
 
   symbols = sample.symbols
+
+  // Blank text is a single space, and a column's empty cells could outweigh all that it does hold.
+  if sample.length(0, symbols.size) == 0 { return }
+
   for start in 0..symbols.size {
     invariant every fragment: List<Symbol> {
       @count(fragment)
@@ -104,9 +108,10 @@ pub fn Profile.merged(self, other: Profile) -> Profile fails DifferentOrders {
   Profile { order: @order, counts }
 }
 
-// What one sample should add to a fragment's count.
-pub spec fn occurrences(fragment: [Symbol], symbols: [Symbol], order: Int) -> Int {
-  if not (1 <= fragment.size <= order) { return 0 }
+// What one sample should add to a fragment's count. A blank one adds nothing.
+pub spec fn occurrences(fragment: [Symbol], sample: Sequence, order: Int) -> Int {
+  symbols = sample.symbols
+  if not (1 <= fragment.size <= order) or sample.length(0, symbols.size) == 0 { return 0 }
   range_list(0, symbols.size).count(at => is_at(fragment, symbols, at))
 }
 

@@ -1,4 +1,5 @@
 import profilefit { Classifier, EmptyProfile, Profile, Sequence }
+import unicode
 import ./samples { sample_classifier, sample_profiles }
 
 fn ranked(classifier: Classifier, text: Str) -> List<Text> {
@@ -37,7 +38,13 @@ test "a profile answers the same whichever way round it was merged" (
   text: Text,
 ) {
   (first, second) = (Profile.of([Sequence.of_text(left)]), Profile.of([Sequence.of_text(right)]))
-  one_way = Classifier.new(Map.of_pairs([("both", first.merged(second))]))
+  profiles = Map<Text, Profile>.of_pairs([("both", first.merged(second))])
+  if unicode.trim(left + right).is_empty() {
+    expect Classifier.new(profiles) fails EmptyProfile { label: "both" }
+    return
+  }
+
+  one_way = Classifier.new(profiles)
   other_way = Classifier.new(Map.of_pairs([("both", second.merged(first))]))
   input = Sequence.of_text("{left} {text}")
   expect one_way.identify(input) == other_way.identify(input)
