@@ -63,3 +63,9 @@ test "familiar letters in a strange order are shown as unfamiliar input's fragme
   expect found.verdict == :unfamiliar
   expect telling(classifier, text).first_items(4).sorted() == ["adcb", "badc", "cbad", "dcba"]
 }
+
+test "a huge order doesn't make fragments as long as the input" {
+  profiles = profilefit.train([("cycle", Sequence.of_bytes("abcabc"))], order: 1_000_000)
+  found = Classifier.new(profiles).identify(Sequence.of_bytes("abc".repeat(100)))
+  expect found.telling.map(fragment => fragment.end - fragment.start).max() == 6
+}
