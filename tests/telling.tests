@@ -69,3 +69,24 @@ test "a huge order doesn't make fragments as long as the input" {
   found = Classifier.new(profiles).identify(Sequence.of_bytes("abc".repeat(100)))
   expect found.telling.map(fragment => fragment.end - fragment.start).max() == 6
 }
+
+type Letter = u8 where it < 3
+type Sample = List<Letter> where 1 <= it.size <= 5
+
+fn sequence_of(letters: [Letter]) -> Sequence {
+  Sequence.of_symbols(letters.map(letter => u32(letter)))
+}
+
+test "an order beyond the longest sample changes no answer" (
+  first: Sample,
+  second: Sample,
+  letters: List<Letter>,
+) {
+  samples: List<(Text, Sequence)> = [("first", sequence_of(first)), ("second", sequence_of(second))]
+  longest = max(first.size, second.size)
+  enough = Classifier.new(profilefit.train(samples, longest))
+  beyond = Classifier.new(profilefit.train(samples, each(longest + 1, Int.max_value())))
+  input = sequence_of(letters)
+  expect beyond.identify(input) == enough.identify(input)
+  expect beyond.divide(input) == enough.divide(input)
+}
