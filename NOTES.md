@@ -25,6 +25,7 @@
   `tolerance` is 3 or more.
 - With no profiles, all input that is long enough is unfamiliar.
 - With only one profile, a label's fragments are those whose last symbols it predicts best.
+- A telling fragment is no longer than the longest that its profile has counted.
 - A fragment that occurs several times is listed once, at its first place, with a count. The
   white space that an end of the text counts as is no fragment by itself.
 - Empty input has no stretches, and blank input has one that is too short.

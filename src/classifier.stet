@@ -51,7 +51,7 @@ pub fn Classifier.new(profiles: Map<Text, Profile>, settings: Settings = Setting
   claim if succeeds {
     every entry in result.entries {
       profiles.get(entry.label) is some(profile)
-        and entry.order == profile.order
+        and entry.reach == profile.reach()
         and identical(entry.model, Model.new(Smoothing.new(profile)))
         and identical(entry.norm, Norm.new(Smoothing.new(profile), settings.tolerance))
     }
@@ -69,7 +69,7 @@ fn entry_of(label: Str, profile: Profile, tolerance: Tolerance) -> Entry fails E
   smoothing = Smoothing.new(profile)
   Entry {
     label,
-    order: profile.order,
+    reach: profile.reach(),
     model: Model.new(smoothing),
     norm: Norm.new(smoothing, tolerance),
   }

@@ -45,6 +45,14 @@ pub fn Profile.of(samples: [Sequence], order: Order = default_order) -> Profile 
 // How often a fragment was seen. That's 0 for one that's longer than the order.
 pub fn Profile.count(self, fragment: [Symbol]) -> Int { @counts.get(fragment) else 0 }
 
+// The size of the longest fragment that was seen. It's the order, unless each sample was shorter.
+pub fn Profile.reach(self) -> Order {
+  claim result <= @order and every fragment, _ in @counts { fragment.size <= result }
+  claim @counts.is_empty() or @counts.any((fragment, _) => fragment.size == result)
+
+  @counts.map((fragment, _) => fragment.size).max() else 1
+}
+
 // Counts each fragment of the sample. No fragment runs on from one sample into the next.
 pub fn Profile.learn(edit self, sample: Sequence) {
   claim @order == old @order

@@ -23,8 +23,9 @@ pub fn Verdict.label(self) -> Str? {
   }
 }
 
-// All that a classifier keeps of a profile.
-pub data Entry { label: Text, order: Order, model: Model, norm: Norm }
+// All that a classifier keeps of a profile. No cost depends on more symbols than the reach, so no
+// telling fragment is longer.
+pub data Entry { label: Text, reach: Order, model: Model, norm: Norm }
 
 // Whether the profile puts up with the input as a whole. This is for the claims on `identify`.
 pub fn Entry.fits(self, input: Sequence) -> Bool {
@@ -96,7 +97,7 @@ pub fn Reading.telling(self, start: Size, end: Size, verdict: Verdict) -> List<F
   prove @is_best(best, start, end)
   prove @entries.size == 1 or @is_runner_up(rival, best, start, end)
 
-  telling = most_telling(@input, start, end, entry.order, @settings.max_fragments, at => {
+  telling = most_telling(@input, start, end, entry.reach, @settings.max_fragments, at => {
     symbol = @input.symbols[at]
     if verdict is :unfamiliar { return entry.norm.excess(symbol, costs[at]) }
 
@@ -176,7 +177,7 @@ spec fn Reading.are_best_support(
         fragments,
         @input,
         start,
-        @entries[best].order,
+        @entries[best].reach,
         @settings.max_fragments,
         weights,
       )

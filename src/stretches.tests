@@ -9,7 +9,7 @@ import ./smoothing { Smoothing }
 fn entry(label: Str, sample: Str) -> Entry {
   profile = Profile.of([Sequence.of_bytes(sample)], 2)
   smoothing = Smoothing.new(profile)
-  Entry { label, order: 2, model: Model.new(smoothing), norm: Norm.new(smoothing, 0.35) }
+  Entry { label, reach: 2, model: Model.new(smoothing), norm: Norm.new(smoothing, 0.35) }
 }
 
 data Part { start: Int, end: Int, verdict: Verdict }
