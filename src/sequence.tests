@@ -43,3 +43,12 @@ test "bytes are symbols as they are" (bytes: List<u8>) {
   expect sequence.symbols.map(symbol => Int(symbol)) == bytes.map(byte => Int(byte))
   for at in 0..=bytes.size { expect sequence.offset(at) == at }
 }
+
+test "a capital that's written with a separate accent is its small letter" {
+  expect folded("ΠΡΩΤΕ\u{399}\u{308}\u{301}ΝΗ J\u{30c}") == folded("πρωτεΐνη ǰ")
+}
+
+test "a digit with a mark is folded too" {
+  expect Sequence.of_text("1\u{fe0f}\u{20e3}").symbols
+    == Sequence.of_text("2\u{fe0f}\u{20e3}").symbols
+}
