@@ -52,3 +52,39 @@ test "a digit with a mark is folded too" {
   expect Sequence.of_text("1\u{fe0f}\u{20e3}").symbols
     == Sequence.of_text("2\u{fe0f}\u{20e3}").symbols
 }
+
+const marks = [
+  "",
+  "\u{301}",
+  "\u{307}",
+  "\u{308}\u{301}",
+  "\u{30c}",
+  "\u{313}",
+  "\u{331}",
+  "\u{342}\u{345}",
+]
+
+fn marked(code: Int, mark: Str) -> Text {
+  "{Char.of(u32(code)) else panic("it's a character")}{mark}"
+}
+
+test "every letter is the same symbol in each of its cases, whatever marks it has" {
+  mark = marks[each(0..marks.size)]
+  for pair in unicode.case_pairs().chunks(2) {
+    texts = pair.map(code => marked(code, mark))
+
+    // The Turkish İ has no small form of its own, and U+0345 is itself a mark.
+    if pair.has(0x345) or texts.any(text => unicode.nfc(text) == "İ") { continue }
+    expect (texts, Sequence.of_text(texts[0]).symbols)
+      == (texts, Sequence.of_text(texts[1]).symbols)
+  }
+}
+
+test "every digit is the same symbol, whatever marks it has" {
+  mark = marks[each(0..marks.size)]
+  for code in 0..0x20000 {
+    if Char.of(u32(code)) is some(char) and unicode.is_digit(char) {
+      expect Sequence.of_text("{char}{mark}").symbols == Sequence.of_text("0{mark}").symbols
+    }
+  }
+}
