@@ -18,6 +18,7 @@
 ## Other rules
 - In text, a symbol is a character as a person sees it, however its accents are encoded. A run of
   white space is one symbol, and each end of the text counts as white space.
+- Case is ignored letter by letter, so "ß" isn't "SS", and the Turkish "İ" and "ı" aren't "i".
 - No fragment runs on from one sample into the next.
 - A tie in the ranking goes to the label that sorts first.
 - Unknown input still gets a ranking. Input that is too short gets no telling fragments.

@@ -130,14 +130,26 @@ fn symbol_of(grapheme: Str, is_folded: Bool) -> Symbol {
   composed = unicode.nfc(grapheme)
   if only_char(composed) is some(char) { return symbol_of_char(char, is_folded) }
 
-  spelling = if is_folded { unicode.nfc(unicode.fold_simple(composed)) } else { composed }
+  if not is_folded { return fnv.hash_32(composed) | hash_bit }
+
+  // A small letter may compose with an accent where its capital doesn't.
+  var folded = ""
+  for char in composed.chars { folded.push_char(fold(char)) }
+  spelling = unicode.nfc(folded)
+  if only_char(spelling) is some(char) { return symbol_of_char(char, is_folded) }
   fnv.hash_32(spelling) | hash_bit
 }
 
 fn symbol_of_char(char: Char, is_folded: Bool) -> Symbol {
   if char.is_space() { return space }
-  if not is_folded { return Symbol(Int(char)) }
-  if unicode.is_digit(char) { '0' } else { Symbol(Int(unicode.fold_char(char))) }
+  Symbol(Int(if is_folded { fold(char) } else { char }))
+}
+
+fn fold(char: Char) -> Char {
+  // This mark would fold to a whole iota, which no letter composes with.
+  if char == '\u{345}' { return char }
+
+  if unicode.is_digit(char) { '0' } else { unicode.fold_char(char) }
 }
 
 fn only_char(text: Str) -> Char? {
