@@ -90,3 +90,8 @@ test "an order beyond the longest sample changes no answer" (
   expect beyond.identify(input) == enough.identify(input)
   expect beyond.divide(input) == enough.divide(input)
 }
+
+test "a word that's shorter than the order is listed once" {
+  classifier = Classifier.new(sample_profiles(), Settings { min_length: 3 })
+  expect telling(classifier, "und") == ["und", "un", "u"]
+}
