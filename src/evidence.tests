@@ -61,3 +61,26 @@ test "the fragments are those of a plain search" (steps: List<(Letter, Weight)>)
     at => steps[at].1,
   ) == expected
 }
+
+type Word = List<Letter> where it.size <= 6
+
+test "no part of a text is listed twice, and no weight is lost" (letters: Word) {
+  var text = ""
+  for letter in letters { text.push(" ab"[letter]) }
+  input = Sequence.of_text(text)
+  end = input.symbols.size
+  (order, start) = (each(2..7), each(0..end))
+  if input.offset(start) == text.size { return }
+
+  fragments = most_telling(input, start, end, order, 99, _ => 1)
+  expect Set.of(fragments.map(fragment => (fragment.start, fragment.end))).size == fragments.size
+
+  // A space that's added before the text ends no fragment.
+  hidden = Int(input.offset(start + 1) == 0)
+  expect fragments.sum(fragment => fragment.weight) == end - start - hidden
+
+  // No fragment occurs more often than its first letter does.
+  for fragment in fragments {
+    expect 1 <= fragment.count <= text.bytes.count(letter => letter == text[fragment.start])
+  }
+}
