@@ -60,10 +60,15 @@ pub fn most_telling(
     proof weight_grows(input, start, order, weights, weight)
     spec weights = weights + [weight]
 
-    first = max(start, last + 1 - order)
+    // In a short text, the space that's added at the end leaves the fragment where it was.
+    is_repeat = last > start
+      and input.offset(last) == input.offset(last + 1)
+      and input.offset(max(start, last - order)) == input.offset(max(start, last + 1 - order))
+    shown = if is_repeat { last - 1 } else { last }
+    first = max(start, shown + 1 - order)
     unseen = Fragment {
       start: input.offset(first),
-      end: input.offset(last + 1),
+      end: input.offset(shown + 1),
       count: 0,
       weight: 0,
     }
@@ -71,8 +76,8 @@ pub fn most_telling(
     // The space that's added at each end of a text has no width, so by itself it shows nothing.
     if unseen.start == unseen.end { continue }
 
-    edit fragment = fragments.get_or_insert(input.symbols[first..last + 1], unseen)
-    fragment.count += 1
+    edit fragment = fragments.get_or_insert(input.symbols[first..shown + 1], unseen)
+    if not is_repeat { fragment.count += 1 }
     fragment.weight += weight
   }
 
@@ -165,7 +170,8 @@ spec fn weight_of(run: [Symbol], input: Sequence, start: Int, order: Int, weight
 }
 
 // The symbols that lead up to this one. It's empty if they have no width in the source.
-spec fn run_to(last: Int, input: Sequence, start: Int, order: Int) -> [Symbol] {
+spec fn run_to(at: Int, input: Sequence, start: Int, order: Int) -> [Symbol] {
+  last = last_shown(at, input, start, order)
   first = max(start, last + 1 - order)
   if 0 <= first <= last < input.symbols.size and input.offset(first) < input.offset(last + 1) {
     input.symbols[first..last + 1]
@@ -175,11 +181,19 @@ spec fn run_to(last: Int, input: Sequence, start: Int, order: Int) -> [Symbol] {
 }
 
 // The fragment is the part of the source that leads up to this symbol.
-spec fn is_at(fragment: Fragment, last: Int, input: Sequence, start: Int, order: Int) -> Bool {
+spec fn is_at(fragment: Fragment, at: Int, input: Sequence, start: Int, order: Int) -> Bool {
+  last = last_shown(at, input, start, order)
   first = max(start, last + 1 - order)
   0 <= first <= last < input.symbols.size
     and fragment.start == input.offset(first)
     and fragment.end == input.offset(last + 1)
+}
+
+// A symbol's weight goes to the fragment before, if its own would be the same part of the source.
+spec fn last_shown(at: Int, input: Sequence, start: Int, order: Int) -> Int {
+  if not (0 <= start < at < input.symbols.size and order >= 1) { return at }
+  place = (input.offset(max(start, at + 1 - order)), input.offset(at + 1))
+  if place == (input.offset(max(start, at - order)), input.offset(at)) { at - 1 } else { at }
 }
 
 // One more symbol only adds to the weight of the run that ends with it.
