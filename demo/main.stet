@@ -1,6 +1,6 @@
 // An import tool's guesses about some fields. It takes them as arguments, or else uses its own.
 
-import profilefit { Classifier, Fragment, Sequence }
+import profilefit { Classifier, Fragment, Sequence, Verdict }
 
 // Each file is named for its label, and has a sample on each line.
 const sample_files = embed "samples/"
@@ -26,6 +26,14 @@ fn trained_classifier() -> Classifier {
   Classifier.new(profilefit.train(samples))
 }
 
+fn name_of(verdict: Verdict) -> Text {
+  match verdict {
+    :known(label) => label
+    :too_short => "too_short"
+    :unfamiliar => "unfamiliar"
+  }
+}
+
 fn quoted(field: Str, fragments: [Fragment]) -> Text {
   fragments.first_items(3).map(fragment => " \"{field[fragment.start..fragment.end]}\"").join("")
 }
@@ -34,7 +42,7 @@ fn describe(classifier: Classifier, field: Str) {
   input = Sequence.of_text(field)
   found = classifier.identify(input)
   Console.print(field)
-  Console.print("  {found.verdict.label() else "{found.verdict}"}{quoted(field, found.telling)}")
+  Console.print("  {name_of(found.verdict)}{quoted(field, found.telling)}")
 
   stretches = classifier.divide(input)
   if stretches.size <= 1 { return }
