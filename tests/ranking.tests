@@ -61,3 +61,11 @@ test "a profile of nothing but blank text has learned nothing" {
   profiles = profilefit.train([("notes", Sequence.of_text(each("", " \n")))])
   expect Classifier.new(profiles) fails EmptyProfile { label: "notes" }
 }
+
+test "a profile with the largest counts still ranks and judges input" {
+  var profile = Profile.of([Sequence.of_bytes("abcde")])
+  for _ in 0..62 { profile = profile.merged(profile) }
+  classifier = Classifier.new(Map.of_pairs([("huge", profile)]))
+  expect classifier.identify(Sequence.of_bytes("abcde")).verdict == :known("huge")
+  expect classifier.identify(Sequence.of_bytes("edcba")).verdict == :unfamiliar
+}
