@@ -3,7 +3,20 @@
 ## Open questions
 - SPEC.md says that input which "fits every profile poorly" is unknown, but not what happens when
   the first profile in the ranking fits poorly and a later, vaguer one would put up with the input.
-  The answer here is unknown: a wrong label hurts an import more than a missing one.
+  The answer here is unknown: a wrong label hurts an import more than a missing one. In a trial,
+  asking the later profiles too gave a label to 62% of the strangers that are now refused.
+- Should a sample that's given twice count as two? It does, since merging has to give exact counts,
+  and so the profile expects its input to repeat its samples. With 50 lines of French, 96% of new
+  lines got their label, 45% when half of the 50 came twice, and 4% when all did. The alternative is
+  for a profile to remember its samples and set its limits by the different ones. That takes more
+  memory, and would loosen the limits of a field whose values really do repeat.
+- Should short pieces that touch get a label if together they fit? They don't, so `divide` may
+  return all of an input as one unfamiliar stretch where `identify` gives it a label. That's rare at
+  the defaults, and usual at a `switch_penalty` of 0. The alternative is to judge them as one piece,
+  which would call "oui 4471" a part number, as `identify` does.
+- Should invisible characters be skipped? A byte order mark, a soft hyphen or a zero-width space is
+  now a symbol like any other. It counts toward `min_length`, and many of them make a text
+  unfamiliar. Skipping them would also hide them from a profile of a style that uses them.
 - SPEC.md doesn't ask for profiles to be saved, so they have no file format. A program learns them
   when it starts, or in a `const` when it's built.
 

@@ -61,6 +61,10 @@ tmp/demo`, and try `tmp/demo "Guten Morgen" KT-4471`.
 
 Read the samples and the input with the same kind of `Sequence`.
 
+Give each sample once, unless your input will repeat in the same way, and don't merge profiles whose
+samples overlap. A profile whose samples come twice calls most new material of its own kind
+unfamiliar.
+
 Costs, weights and penalties are in thousandths of a bit: a profile that costs 1,000 less than
 another finds the input twice as likely. A label's fragments are those that most favored it over the
 runner-up, and unfamiliar input's are those that were strangest.
@@ -85,8 +89,13 @@ English, Russian, Japanese and Hindi. The defaults were chosen on messages from 
 - A close relative of a known language needs many samples to be noticed, as Dutch does here.
 - Short fragments can't show what's missing. A bare number fits a profile of part numbers that are
   mostly digits, so if both can occur, give numbers a profile too.
-- With few samples, one short sentence beside an unfamiliar passage may not save enough to pay for a
-  switch, and is then part of the unknown stretch. A cut may also be a word or two out.
+- A profile with a large alphabet is lenient. Japanese, whose samples had some Latin words, took up
+  to 2% of Finnish lines in another trial.
+- One short sentence beside an unfamiliar passage may not save enough to pay for a switch, and is
+  then part of the unknown stretch. More samples don't cure that: 15 to 20% of French lines between
+  two Finnish passages were unknown, against 5 to 7% alone. A cut may also be a word or two out.
+- Numbered words need more samples than letters do. With 50 lines for each language, most new lines
+  were unknown, and with 3,000 a tenth were.
 - Time grows in step with the input and with the number of profiles. With two profiles, 20 MB took
   1.6 s to learn, 2 s to identify and 3 s to divide, and the run peaked at 1 GB. Each further
   profile holds 4 bytes for each symbol of the input.
@@ -124,10 +133,12 @@ English, Russian, Japanese and Hindi. The defaults were chosen on messages from 
 These are about calls that return. Indexes and sums are checked at run time where they aren't
 proved, so a count that merging takes past 2^63 panics.
 
-The proofs take each symbol's cost and each profile's limits as given. These are only tested:
+The proofs take each symbol's cost and each profile's limits as given, and which symbols it has
+seen. They also don't say that `divide` keeps a cut that its searches found, so they'd allow one
+unknown stretch for any input that has several pieces. These are only tested:
 
 - against plain models: the smoothed costs, how the limits follow from the samples and `tolerance`,
-  that joining pieces loses no label that it needn't, and the fragments' counts, first places and
-  order in a tie, and that none is listed twice
+  how pieces are joined into stretches, and the fragments' counts, first places and order in a tie,
+  and that none is listed twice
 - on examples and generated text: how text becomes symbols, which of them count as white space, that
   no cut parts a letter from its accent, and that the limits tell real languages and formats apart
