@@ -48,3 +48,79 @@ test "samples that differ only in their digits or their case all count" {
   expect verdict_with("date", dates, "2027-11-30") == :known("date")
   expect profile_of(["Merci", "merci"]).count(['m']) == 2
 }
+
+// Many of these read as the same symbols, and the last two are blank as text.
+const sources: List<Text> = ["ab", "Ab", "ab ", " ab ", "a1", "a2", "é", "e\u{301}", " ", ""]
+
+type Way = text | exact_text | bytes | symbols
+type SourceIndex = Int where 0 <= it < 10
+data Given { way: Way, source: SourceIndex }
+
+fn Given.sequence(self) -> Sequence {
+  source = sources[@source]
+  match @way {
+    :text => Sequence.of_text(source)
+    :exact_text => Sequence.of_exact_text(source)
+    :bytes => Sequence.of_bytes(source)
+    :symbols => Sequence.of_symbols(source.bytes.map(byte => u32(byte)))
+  }
+}
+
+// Counts the fragments of each sample in the set, at an order of 2.
+fn plain_counts(samples: Set<Given>) -> Map<List<u32>, Int> {
+  var counts = Map<List<u32>, Int>()
+  for given in samples {
+    if given.way is :text | :exact_text and sources[given.source].is_blank() { continue }
+    symbols = given.sequence().symbols
+    for size in 1..=2 {
+      for end in size..=symbols.size { counts.increment(symbols[end - size..end]) }
+    }
+  }
+
+  counts
+}
+
+// A step changes the first of the profiles that it names.
+type Slot = Int where 0 <= it < 3
+type Step = learn(Slot, Given) | merge(Slot, Slot)
+
+test "any chain of learning and merging counts each different sample once" (steps: List<Step>) {
+  var profiles = List.filled(3, Profile.new(2)), taught = List.filled(3, Set<Given>())
+  for step in steps {
+    match step {
+      :learn(slot, given) => {
+        profiles[slot].learn(given.sequence())
+        taught[slot].add(given)
+      }
+      :merge(slot, other) => {
+        profiles[slot] = profiles[slot].merged(profiles[other])
+        taught[slot] = taught[slot].union(taught[other])
+      }
+    }
+  }
+
+  for slot, profile in profiles {
+    expect profile.counts == plain_counts(taught[slot])
+    expect profile == Profile.of(taught[slot].map(given => given.sequence()).reversed(), 2)
+  }
+}
+
+test "two samples are the same only if they were read in one way from one source" {
+  all = Way.all.flat_map(way => List.filled_by(sources.size, source => Given { way, source }))
+  for first in all {
+    for second in all {
+      expect (first, second, Profile.of([first.sequence(), second.sequence()], 2).counts)
+        == (first, second, plain_counts(Set.of([first, second])))
+    }
+  }
+}
+
+test "training counts each different sample once for each of its labels" (
+  samples: List<(Bool, Given)>,
+) {
+  labeled = samples.map(((label, given)) => ("{label}", given.sequence()))
+  for label, profile in profilefit.train(labeled + labeled.first_items(3), 2) {
+    own = samples.filter(sample => "{sample.0}" == label).map(sample => sample.1)
+    expect profile.counts == plain_counts(Set.of(own))
+  }
+}
