@@ -5,11 +5,6 @@
   the first profile in the ranking fits poorly and a later, vaguer one would put up with the input.
   The answer here is unknown: a wrong label hurts an import more than a missing one. In a trial,
   asking the later profiles too gave a label to 62% of the strangers that are now refused.
-- Should a sample that's given twice count as two? It does, since merging has to give exact counts,
-  and so the profile expects its input to repeat its samples. With 50 lines of French, 96% of new
-  lines got their label, 45% when half of the 50 came twice, and 4% when all did. The alternative is
-  for a profile to remember its samples and set its limits by the different ones. That takes more
-  memory, and would loosen the limits of a field whose values really do repeat.
 - Should short pieces that touch get a label if together they fit? They don't, so `divide` may
   return all of an input as one unfamiliar stretch where `identify` gives it a label. That's rare at
   the defaults, and usual at a `switch_penalty` of 0. The alternative is to judge them as one piece,
@@ -22,16 +17,22 @@
 
 ## Rules that must always hold
 1. The stretches cover my input from start to end, with no gaps and no overlaps.
-2. Merging two profiles gives exactly the counts of training on both sets of samples.
+2. Merging two profiles gives exactly the profile of training on both sets of samples, whether or
+   not the sets overlap.
 3. Input that is too short, or that fits every profile poorly, never gets a label.
 4. The ranking has every profile once, best first, and a label is always that of the first.
 5. Mixed input is only divided where the better fit pays for the switch.
 6. The fragments that I'm shown are parts of my input, and speak for the answer that I got.
+7. Giving a sample again changes no count and no answer.
 
 ## Other rules
 - In text, a symbol is a character as a person sees it, however its accents are encoded. A run of
   white space is one symbol, and each end of the text counts as white space.
 - Case is ignored letter by letter, so "ß" isn't "SS", and the Turkish "İ" and "ı" aren't "i".
+- Each of the four calls that make a `Sequence` is its own way of reading, so the same numbers as
+  bytes and as symbols are two samples. The same sample under two labels is learned by both.
+- Two profiles are equal if they have the same order and the same samples. Equal counts aren't
+  enough.
 - No fragment runs on from one sample into the next.
 - A tie in the ranking goes to the label that sorts first.
 - Unknown input still gets a ranking. Input that is too short gets no telling fragments.

@@ -54,16 +54,21 @@ tmp/demo`, and try `tmp/demo "Guten Morgen" KT-4471`.
 | `Sequence.of_bytes(bytes)`, `Sequence.of_symbols(numbers)` | Read anything else, such as numbered words or notes. Positions are indexes. |
 | `train(samples, order)` | Makes a Map from each label to its `Profile`. The order is the size of the longest fragment that's counted, 4 by default. |
 | `Profile.of(samples, order)`, `profile.learn(sample)` | Make or add to one profile. `count(symbols)` and `counts` show what it holds. |
-| `profile.merged(other)` | Returns the profile of both sets of samples. It fails if their orders differ. |
+| `profile.merged(other)` | Returns the profile of both sets of samples, which may overlap. It fails if their orders differ. |
 | `Classifier.new(profiles, settings)` | Smooths the profiles. Make it once and keep it. It fails if a profile has learned nothing, as when all its samples were blank. |
 | `classifier.identify(input)` | Returns a `verdict`, the `ranking` of every profile, and the `telling` fragments. |
 | `classifier.divide(input)` | Returns stretches, each with a `start`, an `end`, a `verdict` and `telling` fragments. |
 
 Read the samples and the input with the same kind of `Sequence`.
 
-Give each sample once, unless your input will repeat in the same way, and don't merge profiles whose
-samples overlap. A profile whose samples come twice calls most new material of its own kind
-unfamiliar.
+A profile learns each different sample once, so you can give it a column just as it is. Two samples
+are the same if they were read in the same way from exactly the same text, bytes or symbols. "Merci"
+and "merci" are two samples, and so are "KT-4471" and "KT-1234". Near copies, such as one sentence
+with different order numbers, therefore all count, and still make a profile stricter: it calls more
+new material of its own kind unfamiliar.
+
+**A profile keeps a copy of its samples,** so if they're private, so is the profile. A `Sequence`
+keeps a copy of its text too. A `Classifier` keeps no samples, though it does hold their fragments.
 
 Costs, weights and penalties are in thousandths of a bit: a profile that costs 1,000 less than
 another finds the input twice as likely. A label's fragments are those that most favored it over the

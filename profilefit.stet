@@ -45,13 +45,8 @@ pub fn train(
   }
 
   claim every label, learned in result {
-    learned.order == order and every fragment: List<Symbol> {
-      learned.count(fragment) == samples.sum(sample => if sample.0 == label {
-        profile.occurrences(fragment, sample.1, order)
-      } else {
-        0
-      })
-    }
+    learned.order == order
+      and learned.is_of(samples.filter(sample => sample.0 == label).map(sample => sample.1))
   }
 
   var profiles = Map<Text, Profile>()

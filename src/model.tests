@@ -3,12 +3,12 @@ import ./sequence { Sequence }
 // With so few symbols, the fragments of the samples and of the input often meet.
 type Letter = u32 where it < 4
 
-// Works out a cost in bits by searching the samples, with no profile and no states.
+// Works out a cost in bits by searching the different samples, with no profile and no states.
 fn plain_bits(samples: [List<Symbol>], order: Int, input: [Symbol], at: Int) -> F64 {
   var chance = 1.0 / 65536.0
   for size in 0..min(order, at + 1) {
     var followers = List<Symbol>()
-    for sample in samples {
+    for sample in Set.of(samples) {
       for next in size..sample.size {
         if sample[next - size..next] == input[at - size..at] { followers.push(sample[next]) }
       }

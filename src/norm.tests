@@ -13,10 +13,10 @@ test scores {
   30000, 15000, 4500 => (8000, 8000)
 }
 
-test "each symbol of the samples is held out once" (samples: List<List<u8>>) {
+test "each symbol of the different samples is held out once" (samples: List<List<u8>>) {
   profile = Profile.of(samples.map(sample => Sequence.of_bytes(sample)), 3)
   var expected = Map<List<Symbol>, Int>()
-  for sample in samples {
+  for sample in Set.of(samples) {
     for end in 1..=sample.size {
       expected.increment(sample[..end].last_items(3).map(byte => Symbol(byte)))
     }
@@ -73,7 +73,7 @@ test "the limits are those of scoring each symbol of the samples" (
   samples = [first + [0], second].map(sample => sample.map(letter => Symbol(letter)))
   profile = Profile.of(samples.map(sample => Sequence.of_symbols(sample)), 3)
   smoothing = Smoothing.new(profile)
-  (all_scores, mean_lone_cost) = plain_scores(samples, smoothing)
+  (all_scores, mean_lone_cost) = plain_scores(Set.of(samples).keys(), smoothing)
 
   norm = Norm.new(smoothing, 0.5)
   expect norm.mean_lone_cost == mean_lone_cost

@@ -11,13 +11,21 @@ const space: Symbol = 0x20
 // No character has this bit, so a hash that has it can't be mistaken for one.
 const hash_bit: Symbol = 1 << 31
 
+// How a sequence was read, and from which text. Bytes and tokens are the same as their symbols.
+type Source = text(Text) | exact_text(Text) | bytes | tokens
+
+// What a profile keeps of a sequence. Two are equal if they were read in one way from one source.
+pub type Sample { source: Source, pub readonly symbols: List<Symbol> }
+
+pub Sample is Equal
+
 // A sample to learn from, or an input to identify. It remembers where each symbol came from, so
 // that results are given as positions in the source.
 pub type Sequence {
   pub readonly symbols: List<Symbol>,
   // Where each symbol starts in the source, and then where the source ends.
   offsets: List<Size>,
-  is_text: Bool,
+  source: Source,
 }
   claim @offsets.size == @symbols.size + 1 and @offsets[0] == 0
   claim every late in 0..@offsets.size {
@@ -26,14 +34,14 @@ pub type Sequence {
 
 // Reads text with no regard to case or to which digit is which. Positions are byte offsets.
 pub fn Sequence.of_text(text: Str) -> Sequence {
-  claim result.source_size() == text.size and result.is_text
+  claim result.source_size() == text.size and result.is_text()
 
   read_text(text, is_folded: true)
 }
 
 // Like of_text, but tells capitals from small letters, and one digit from another.
 pub fn Sequence.of_exact_text(text: Str) -> Sequence {
-  claim result.source_size() == text.size and result.is_text
+  claim result.source_size() == text.size and result.is_text()
 
   read_text(text, is_folded: false)
 }
@@ -41,18 +49,26 @@ pub fn Sequence.of_exact_text(text: Str) -> Sequence {
 // Takes anything that you can number, such as words, notes or events. Positions are indexes.
 pub fn Sequence.of_symbols(take symbols: List<Symbol>) -> Sequence {
   claim result.symbols == old symbols and result.source_size() == old symbols.size
-  claim not result.is_text
+  claim not result.is_text()
 
-  offsets = List<Size>.filled_by(symbols.size + 1, at => at)
-  Sequence { symbols, offsets, is_text: false }
+  indexed(symbols, :tokens)
 }
 
 // Takes each byte as a symbol. Positions are indexes.
 pub fn Sequence.of_bytes(bytes: [u8]) -> Sequence {
-  claim result.source_size() == bytes.size and not result.is_text
+  claim result.source_size() == bytes.size and not result.is_text()
 
-  Sequence.of_symbols(bytes.map(byte => Symbol(byte)))
+  indexed(bytes.map(byte => Symbol(byte)), :bytes)
 }
+
+fn indexed(take symbols: List<Symbol>, take source: Source) -> Sequence {
+  offsets = List<Size>.filled_by(symbols.size + 1, at => at)
+  Sequence { symbols, offsets, source }
+}
+
+fn Sequence.is_text(self) -> Bool { @source is :text(_) | :exact_text(_) }
+
+internal fn Sequence.sample(self) -> Sample { Sample { source: @source, symbols: @symbols } }
 
 // The size of what the sequence was made from.
 pub fn Sequence.source_size(self) -> Size { @offsets[@symbols.size] }
@@ -68,16 +84,19 @@ pub fn Sequence.offset(self, at: Int) -> Size {
 pub fn Sequence.length(self, start: Int, end: Int) -> Size {
   require 0 <= start <= end <= @symbols.size
 
-  claim result == end - start - if @is_text { @symbols[start..end].count_of(space) } else { 0 }
+  claim result == end - start - if @is_text() { @symbols[start..end].count_of(space) } else { 0 }
 
-  @symbols[start..end].count(symbol => not (@is_text and symbol == space))
+  @symbols[start..end].count(symbol => not (@is_text() and symbol == space))
 }
+
+// Whether it has nothing but a text's white space.
+internal fn Sequence.is_blank(self) -> Bool { @length(0, @symbols.size) == 0 }
 
 // Only text has white space.
 pub fn Sequence.is_space(self, at: Int) -> Bool {
   require 0 <= at < @symbols.size
 
-  @is_text and @symbols[at] == space
+  @is_text() and @symbols[at] == space
 }
 
 // Whether a cut just before this symbol would be a clean one. In text, that's only after a space.
@@ -86,18 +105,18 @@ pub fn Sequence.is_clean_cut(self, at: Int) -> Bool {
 
   claim result != @is_mid_word(at)
 
-  not @is_text or at == 0 or @symbols[at - 1] == space
+  not @is_text() or at == 0 or @symbols[at - 1] == space
 }
 
 // Only text has words. This is for claims, so that they don't rest on is_clean_cut.
 pub spec fn Sequence.is_mid_word(self, at: Int) -> Bool {
-  @is_text and 0 < at < @symbols.size and @symbols[at - 1] != space
+  @is_text() and 0 < at < @symbols.size and @symbols[at - 1] != space
 }
 
 // A space goes at each end, so that a field's first word looks like a word in a sentence does.
 // Those two spaces may have no width in the source. Blank text is a single space.
 fn read_text(text: Str, is_folded: Bool) -> Sequence {
-  claim result.source_size() == text.size and result.is_text
+  claim result.source_size() == text.size and result.is_text()
 
   var symbols: List<Symbol> = [space], offsets: List<Size> = [0], at = 0
   for grapheme in unicode.graphemes(text) {
@@ -116,7 +135,7 @@ fn read_text(text: Str, is_folded: Bool) -> Sequence {
   }
 
   offsets.push(text.size)
-  Sequence { symbols, offsets, is_text: true }
+  Sequence { symbols, offsets, source: if is_folded { :text(text) } else { :exact_text(text) } }
 }
 
 // Each character that a person sees is one symbol, so no result can part a letter from its accent.

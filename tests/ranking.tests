@@ -62,10 +62,13 @@ test "a profile of nothing but blank text has learned nothing" {
   expect Classifier.new(profiles) fails EmptyProfile { label: "notes" }
 }
 
-test "a profile with the largest counts still ranks and judges input" {
-  var profile = Profile.of([Sequence.of_bytes("abcde")])
+test "a profile that's merged with itself again and again ranks and judges input as it did" {
+  once = Profile.of([Sequence.of_bytes("abcde")])
+  var profile = once
   for _ in 0..62 { profile = profile.merged(profile) }
-  classifier = Classifier.new(Map.of_pairs([("huge", profile)]))
-  expect classifier.identify(Sequence.of_bytes("abcde")).verdict == :known("huge")
-  expect classifier.identify(Sequence.of_bytes("edcba")).verdict == :unfamiliar
+  classifier = Classifier.new(Map.of_pairs([("run", profile)]))
+  expect classifier.identify(Sequence.of_bytes("abcde")).verdict == :known("run")
+
+  input = Sequence.of_bytes("edcba")
+  expect classifier.identify(input) == Classifier.new(Map.of_pairs([("run", once)])).identify(input)
 }
