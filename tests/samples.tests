@@ -24,3 +24,12 @@ pub fn profile_of(texts: [Text]) -> Profile {
 }
 
 pub fn sample_classifier() -> Classifier { Classifier.new(sample_profiles()) }
+
+// The six characters that Sequence.of_text skips.
+pub const invisibles: List<Char> = [
+  '\u{feff}', '\u{ad}', '\u{200b}', '\u{200e}', '\u{200f}', '\u{2060}',
+]
+
+pub fn without_invisibles(text: Str) -> Text {
+  text.chars.filter(char => not invisibles.has(char)).map(char => "{char}").join("")
+}
