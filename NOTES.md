@@ -1,6 +1,10 @@
 # Notes
 
 ## Open questions
+- Are two texts the same sample if they differ only in the invisible characters that `of_text`
+  skips? They aren't "exactly the same text", but each is read "exactly as if" it had none. Here
+  they're one sample, since otherwise a byte order mark on a column's first cell would count that
+  value twice and could change a verdict, against rule 8.
 - SPEC.md says that input which "fits every profile poorly" is unknown, but not what happens when
   the first profile in the ranking fits poorly and a later, vaguer one would put up with the input.
   The answer here is unknown: a wrong label hurts an import more than a missing one. In a trial,
@@ -9,9 +13,6 @@
   return all of an input as one unfamiliar stretch where `identify` gives it a label. That's rare at
   the defaults, and usual at a `switch_penalty` of 0. The alternative is to judge them as one piece,
   which would call "oui 4471" a part number, as `identify` does.
-- Should invisible characters be skipped? A byte order mark, a soft hyphen or a zero-width space is
-  now a symbol like any other. It counts toward `min_length`, and many of them make a text
-  unfamiliar. Skipping them would also hide them from a profile of a style that uses them.
 - SPEC.md doesn't ask for profiles to be saved, so they have no file format. A program learns them
   when it starts, or in a `const` when it's built.
 
@@ -24,10 +25,14 @@
 5. Mixed input is only divided where the better fit pays for the switch.
 6. The fragments that I'm shown are parts of my input, and speak for the answer that I got.
 7. Giving a sample again changes no count and no answer.
+8. In text that's read by `of_text`, the six invisible characters change no verdict and no ranking,
+   and the stretches still cover every byte.
 
 ## Other rules
 - In text, a symbol is a character as a person sees it, however its accents are encoded. A run of
   white space is one symbol, and each end of the text counts as white space.
+- A text with nothing but white space and skipped characters is blank. A skipped character doesn't
+  part a word, or a letter from its accent, and a telling fragment includes those that follow it.
 - Case is ignored letter by letter, so "ß" isn't "SS", and the Turkish "İ" and "ı" aren't "i".
 - Each of the four calls that make a `Sequence` is its own way of reading, so the same numbers as
   bytes and as symbols are two samples. The same sample under two labels is learned by both.

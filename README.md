@@ -49,8 +49,8 @@ tmp/demo`, and try `tmp/demo "Guten Morgen" KT-4471`.
 
 | Call | What it does |
 |-|-|
-| `Sequence.of_text(text)` | Reads text with no regard to case or to which digit is which. Positions in results are byte offsets. |
-| `Sequence.of_exact_text(text)` | The same, but keeps case and digits. |
+| `Sequence.of_text(text)` | Reads text with no regard to case or to which digit is which, and skips six invisible characters. Positions in results are byte offsets. |
+| `Sequence.of_exact_text(text)` | The same, but keeps case, digits and those six. |
 | `Sequence.of_bytes(bytes)`, `Sequence.of_symbols(numbers)` | Read anything else, such as numbered words or notes. Positions are indexes. |
 | `train(samples, order)` | Makes a Map from each label to its `Profile`. The order is the size of the longest fragment that's counted, 4 by default. |
 | `Profile.of(samples, order)`, `profile.learn(sample)` | Make or add to one profile. `count(symbols)` and `counts` show what it holds. |
@@ -60,6 +60,11 @@ tmp/demo`, and try `tmp/demo "Guten Morgen" KT-4471`.
 | `classifier.divide(input)` | Returns stretches, each with a `start`, an `end`, a `verdict` and `telling` fragments. |
 
 Read the samples and the input with the same kind of `Sequence`.
+
+`of_text` reads a text exactly as if it had no byte order mark (U+FEFF), soft hyphen (U+00AD),
+zero-width space (U+200B), direction mark (U+200E, U+200F) or word joiner (U+2060). Positions are
+still those of the text as you gave it. Such a character is in the stretch of the character before
+it, or in the first stretch if it begins the text. The joiners U+200C and U+200D are kept.
 
 A profile learns each different sample once, so you can give it a column just as it is. Two samples
 are the same if they were read in the same way from exactly the same text, bytes or symbols. "Merci"

@@ -11,7 +11,8 @@ const space: Symbol = 0x20
 // No character has this bit, so a hash that has it can't be mistaken for one.
 const hash_bit: Symbol = 1 << 31
 
-// How a sequence was read, and from which text. Bytes and tokens are the same as their symbols.
+// How a sequence was read, and from which text, less any characters that were skipped. Bytes and
+// tokens are the same as their symbols.
 type Source = text(Text) | exact_text(Text) | bytes | tokens
 
 // What a profile keeps of a sequence. Two are equal if they were read in one way from one source.
@@ -32,14 +33,21 @@ pub type Sequence {
     every early in 0..=late { @offsets[early] <= @offsets[late] }
   }
 
-// Reads text with no regard to case or to which digit is which. Positions are byte offsets.
+// Reads text with no regard to case or to which digit is which, and as if it had no byte order
+// marks, soft hyphens, zero-width spaces, direction marks or word joiners. Positions are byte
+// offsets in the text as it was given.
 pub fn Sequence.of_text(text: Str) -> Sequence {
   claim result.source_size() == text.size and result.is_text()
 
-  read_text(text, is_folded: true)
+  if not text.chars.any(is_invisible) { return read_text(text, is_folded: true) }
+
+  // They're taken out first, since one may stand between a letter and its accent.
+  sequence = read_text(without_invisibles(text), is_folded: true)
+  Sequence { ..sequence, offsets: offsets_in(text, sequence.offsets) }
 }
 
-// Like of_text, but tells capitals from small letters, and one digit from another.
+// Like of_text, but tells capitals from small letters and one digit from another, and keeps the
+// invisible characters.
 pub fn Sequence.of_exact_text(text: Str) -> Sequence {
   claim result.source_size() == text.size and result.is_text()
 
@@ -111,6 +119,41 @@ pub fn Sequence.is_clean_cut(self, at: Int) -> Bool {
 // Only text has words. This is for claims, so that they don't rest on is_clean_cut.
 pub spec fn Sequence.is_mid_word(self, at: Int) -> Bool {
   @is_text() and 0 < at < @symbols.size and @symbols[at - 1] != space
+}
+
+// The joiners U+200C and U+200D aren't here, since they change how their neighbors look.
+fn is_invisible(char: Char) -> Bool {
+  char is '\u{feff}' | '\u{ad}' | '\u{200b}' | '\u{200e}' | '\u{200f}' | '\u{2060}'
+}
+
+fn without_invisibles(text: Str) -> Text {
+  var visible = ""
+  for char in text.chars {
+    if not is_invisible(char) { visible.push_char(char) }
+  }
+
+  visible
+}
+
+// Turns the offsets of a text's visible part into offsets in the whole text. An invisible character
+// goes with the character before it, or with the first one if it begins the text.
+fn offsets_in(text: Str, visible_offsets: [Size]) -> List<Size> {
+  var offsets = List<Size>(), at: Size = 0, visible_at = 0
+  for offset in visible_offsets[..visible_offsets.size - 1] {
+    while offset > 0 and text.bytes.decode_char(at) is some((char, size)) {
+      if not is_invisible(char) {
+        if visible_at == offset { break }
+        visible_at += size
+      }
+
+      at += size
+    }
+
+    offsets.push(at)
+  }
+
+  offsets.push(text.size)
+  offsets
 }
 
 // A space goes at each end, so that a field's first word looks like a word in a sentence does.

@@ -1,6 +1,6 @@
 import profilefit { Classifier, EmptyProfile, Profile, Sequence }
 import unicode
-import ./samples { sample_classifier, sample_profiles }
+import ./samples { sample_classifier, sample_profiles, without_invisibles }
 
 fn ranked(classifier: Classifier, text: Str) -> List<Text> {
   classifier.identify(Sequence.of_text(text)).ranking.map(candidate => candidate.label)
@@ -39,7 +39,7 @@ test "a profile answers the same whichever way round it was merged" (
 ) {
   (first, second) = (Profile.of([Sequence.of_text(left)]), Profile.of([Sequence.of_text(right)]))
   profiles = Map<Text, Profile>.of_pairs([("both", first.merged(second))])
-  if unicode.trim(left + right).is_empty() {
+  if unicode.trim(without_invisibles(left + right)).is_empty() {
     expect Classifier.new(profiles) fails EmptyProfile { label: "both" }
     return
   }

@@ -1,6 +1,6 @@
 import profilefit { Classifier, Sequence, Settings }
 import unicode
-import ./samples { sample_classifier, sample_profiles }
+import ./samples { sample_classifier, sample_profiles, without_invisibles }
 
 // Writes each stretch as [verdict:text].
 fn marked(classifier: Classifier, text: Str) -> Text {
@@ -111,13 +111,15 @@ test "stretches are whole characters, and only a long enough one has a label" (w
   text = text_of(words)
   var rebuilt = List<Text>()
   for stretch in classifiers[each(0..3)].divide(Sequence.of_text(text)) {
-    characters = unicode.graphemes(text[stretch.start..stretch.end]).list()
+    shown = without_invisibles(text[stretch.start..stretch.end])
+    characters = unicode.graphemes(shown).list()
     rebuilt.append(characters.map(character => "{character}"))
     visible = characters.count(character => not unicode.trim(character).is_empty())
     expect (stretch.verdict == :too_short) == (visible < 5)
   }
 
-  expect rebuilt == unicode.graphemes(text).map(character => "{character}")
+  all_shown = without_invisibles(text)
+  expect rebuilt == unicode.graphemes(all_shown).map(character => "{character}")
 }
 
 test "with no switch, a stretch is judged as the whole input is" (words: List<Word>) {
