@@ -5,16 +5,6 @@
   skips? They aren't "exactly the same text", but each is read "exactly as if" it had none. Here
   they're one sample, since otherwise a byte order mark on a column's first cell would count that
   value twice and could change a verdict, against rule 8.
-- SPEC.md says that input which "fits every profile poorly" is unknown, but not what happens when
-  the first profile in the ranking fits poorly and a later, vaguer one would put up with the input.
-  The answer here is unknown: a wrong label hurts an import more than a missing one. In a trial,
-  asking the later profiles too gave a label to 62% of the strangers that are now refused.
-- Should short pieces that touch get a label if together they fit? They don't, so `divide` may
-  return all of an input as one unfamiliar stretch where `identify` gives it a label. That's rare at
-  the defaults, and usual at a `switch_penalty` of 0. The alternative is to judge them as one piece,
-  which would call "oui 4471" a part number, as `identify` does.
-- SPEC.md doesn't ask for profiles to be saved, so they have no file format. A program learns them
-  when it starts, or in a `const` when it's built.
 
 ## Rules that must always hold
 1. The stretches cover my input from start to end, with no gaps and no overlaps.
@@ -40,6 +30,8 @@
   enough.
 - No fragment runs on from one sample into the next.
 - A tie in the ranking goes to the label that sorts first.
+- Input that fits the first profile in the ranking poorly is unknown, even if a later one would take
+  it.
 - Unknown input still gets a ranking. Input that is too short gets no telling fragments.
 - Input never gets the label of a profile that has seen none of its symbols but white space, unless
   `tolerance` is 3 or more.
@@ -51,7 +43,11 @@
 - Empty input has no stretches, and blank input has one that is too short.
 - A piece that pays for its switches but is too short, such as a number in a sentence whose profile
   has seen no digits, is an unknown stretch. It isn't given to a neighbor.
+- Short pieces that touch get no label together, so `divide` may call all of an input unfamiliar
+  where `identify` gives it a label.
 - Unknown pieces that touch become one stretch, which is unfamiliar unless it's still too short.
 - Touching pieces with one label become one stretch, which is unfamiliar unless it fits as a whole.
 - A stretch is judged after the symbols that come before it, so `identify` may answer otherwise for
   its text alone.
+- Profiles have no file format. A program learns them when it starts, or in a `const` when it's
+  built.
