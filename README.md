@@ -114,9 +114,12 @@ English, Russian, Japanese and Hindi. The defaults were chosen on messages from 
 
 - The stretches cover the input from start to end, with no gap, no overlap and no empty stretch. No
   two neighbors have the same label, or are both unknown.
-- Learning adds to each fragment's count just the times that it occurs in the sample's symbols, or
-  nothing if the sample is blank, and `train` counts each sample under its own label. Merging two
-  profiles of one order gives exactly the counts of training on both sets of samples.
+- However a profile was made, each fragment's count is just the times that it occurs in the symbols
+  of the profile's different samples. Learning adds one sample to those, and changes nothing if it's
+  blank or already there. `train` gives each label just its own samples.
+- Merging two profiles of one order gives exactly the profile of training on both sets of samples,
+  whether or not they overlap. Profiles with the same order and the same samples are equal, whatever
+  chain of learning and merging made them.
 - The ranking has every profile once, in order of cost and then of label, and a label is that of
   the first. Each label's costs and limits are made from its own profile.
 - Input or a stretch is called too short exactly when it has fewer symbols than `min_length`.
@@ -141,14 +144,15 @@ English, Russian, Japanese and Hindi. The defaults were chosen on messages from 
   cheapest profile finds the fragment's last symbol, by order or by rarity, whichever is worse.
 
 These are about calls that return. Indexes and sums are checked at run time where they aren't
-proved, so a count that merging takes past 2^63 panics.
+proved.
 
 The proofs take each symbol's cost and each profile's limits as given, and which symbols it has
 seen. They also don't say that `divide` keeps a cut that its searches found, so they'd allow one
 unknown stretch for any input that has several pieces. These are only tested:
 
-- against plain models: the smoothed costs, how the limits follow from the samples and `tolerance`,
-  how pieces are joined into stretches, and the fragments' counts, first places and order in a tie,
-  and that none is listed twice
+- against plain models: which samples count as the same, the smoothed costs, how the limits follow
+  from the samples and `tolerance`, how pieces are joined into stretches, and the fragments' counts,
+  first places and order in a tie, and that none is listed twice
 - on examples and generated text: how text becomes symbols, which of them count as white space, that
+  the six invisible characters change nothing but positions, which stretch each of those is in, that
   no cut parts a letter from its accent, and that the limits tell real languages and formats apart

@@ -50,7 +50,16 @@ pub fn train(
   }
 
   var profiles = Map<Text, Profile>()
-  for (label, sample) in samples {
+  for done, (label, sample) in samples {
+    invariant every each: Text {
+      profiles.has(each) == samples[..done].any(given => given.0 == each)
+    }
+
+    invariant every each, learned in profiles {
+      learned.order == order
+        and learned.is_of(samples[..done].filter(given => given.0 == each).map(given => given.1))
+    }
+
     profiles.get_or_insert(label, Profile.new(order)).learn(sample)
   }
 

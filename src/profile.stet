@@ -1,5 +1,7 @@
 // Counts the short runs of symbols in a set of samples.
 
+part proofs/profile
+
 import ./sequence { Sample, Sequence, Symbol }
 
 // How many symbols the longest counted fragment has.
@@ -81,7 +83,7 @@ pub fn Profile.learn(edit self, sample: Sequence) {
   // Blank text is a single space, and a column's empty cells say nothing of what it does hold.
   if sample.is_blank() { return }
 
-  if @samples.put(sample.sample()) { count_fragments(edit @counts, sample.symbols, @order) }
+  if @samples.add(sample.sample()) { count_fragments(edit @counts, sample.symbols, @order) }
 }
 
 fn count_fragments(edit counts: Counts, symbols: [Symbol], order: Order) {
@@ -146,11 +148,34 @@ pub fn Profile.merged(take self, other: Profile) -> Profile fails DifferentOrder
 
   // Only the samples that both have are counted again, which is far quicker than learning the rest.
   var counts = @counts, samples = @samples, twice = Counts()
-  for sample in other.samples {
+  for done in 0..other.samples.size {
+    invariant are_sound(twice, other.order)
+    invariant every each: Sample {
+      samples.has(each) == ((old self).samples.has(each) or other.samples.keys()[..done].has(each))
+    }
+
+    invariant every fragment: List<Symbol> {
+      total(fragment, samples.keys(), other.order) + count_in(twice, fragment)
+        == (old self).count(fragment) + total(fragment, other.samples.keys()[..done], other.order)
+    }
+
+    sample = other.samples.key_at(done)
     if not samples.add(sample) { count_fragments(edit twice, sample.symbols, other.order) }
   }
 
+  proof totals_grow_with_samples(old @samples, samples, other.order)
+  proof totals_grow_with_samples(other.samples, samples, other.order)
   for fragment, count in other.counts {
+    invariant are_sound(counts, other.order)
+    invariant every each: List<Symbol> {
+      count_in(counts, each)
+        == if _rest.has(each) {
+          (old self).count(each)
+        } else {
+          total(each, samples.keys(), other.order)
+        }
+    }
+
     counts.get_or_insert(fragment, 0) += count - count_in(twice, fragment)
   }
 
@@ -183,4 +208,16 @@ spec fn occurrences(fragment: [Symbol], symbols: [Symbol], order: Int) -> Int {
 
 spec fn is_at(fragment: [Symbol], symbols: [Symbol], at: Int) -> Bool {
   0 <= at and at + fragment.size <= symbols.size and symbols[at..at + fragment.size] == fragment
+}
+
+// So no chain of learning and merging matters, but only the samples that went into it.
+pub proof fn same_samples_make_equal_profiles(first: Profile, second: Profile) {
+  require first.order == second.order
+  require every sample: Sample { first.has_learned(sample) == second.has_learned(sample) }
+
+  claim first == second
+
+  totals_grow_with_samples(first.samples, second.samples, first.order)
+  totals_grow_with_samples(second.samples, first.samples, first.order)
+  prove every fragment: List<Symbol> { first.counts.get(fragment) == second.counts.get(fragment) }
 }

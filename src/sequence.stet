@@ -138,6 +138,14 @@ fn without_invisibles(text: Str) -> Text {
 // Turns the offsets of a text's visible part into offsets in the whole text. An invisible character
 // goes with the character before it, or with the first one if it begins the text.
 fn offsets_in(text: Str, visible_offsets: [Size]) -> List<Size> {
+  proved require visible_offsets.first() == 0
+
+  claim result.size == visible_offsets.size and result.last() == text.size
+  claim result.size == 1 or result[0] == 0
+  claim every late in 0..result.size {
+    every early in 0..=late { result[early] <= result[late] }
+  }
+
   var offsets = List<Size>(), at: Size = 0, visible_at = 0
   for offset in visible_offsets[..visible_offsets.size - 1] {
     while offset > 0 and text.bytes.decode_char(at) is some((char, size)) {
@@ -159,7 +167,7 @@ fn offsets_in(text: Str, visible_offsets: [Size]) -> List<Size> {
 // A space goes at each end, so that a field's first word looks like a word in a sentence does.
 // Those two spaces may have no width in the source. Blank text is a single space.
 fn read_text(text: Str, is_folded: Bool) -> Sequence {
-  claim result.source_size() == text.size and result.is_text()
+  claim result.source_size() == text.size and result.is_text() and not result.symbols.is_empty()
 
   var symbols: List<Symbol> = [space], offsets: List<Size> = [0], at = 0
   for grapheme in unicode.graphemes(text) {
