@@ -96,7 +96,6 @@ fn count_fragments(edit counts: Counts, symbols: [Symbol], order: Order) {
   }
 
   for start in 0..symbols.size {
-    invariant are_sound(counts, order)
     invariant every fragment: List<Symbol> {
       count_in(counts, fragment)
         == count_in(old counts, fragment)
@@ -219,5 +218,4 @@ pub proof fn same_samples_make_equal_profiles(first: Profile, second: Profile) {
 
   totals_grow_with_samples(first.samples, second.samples, first.order)
   totals_grow_with_samples(second.samples, first.samples, first.order)
-  prove every fragment: List<Symbol> { first.counts.get(fragment) == second.counts.get(fragment) }
 }

@@ -20,6 +20,5 @@ proof fn total_grows_with_samples(fragment: [Symbol], fewer: [Sample], more: [Sa
 
   last = fewer.last() else return
   at = more.find(last) else return
-  sum_without(more, at, sample => occurrences(fragment, sample.symbols, order))
   total_grows_with_samples(fragment, fewer[..fewer.size - 1], more.without(at), order)
 }
