@@ -35,13 +35,23 @@ fn main() {
     2,
     kind => ("{labels[kind]}", Sequence.of_text(passage(words[kind], size / 12, edit rng))),
   )
-  classifier = Classifier.new(profilefit.train(samples))
+  profiles = profilefit.train(samples + samples)
+  classifier = Classifier.new(profiles)
   Console.print("trained in {Clock.monotonic() - started}")
 
-  var text = "", starts = List<Int>()
+  started = Clock.monotonic()
+  both = profiles["french"].merged(profiles["german"])
+  if both.merged(profiles["french"]) != both {
+    fail Wrong { what: "a sample that two profiles share was counted twice" }
+  }
+
+  Console.print("merged in {Clock.monotonic() - started}")
+
+  // The input has a byte order mark, and a soft hyphen after each e.
+  var text = "\u{feff}", starts = List<Int>()
   while text.size < size {
     starts.push(text.size)
-    text.add(passage(words[starts.size % 2], passage_words, edit rng))
+    text.add(passage(words[starts.size % 2], passage_words, edit rng).replace("e", "e\u{ad}"))
   }
 
   started = Clock.monotonic()
