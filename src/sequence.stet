@@ -98,7 +98,11 @@ pub fn Sequence.length(self, start: Int, end: Int) -> Size {
 }
 
 // Whether it has nothing but a text's white space.
-internal fn Sequence.is_blank(self) -> Bool { @length(0, @symbols.size) == 0 }
+internal fn Sequence.is_blank(self) -> Bool {
+  claim result == @symbols.all(symbol => @is_text() and symbol == space)
+
+  @length(0, @symbols.size) == 0
+}
 
 // Only text has white space.
 pub fn Sequence.is_space(self, at: Int) -> Bool {
