@@ -45,8 +45,7 @@ pub fn train(
   }
 
   claim every label, learned in result {
-    learned.order == order
-      and learned.is_of(samples.filter(sample => sample.0 == label).map(sample => sample.1))
+    learned.order == order and learned.is_of(labeled(samples, label))
   }
 
   var profiles = Map<Text, Profile>()
@@ -56,12 +55,24 @@ pub fn train(
     }
 
     invariant every each, learned in profiles {
-      learned.order == order
-        and learned.is_of(samples[..done].filter(given => given.0 == each).map(given => given.1))
+      learned.order == order and learned.is_of(labeled(samples[..done], each))
     }
+
+    // Only this label gains a sample. Without these steps, the proof takes a long search.
+    prove every each: Text {
+      labeled(samples[..done + 1], each)
+        == labeled(samples[..done], each) + if each == label { [sample] } else { [] }
+    }
+
+    // A label that's new has had no samples.
+    prove profiles.has(label) or labeled(samples[..done], label).is_empty()
 
     profiles.get_or_insert(label, Profile.new(order)).learn(sample)
   }
 
   profiles
+}
+
+spec fn labeled(samples: [(Text, Sequence)], label: Str) -> [Sequence] {
+  samples.filter(sample => sample.0 == label).map(sample => sample.1)
 }
