@@ -99,6 +99,9 @@ English, Russian, Japanese and Hindi. The defaults were chosen on messages from 
 - A close relative of a known language needs many samples to be noticed, as Dutch does here.
 - Short fragments can't show what's missing. A bare number fits a profile of part numbers that are
   mostly digits, so if both can occur, give numbers a profile too.
+- A profile of a few different values is lenient, however often they came. One of "shipped",
+  "pending", "cancelled" and "returned" also takes "sending", and with no rival even "giraffe". If a
+  field has a fixed list of values, look them up in that list instead.
 - A profile with a large alphabet is lenient. Japanese, whose samples had some Latin words, took up
   to 2% of Finnish lines in another trial.
 - One short sentence beside an unfamiliar passage may not save enough to pay for a switch, and is
@@ -109,6 +112,9 @@ English, Russian, Japanese and Hindi. The defaults were chosen on messages from 
 - Time grows in step with the input and with the number of profiles. With two profiles, 20 MB took
   1.6 s to learn, 2 s to identify and 3 s to divide, and the run peaked at 1 GB. Each further
   profile holds 4 bytes for each symbol of the input.
+- A profile's copy of its samples takes about 5 bytes for each character. Merging two profiles of
+  10 MB of samples took 0.1 s, and those that they share take as long as learning them did. To merge
+  many, write `all = all.merged(next)`, which doesn't copy `all`.
 
 ## What's proved
 
