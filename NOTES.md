@@ -1,10 +1,7 @@
 # Notes
 
 ## Open questions
-- Are two texts the same sample if they differ only in the invisible characters that `of_text`
-  skips? They aren't "exactly the same text", but each is read "exactly as if" it had none. Here
-  they're one sample, since otherwise a byte order mark on a column's first cell would count that
-  value twice and could change a verdict, against rule 8.
+None.
 
 ## Rules that must always hold
 1. The stretches cover my input from start to end, with no gaps and no overlaps.
@@ -17,6 +14,11 @@
 7. Giving a sample again changes no count and no answer.
 8. In text that's read by `of_text`, the six invisible characters change no verdict and no ranking,
    and the stretches still cover every byte.
+9. Reordering a column's rows, repeating cells or adding blank ones changes neither its verdict, nor
+   its ranking, nor any cell's standing.
+10. A column only gets the label that's first in its ranking, and never with more than the allowed
+    share of odd values.
+11. A column of one value gets the verdict that the value gets alone.
 
 ## Other rules
 - In text, a symbol is a character as a person sees it, however its accents are encoded. A run of
@@ -26,6 +28,8 @@
 - Case is ignored letter by letter, so "ß" isn't "SS", and the Turkish "İ" and "ı" aren't "i".
 - Each of the four calls that make a `Sequence` is its own way of reading, so the same numbers as
   bytes and as symbols are two samples. The same sample under two labels is learned by both.
+- Texts that differ only in the characters that `of_text` skips are one sample, and one value of a
+  column.
 - Two profiles are equal if they have the same order and the same samples. Equal counts aren't
   enough.
 - No fragment runs on from one sample into the next.
@@ -49,5 +53,12 @@
 - Touching pieces with one label become one stretch, which is unfamiliar unless it fits as a whole.
 - A stretch is judged after the symbols that come before it, so `identify` may answer otherwise for
   its text alone.
+- Each value of a column votes, even one that's too short or unfamiliar alone. So a column may get a
+  label that none of its cells gets alone, and its leader needn't have the lowest cost.
+- For a column's label, rule 3 is asked of the values that aren't odd, taken together.
+- A cell that's exactly at one of the leader's limits isn't over it, even with a margin of 0.
+- With no profiles, a column that is long enough is unfamiliar, and has no telling fragments.
+- A column's fragments are the same if their symbols are, so they may differ in case or digits from
+  row to row. Those of a repeated value are in its first row.
 - Profiles have no file format. A program learns them when it starts, or in a `const` when it's
   built.
