@@ -3,6 +3,7 @@
 pub module
 
 import ./src/classifier
+import ./src/column
 import ./src/evidence
 import ./src/norm
 import ./src/profile
@@ -34,6 +35,10 @@ pub type Verdict = reading.Verdict
 pub type Candidate = classifier.Candidate
 pub type Stretch = stretches.Stretch
 pub type Fragment = evidence.Fragment
+
+// What comes out for a column.
+pub type ColumnJudgment = column.ColumnJudgment
+pub type ColumnCandidate = column.ColumnCandidate
 
 // Makes one profile for each label, from all the samples that have it.
 pub fn train(

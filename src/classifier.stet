@@ -1,5 +1,6 @@
 // Compares input with a set of labeled profiles.
 
+import ./column { ColumnJudgment }
 import ./evidence { Fragment, are_telling }
 import ./model { Model }
 import ./norm { Norm, Tolerance }
@@ -131,6 +132,11 @@ pub fn Classifier.divide(self, input: Sequence) -> List<Stretch> {
   }
 
   stretches_of(Reading.new(@entries, @settings, input))
+}
+
+// Says what a column holds, and which of its rows don't belong. Each different cell counts once.
+pub fn Classifier.judge_column(self, cells: [Sequence]) -> ColumnJudgment {
+  column.judge(cells, @entries, @settings)
 }
 
 pub spec fn is_ranking(ranking: [Candidate], labels: [Text]) -> Bool {

@@ -38,7 +38,7 @@ pub type Reading {
   pub readonly settings: Settings,
   pub readonly input: read Sequence,
   // For each entry, the cost of each symbol.
-  columns: List<List<Cost>>,
+  pub readonly columns: List<List<Cost>>,
 }
   claim @columns.size == @entries.size
   claim every column in @columns { column.size == @input.symbols.size }

@@ -1,0 +1,49 @@
+// Finds a column's values, which are its different cells that aren't blank, and reads each alone.
+
+import ./ranking { total }
+import ./reading { Entry, Reading }
+import ./sequence { Sample, Sequence }
+import ./settings { Settings }
+
+// Which rows hold which value. The values are numbered in the order of their first rows.
+pub data Layout {
+  // For each value, the first row that holds it.
+  first_rows: List<Size>,
+  // For each row, its value, or none if it's blank.
+  values: List<Size?>,
+}
+
+pub fn Layout.of(cells: [Sequence]) -> Layout {
+  var samples = Map<Sample, Size>(), first_rows = List<Size>(), values = List<Size?>()
+  for row, cell in cells {
+    if cell.is_blank() {
+      values.push(none)
+      continue
+    }
+
+    value = samples.get_or_insert(cell.sample(), first_rows.size)
+    if value == first_rows.size { first_rows.push(row) }
+    values.push(value)
+  }
+
+  Layout { first_rows, values }
+}
+
+// How some symbols do under one profile.
+pub data Score { cost: Int }
+
+// All that a column's ranking needs of a value. A Reading would hold far more.
+pub data Value {
+  // The entry that comes first in its ranking, or none if there are no entries.
+  vote: Size?,
+  // One for each entry.
+  scores: List<Score>,
+}
+
+pub fn Value.of(cell: Sequence, entries: [Entry], settings: Settings) -> Value {
+  reading = Reading.new(entries, settings, cell)
+  Value {
+    vote: reading.standings(0, cell.symbols.size).first()?.index,
+    scores: reading.columns.map(costs => Score { cost: total(costs) }),
+  }
+}

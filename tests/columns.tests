@@ -1,0 +1,89 @@
+import profilefit { Classifier, ColumnJudgment, Sequence, Settings }
+import ./samples { sample_profiles }
+
+const mostly_french: List<Text> = [
+  "Nous avons votre colis",
+  "La facture est dans le colis",
+  "",
+  "Wir haben die Rechnung erhalten",
+  "Merci pour votre commande",
+  "oui",
+  "Le moteur est froid",
+]
+
+fn judged(texts: [Text], settings: Settings = Settings {}) -> ColumnJudgment {
+  Classifier.new(sample_profiles(), settings)
+    .judge_column(texts.map(text => Sequence.of_text(text)))
+}
+
+fn ranking(column: ColumnJudgment) -> List<(Text, Int, Int)> {
+  column.ranking.map(candidate => (candidate.label, Int(candidate.votes), candidate.cost))
+}
+
+test "a French column with a German row" {
+  column = judged(mostly_french)
+  expect ranking(column)
+    == [("french", 5, 378_170), ("german", 1, 538_888), ("parts", 0, 1_021_581)]
+}
+
+test "words that are each too short add up to a language" {
+  column = judged(["und", "der", "mit", "KT-4471", "ist", "wir", "das"])
+  expect ranking(column) == [("german", 6, 180_334), ("parts", 1, 208_721), ("french", 0, 245_310)]
+}
+
+test "repeated cells are one value" {
+  column = judged(["KT-4471", "KT-4471", "KT-4471", "AB-1234", "Merci pour votre commande"])
+  expect ranking(column) == [("parts", 2, 247_221), ("french", 1, 286_297), ("german", 0, 366_073)]
+}
+
+test "half French and half German" {
+  column = judged([
+    "Nous avons votre colis",
+    "Wir haben die Rechnung erhalten",
+    "Merci pour votre commande",
+    "Das Paket wird morgen geliefert",
+  ])
+
+  expect ranking(column) == [("german", 2, 358_075), ("french", 2, 432_190), ("parts", 0, 865_083)]
+}
+
+test "a language that has no profile" {
+  column = judged(["Спасибо за заказ", "Посылка уже в пути", "Счёт оплачен"])
+  expect column.ranking[0].label == "parts" and column.ranking[0].votes == 3
+}
+
+test "one short word, however often it comes" {
+  column = judged(["ja", " ", "ja", "ja"])
+  expect ranking(column) == [("french", 1, 14_299), ("parts", 0, 14_694), ("german", 0, 17_413)]
+}
+
+test "a column with no rows" {
+  column = judged([])
+  expect ranking(column) == [("french", 0, 0), ("german", 0, 0), ("parts", 0, 0)]
+}
+
+test "three rows of one sentence" {
+  column = judged(List.filled(3, "Nous avons votre colis"))
+  expect ranking(column) == [("french", 1, 43_191), ("german", 0, 113_004), ("parts", 0, 202_633)]
+}
+
+test "cells are one value just when they'd be one sample" {
+  classifier = Classifier.new(sample_profiles())
+  cells = [
+    Sequence.of_text("colis"),
+    Sequence.of_text("Colis"),
+    Sequence.of_text("colis "),
+    Sequence.of_exact_text("colis"),
+    Sequence.of_bytes("colis"),
+    Sequence.of_symbols("colis".bytes.map(byte => u32(byte))),
+    Sequence.of_bytes(" "),
+    // These add nothing.
+    Sequence.of_text("\u{feff}co\u{ad}lis"),
+    Sequence.of_bytes("colis"),
+    Sequence.of_text("\u{200b} "),
+    Sequence.of_bytes(""),
+  ]
+
+  expect classifier.judge_column(cells).ranking.sum(candidate => candidate.votes) == 7
+  expect classifier.judge_column(cells).ranking == classifier.judge_column(cells[..7]).ranking
+}
