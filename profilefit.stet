@@ -27,6 +27,7 @@ pub type EmptyProfile = classifier.EmptyProfile
 pub type Settings = settings.Settings
 pub type Length = settings.Length
 pub type Penalty = settings.Penalty
+pub type Margin = settings.Margin
 pub type Tolerance = norm.Tolerance
 
 // What comes out.
@@ -39,6 +40,8 @@ pub type Fragment = evidence.Fragment
 // What comes out for a column.
 pub type ColumnJudgment = column.ColumnJudgment
 pub type ColumnCandidate = column.ColumnCandidate
+pub type Row = column.Row
+pub type RowStanding = column.RowStanding
 
 // Makes one profile for each label, from all the samples that have it.
 pub fn train(

@@ -46,6 +46,10 @@ data Limit { allowance: Int, slack: Int }
 
 data Oddness { misplacement: Int, rarity: Int }
 
+// How far some symbols are over their allowances in all, on each measure. It's negative if they're
+// under. The slack isn't in it, so those of several inputs can be added up.
+pub data Excess { misplacement: Int, rarity: Int }
+
 // The symbols of the samples that come with the same context, each as if it had been left out.
 data HeldOut { cost: Cost, lone_cost: Cost, is_seen: Bool, count: Int }
 
@@ -77,6 +81,12 @@ pub fn Norm.fits(self, symbols: [Symbol], costs: [Cost]) -> Bool {
 
   claim result == @is_within_limits(symbols, costs)
 
+  @overrun(@total_excess(symbols, costs)) <= 0
+}
+
+pub fn Norm.total_excess(self, symbols: [Symbol], costs: [Cost]) -> Excess {
+  require costs.size == symbols.size
+
   var misplacement = 0, rarity = 0
   for at, symbol in symbols {
     invariant misplacement == range_list(0, at).sum(i => @misplacement_excess(symbols[i], costs[i]))
@@ -87,7 +97,12 @@ pub fn Norm.fits(self, symbols: [Symbol], costs: [Cost]) -> Bool {
     rarity += oddness.rarity - @rarity.allowance
   }
 
-  misplacement <= @misplacement.slack and rarity <= @rarity.slack
+  Excess { misplacement, rarity }
+}
+
+// How far an input with this excess is over the limit, on the measure where it does worse.
+pub fn Norm.overrun(self, excess: Excess) -> Int {
+  max(excess.misplacement - @misplacement.slack, excess.rarity - @rarity.slack)
 }
 
 // Whether the profile has seen any of the symbols in start..end, other than white space. The limits

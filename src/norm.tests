@@ -38,6 +38,15 @@ test "input fits up to the limit on each measure, and no further" {
   expect norm.fits(['a', 'y'], [0, 0]) and not norm.fits(['a', 'z'], [0, 0])
 }
 
+test "the overrun is how far input is past the limit, on the worse measure" {
+  limit = Limit { allowance: 500, slack: 1500 }
+  lone_costs = Map<Symbol, Cost>.of_pairs([('a', 1000), ('y', 3500)])
+  norm = Norm { lone_costs, mean_lone_cost: 1000, misplacement: limit, rarity: limit }
+  expect norm.total_excess(['a', 'y'], [3000, 0]) == Excess { misplacement: 2000, rarity: 1500 }
+  expect norm.overrun(Excess { misplacement: 2000, rarity: 1500 }) == 500
+  expect norm.overrun(Excess { misplacement: -9000, rarity: 1400 }) == -100
+}
+
 // Scores each symbol of the samples by itself, as (misplacement, rarity), and gives the mean cost
 // alone.
 fn plain_scores(samples: [List<Symbol>], smoothing: Smoothing) -> (List<(Int, Int)>, Int) {

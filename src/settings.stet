@@ -5,6 +5,8 @@ pub type Length = Int where it >= 1
 // The limit lets it be doubled, and is far more than any input could save by a switch.
 pub type Penalty = Int where 0 <= it <= 1 << 55
 
+pub type Margin = Int where it >= 0
+
 pub data Settings {
   // Input with fewer symbols than this is too short. A text's white space doesn't count.
   min_length: Length = 5,
@@ -15,4 +17,6 @@ pub data Settings {
   switch_penalty: Penalty = 16_000,
   // How many telling fragments a result may have.
   max_fragments: Size = 5,
+  // How clearly a cell has to differ from its column to be odd, in thousandths of a bit.
+  margin: Margin = 12_000,
 }

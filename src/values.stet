@@ -1,7 +1,8 @@
 // Finds a column's values, which are its different cells that aren't blank, and reads each alone.
 
+import ./norm { Excess }
 import ./ranking { total }
-import ./reading { Entry, Reading }
+import ./reading { Entry, Reading, Verdict }
 import ./sequence { Sample, Sequence }
 import ./settings { Settings }
 
@@ -30,10 +31,11 @@ pub fn Layout.of(cells: [Sequence]) -> Layout {
 }
 
 // How some symbols do under one profile.
-pub data Score { cost: Int }
+pub data Score { cost: Int, excess: Excess }
 
-// All that a column's ranking needs of a value. A Reading would hold far more.
+// All that's needed of a value to judge its column. A Reading would hold far more.
 pub data Value {
+  verdict: Verdict,
   // The entry that comes first in its ranking, or none if there are no entries.
   vote: Size?,
   // One for each entry.
@@ -42,8 +44,13 @@ pub data Value {
 
 pub fn Value.of(cell: Sequence, entries: [Entry], settings: Settings) -> Value {
   reading = Reading.new(entries, settings, cell)
+  end = cell.symbols.size
   Value {
-    vote: reading.standings(0, cell.symbols.size).first()?.index,
-    scores: reading.columns.map(costs => Score { cost: total(costs) }),
+    verdict: reading.verdict(0, end),
+    vote: reading.standings(0, end).first()?.index,
+    scores: List.filled_by(entries.size, index => Score {
+      cost: total(reading.columns[index]),
+      excess: entries[index].norm.total_excess(cell.symbols, reading.columns[index]),
+    }),
   }
 }

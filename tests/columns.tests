@@ -1,4 +1,4 @@
-import profilefit { Classifier, ColumnJudgment, Sequence, Settings }
+import profilefit { Classifier, ColumnJudgment, Row, RowStanding, Sequence, Settings }
 import ./samples { sample_profiles }
 
 const mostly_french: List<Text> = [
@@ -20,15 +20,33 @@ fn ranking(column: ColumnJudgment) -> List<(Text, Int, Int)> {
   column.ranking.map(candidate => (candidate.label, Int(candidate.votes), candidate.cost))
 }
 
+fn standings(column: ColumnJudgment) -> List<RowStanding> { column.rows.map(row => row.standing) }
+
 test "a French column with a German row" {
   column = judged(mostly_french)
   expect ranking(column)
     == [("french", 5, 378_170), ("german", 1, 538_888), ("parts", 0, 1_021_581)]
+  expect standings(column) == [:fits, :fits, :blank, :odd, :fits, :doubtful, :fits]
+  expect column.rows[3].verdict == :known("german")
+  expect column.rows[each(2, 5)].verdict == :too_short
+}
+
+test "with a wide margin, the German row is only doubtful" {
+  column = judged(mostly_french, Settings { margin: each(200_000, Int.max_value()) })
+  expect standings(column) == [:fits, :fits, :blank, :doubtful, :fits, :doubtful, :fits]
 }
 
 test "words that are each too short add up to a language" {
   column = judged(["und", "der", "mit", "KT-4471", "ist", "wir", "das"])
   expect ranking(column) == [("german", 6, 180_334), ("parts", 1, 208_721), ("french", 0, 245_310)]
+  for at, row in column.rows {
+    expect row
+      == if at == 3 {
+        Row { verdict: :known("parts"), standing: :odd }
+      } else {
+        Row { verdict: :too_short, standing: :doubtful }
+      }
+  }
 }
 
 test "repeated cells are one value" {
@@ -45,26 +63,31 @@ test "half French and half German" {
   ])
 
   expect ranking(column) == [("german", 2, 358_075), ("french", 2, 432_190), ("parts", 0, 865_083)]
+  expect standings(column) == [:odd, :fits, :odd, :fits]
 }
 
 test "a language that has no profile" {
   column = judged(["Спасибо за заказ", "Посылка уже в пути", "Счёт оплачен"])
   expect column.ranking[0].label == "parts" and column.ranking[0].votes == 3
+  expect standings(column) == [:odd, :odd, :odd]
 }
 
 test "one short word, however often it comes" {
   column = judged(["ja", " ", "ja", "ja"])
   expect ranking(column) == [("french", 1, 14_299), ("parts", 0, 14_694), ("german", 0, 17_413)]
+  expect standings(column) == [:doubtful, :blank, :doubtful, :doubtful]
 }
 
 test "a column with no rows" {
   column = judged([])
   expect ranking(column) == [("french", 0, 0), ("german", 0, 0), ("parts", 0, 0)]
+  expect column.rows == []
 }
 
 test "three rows of one sentence" {
   column = judged(List.filled(3, "Nous avons votre colis"))
   expect ranking(column) == [("french", 1, 43_191), ("german", 0, 113_004), ("parts", 0, 202_633)]
+  expect standings(column) == [:fits, :fits, :fits]
 }
 
 test "cells are one value just when they'd be one sample" {
@@ -86,4 +109,15 @@ test "cells are one value just when they'd be one sample" {
 
   expect classifier.judge_column(cells).ranking.sum(candidate => candidate.votes) == 7
   expect classifier.judge_column(cells).ranking == classifier.judge_column(cells[..7]).ranking
+}
+
+test "a cell that's too short is odd if it's far over the leader's limits" {
+  expect judged(mostly_french + ["猫が寝る"]).rows[7] == Row { verdict: :too_short, standing: :odd }
+}
+
+test "with no profiles, each cell that isn't blank is doubtful" {
+  cells = ["Nous avons votre colis", " ", "ja"].map(text => Sequence.of_text(text))
+  column = Classifier.new(Map()).judge_column(cells)
+  expect column.ranking == []
+  expect standings(column) == [:doubtful, :blank, :doubtful]
 }
