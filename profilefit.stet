@@ -28,6 +28,7 @@ pub type Settings = settings.Settings
 pub type Length = settings.Length
 pub type Penalty = settings.Penalty
 pub type Margin = settings.Margin
+pub type Percent = settings.Percent
 pub type Tolerance = norm.Tolerance
 
 // What comes out.
@@ -39,6 +40,7 @@ pub type Fragment = evidence.Fragment
 
 // What comes out for a column.
 pub type ColumnJudgment = column.ColumnJudgment
+pub type ColumnVerdict = column.ColumnVerdict
 pub type ColumnCandidate = column.ColumnCandidate
 pub type Row = column.Row
 pub type RowStanding = column.RowStanding

@@ -1,9 +1,22 @@
 // Judges a column of cells as a whole, by what each of its values gets alone.
 
+import ./norm { Excess }
 import ./reading { Entry, Verdict }
 import ./sequence { Sequence }
-import ./settings { Margin, Settings }
+import ./settings { Margin, Percent, Settings }
 import ./values { Layout, Value }
+
+// A column is mixed if it gets no label, and two labels each have more than the allowed share of
+// it.
+pub type ColumnVerdict = known(Text) | too_short | mixed | unfamiliar
+
+// The label, or none if the column has none for any reason.
+pub fn ColumnVerdict.label(self) -> Str? {
+  match self {
+    :known(label) => label
+    :too_short | :mixed | :unfamiliar => none
+  }
+}
 
 // A profile's place in a column's ranking: how many values rank it first, and what they all cost.
 pub data ColumnCandidate { label: Text, votes: Size, cost: Int }
@@ -15,6 +28,7 @@ pub type RowStanding = blank | fits | odd | doubtful
 pub data Row { verdict: Verdict, standing: RowStanding }
 
 pub data ColumnJudgment {
+  verdict: ColumnVerdict,
   // Every profile, by most votes, then lowest cost, then label. The first is the leader.
   ranking: List<ColumnCandidate>,
   // One for each cell, whatever the column's verdict.
@@ -30,6 +44,7 @@ pub fn judge(cells: [Sequence], entries: [Entry], settings: Settings) -> ColumnJ
   tallies = rank_by_votes(values, entries.size)
   leader = tallies.first()?.index
   ColumnJudgment {
+    verdict: verdict_of(values, leader, entries, settings),
     ranking: tallies.map(tally => ColumnCandidate {
       label: entries[tally.index].label,
       votes: tally.votes,
@@ -65,3 +80,39 @@ fn standing_of(value: Value, leader: Size?, entries: [Entry], margin: Margin) ->
   overrun = entry.norm.overrun(score.excess)
   if is_another_kind or (overrun > 0 and overrun >= margin) { :odd } else { :doubtful }
 }
+
+fn verdict_of(
+  values: [Value],
+  leader: Size?,
+  entries: [Entry],
+  settings: Settings,
+) -> ColumnVerdict {
+  if values.sum(value => value.length) < settings.min_length { return :too_short }
+
+  if leader is some(index) and earns_label(values, index, entries, settings) {
+    return :known(entries[index].label)
+  }
+
+  common_labels = entries.count(entry => {
+    given = values.count(value => value.verdict.label() == entry.label)
+    is_over_share(given, values.size, settings.allowed_share)
+  })
+
+  if common_labels >= 2 { :mixed } else { :unfamiliar }
+}
+
+// Few enough values are odd, and the others pass the leader's test of fit as one input.
+fn earns_label(values: [Value], leader: Size, entries: [Entry], settings: Settings) -> Bool {
+  others = values.filter(value => standing_of(value, leader, entries, settings.margin) is not :odd)
+  excess = Excess {
+    misplacement: others.sum(value => value.scores[leader].excess.misplacement),
+    rarity: others.sum(value => value.scores[leader].excess.rarity),
+  }
+
+  not is_over_share(values.size - others.size, values.size, settings.allowed_share)
+    and others.sum(value => value.length) >= settings.min_length
+    and entries[leader].norm.overrun(excess) <= 0
+    and others.any(value => value.scores[leader].knows_any)
+}
+
+fn is_over_share(part: Size, whole: Size, share: Percent) -> Bool { 100 * part > share * whole }

@@ -24,9 +24,10 @@ const slack = 1500
 fn standing(verdict: Verdict, saving: Int, overrun: Int, margin: Margin) -> RowStanding {
   excess = Excess { misplacement: 0, rarity: slack + overrun }
   value = Value {
+    length: 5,
     verdict,
     vote: if saving > 0 { 1 } else { 0 },
-    scores: [Score { cost: 9000, excess }, Score { cost: 9000 - saving, excess }],
+    scores: [9000, 9000 - saving].map(cost => Score { cost, excess, knows_any: true }),
   }
 
   standing_of(value, 0, entries(), margin)
@@ -44,4 +45,13 @@ test standing {
   :too_short, 0, 99, 100        => :doubtful
   :too_short, 0, 1, 0           => :odd
   :too_short, 0, 0, 0           => :doubtful
+}
+
+test is_over_share {
+  1, 4, 25    => false
+  1, 4, 24    => true
+  26, 103, 25 => true
+  0, 9, 0     => false
+  1, 999, 0   => true
+  9, 9, 100   => false
 }

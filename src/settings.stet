@@ -6,6 +6,7 @@ pub type Length = Int where it >= 1
 pub type Penalty = Int where 0 <= it <= 1 << 55
 
 pub type Margin = Int where it >= 0
+pub type Percent = Int where 0 <= it <= 100
 
 pub data Settings {
   // Input with fewer symbols than this is too short. A text's white space doesn't count.
@@ -19,4 +20,6 @@ pub data Settings {
   max_fragments: Size = 5,
   // How clearly a cell has to differ from its column to be odd, in thousandths of a bit.
   margin: Margin = 12_000,
+  // How many of a column's values may be odd if it's to get a label.
+  allowed_share: Percent = 25,
 }

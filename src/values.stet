@@ -30,11 +30,13 @@ pub fn Layout.of(cells: [Sequence]) -> Layout {
   Layout { first_rows, values }
 }
 
-// How some symbols do under one profile.
-pub data Score { cost: Int, excess: Excess }
+// How a value does under one profile.
+pub data Score { cost: Int, excess: Excess, knows_any: Bool }
 
 // All that's needed of a value to judge its column. A Reading would hold far more.
 pub data Value {
+  // How many symbols it has, apart from a text's white space.
+  length: Size,
   verdict: Verdict,
   // The entry that comes first in its ranking, or none if there are no entries.
   vote: Size?,
@@ -46,11 +48,13 @@ pub fn Value.of(cell: Sequence, entries: [Entry], settings: Settings) -> Value {
   reading = Reading.new(entries, settings, cell)
   end = cell.symbols.size
   Value {
+    length: cell.length(0, end),
     verdict: reading.verdict(0, end),
     vote: reading.standings(0, end).first()?.index,
     scores: List.filled_by(entries.size, index => Score {
       cost: total(reading.columns[index]),
       excess: entries[index].norm.total_excess(cell.symbols, reading.columns[index]),
+      knows_any: entries[index].norm.knows_any(cell, 0, end),
     }),
   }
 }

@@ -24,6 +24,7 @@ fn standings(column: ColumnJudgment) -> List<RowStanding> { column.rows.map(row 
 
 test "a French column with a German row" {
   column = judged(mostly_french)
+  expect column.verdict == :known("french") and column.verdict.label() == "french"
   expect ranking(column)
     == [("french", 5, 378_170), ("german", 1, 538_888), ("parts", 0, 1_021_581)]
   expect standings(column) == [:fits, :fits, :blank, :odd, :fits, :doubtful, :fits]
@@ -33,11 +34,20 @@ test "a French column with a German row" {
 
 test "with a wide margin, the German row is only doubtful" {
   column = judged(mostly_french, Settings { margin: each(200_000, Int.max_value()) })
+  expect column.verdict == :known("french")
   expect standings(column) == [:fits, :fits, :blank, :doubtful, :fits, :doubtful, :fits]
+}
+
+test "with a small allowed share, the German row makes the column mixed" {
+  column = judged(mostly_french, Settings { allowed_share: 10 })
+  expect column.verdict == :mixed and column.verdict.label() is none
+  expect column.ranking == judged(mostly_french).ranking
+  expect column.rows == judged(mostly_french).rows
 }
 
 test "words that are each too short add up to a language" {
   column = judged(["und", "der", "mit", "KT-4471", "ist", "wir", "das"])
+  expect column.verdict == :known("german")
   expect ranking(column) == [("german", 6, 180_334), ("parts", 1, 208_721), ("french", 0, 245_310)]
   for at, row in column.rows {
     expect row
@@ -49,8 +59,15 @@ test "words that are each too short add up to a language" {
   }
 }
 
-test "repeated cells are one value" {
+test "one odd value in four is just allowed" {
+  column = judged(["KT-4471", "AB-1234", "ZX-9021-B", "Merci pour votre commande"])
+  expect column.verdict == :known("parts")
+  expect standings(column) == [:fits, :fits, :fits, :odd]
+}
+
+test "repeated cells are one value, so they don't outweigh an odd one" {
   column = judged(["KT-4471", "KT-4471", "KT-4471", "AB-1234", "Merci pour votre commande"])
+  expect column.verdict == :mixed
   expect ranking(column) == [("parts", 2, 247_221), ("french", 1, 286_297), ("german", 0, 366_073)]
 }
 
@@ -62,30 +79,35 @@ test "half French and half German" {
     "Das Paket wird morgen geliefert",
   ])
 
+  expect column.verdict == :mixed
   expect ranking(column) == [("german", 2, 358_075), ("french", 2, 432_190), ("parts", 0, 865_083)]
   expect standings(column) == [:odd, :fits, :odd, :fits]
 }
 
 test "a language that has no profile" {
   column = judged(["Спасибо за заказ", "Посылка уже в пути", "Счёт оплачен"])
+  expect column.verdict == :unfamiliar
   expect column.ranking[0].label == "parts" and column.ranking[0].votes == 3
   expect standings(column) == [:odd, :odd, :odd]
 }
 
 test "one short word, however often it comes" {
   column = judged(["ja", " ", "ja", "ja"])
+  expect column.verdict == :too_short
   expect ranking(column) == [("french", 1, 14_299), ("parts", 0, 14_694), ("german", 0, 17_413)]
   expect standings(column) == [:doubtful, :blank, :doubtful, :doubtful]
 }
 
 test "a column with no rows" {
   column = judged([])
+  expect column.verdict == :too_short
   expect ranking(column) == [("french", 0, 0), ("german", 0, 0), ("parts", 0, 0)]
   expect column.rows == []
 }
 
 test "three rows of one sentence" {
   column = judged(List.filled(3, "Nous avons votre colis"))
+  expect column.verdict == :known("french")
   expect ranking(column) == [("french", 1, 43_191), ("german", 0, 113_004), ("parts", 0, 202_633)]
   expect standings(column) == [:fits, :fits, :fits]
 }
@@ -118,6 +140,22 @@ test "a cell that's too short is odd if it's far over the leader's limits" {
 test "with no profiles, each cell that isn't blank is doubtful" {
   cells = ["Nous avons votre colis", " ", "ja"].map(text => Sequence.of_text(text))
   column = Classifier.new(Map()).judge_column(cells)
-  expect column.ranking == []
+  expect column.verdict == :unfamiliar and column.ranking == []
   expect standings(column) == [:doubtful, :blank, :doubtful]
+}
+
+test "the values that aren't odd have to be long enough by themselves" {
+  texts: List<Text> = ["le", "la", "Wir haben die Rechnung erhalten"]
+  expect judged(texts, Settings { allowed_share: 50 }).verdict == :unfamiliar
+  expect judged(texts + ["les"], Settings { allowed_share: 50 }).verdict == :known("french")
+}
+
+test "strange values that are each only doubtful don't pass together" {
+  column = judged(["Ж", "猫", "Я", "犬", "Ю", "鳥"])
+  expect standings(column) == List.filled(6, RowStanding.doubtful)
+  expect column.verdict == :unfamiliar
+}
+
+test "a column gets no label from a profile that has seen none of its letters" {
+  expect judged([each("Ж", "猫", "🎁")], Settings { min_length: 1 }).verdict == :unfamiliar
 }
