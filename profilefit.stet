@@ -44,6 +44,7 @@ pub type ColumnVerdict = column.ColumnVerdict
 pub type ColumnCandidate = column.ColumnCandidate
 pub type Row = column.Row
 pub type RowStanding = column.RowStanding
+pub type ColumnFragment = column.ColumnFragment
 
 // Makes one profile for each label, from all the samples that have it.
 pub fn train(

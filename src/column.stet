@@ -1,6 +1,8 @@
 // Judges a column of cells as a whole, by what each of its values gets alone.
 
+import ./evidence { Fragment, Fragments, add_fragments, heaviest }
 import ./norm { Excess }
+import ./profile { Order }
 import ./reading { Entry, Verdict }
 import ./sequence { Sequence }
 import ./settings { Margin, Percent, Settings }
@@ -27,12 +29,19 @@ pub type RowStanding = blank | fits | odd | doubtful
 // The verdict is the one that the row's cell gets alone.
 pub data Row { verdict: Verdict, standing: RowStanding }
 
+// Like a Fragment, but with its count and weight summed over the values. It first occurs in this
+// row, and start and end are positions in that row's cell.
+pub data ColumnFragment { row: Size, start: Size, end: Size, count: Size, weight: Int }
+
 pub data ColumnJudgment {
   verdict: ColumnVerdict,
   // Every profile, by most votes, then lowest cost, then label. The first is the leader.
   ranking: List<ColumnCandidate>,
   // One for each cell, whatever the column's verdict.
   rows: List<Row>,
+  // The fragments that most favored the label over the second in the ranking, or that were
+  // strangest to the leader if the column is unfamiliar.
+  telling: List<ColumnFragment>,
 }
 
 // The same as a ColumnCandidate, for an entry by its index.
@@ -43,18 +52,33 @@ pub fn judge(cells: [Sequence], entries: [Entry], settings: Settings) -> ColumnJ
   values = layout.first_rows.map(row => Value.of(cells[row], entries, settings))
   tallies = rank_by_votes(values, entries.size)
   leader = tallies.first()?.index
-  ColumnJudgment {
-    verdict: verdict_of(values, leader, entries, settings),
-    ranking: tallies.map(tally => ColumnCandidate {
-      label: entries[tally.index].label,
-      votes: tally.votes,
-      cost: tally.cost,
-    }),
-    rows: layout.values.map(held => {
-      value = values[held else return Row { verdict: :too_short, standing: :blank }]
-      Row { verdict: value.verdict, standing: standing_of(value, leader, entries, settings.margin) }
-    }),
+  verdict = verdict_of(values, leader, entries, settings)
+  rows = layout.values.map(held => {
+    value = values[held else return Row { verdict: :too_short, standing: :blank }]
+    Row { verdict: value.verdict, standing: standing_of(value, leader, entries, settings.margin) }
+  })
+
+  ranking = tallies.map(tally => ColumnCandidate {
+    label: entries[tally.index].label,
+    votes: tally.votes,
+    cost: tally.cost,
+  })
+
+  if tallies.is_empty() or verdict is :too_short | :mixed {
+    return ColumnJudgment { verdict, ranking, rows, telling: [] }
   }
+
+  best = entries[tallies[0].index]
+  limit = settings.max_fragments
+  telling = if verdict is :unfamiliar {
+    most_telling(cells, layout.first_rows, best.reach, limit, cell => oddities(cell, best))
+  } else {
+    others = layout.first_rows.filter(row => rows[row].standing is not :odd)
+    rival: read Entry? = if tallies.get(1) is some(second) { entries[second.index] } else { none }
+    most_telling(cells, others, best.reach, limit, cell => savings(cell, best, rival))
+  }
+
+  ColumnJudgment { verdict, ranking, rows, telling }
 }
 
 // In a tie, the earlier entry comes first.
@@ -116,3 +140,44 @@ fn earns_label(values: [Value], leader: Size, entries: [Entry], settings: Settin
 }
 
 fn is_over_share(part: Size, whole: Size, share: Percent) -> Bool { 100 * part > share * whole }
+
+// Lists the heaviest fragments of the cells in these rows, heaviest first, and in a tie the
+// earliest first. `weigh` says how much each of a cell's symbols spoke for the verdict.
+fn most_telling(
+  cells: [Sequence],
+  rows: [Size],
+  order: Order,
+  limit: Size,
+  weigh: pure fn(Sequence) -> List<Int>,
+) -> List<ColumnFragment> {
+  var fragments = Fragments(), first_rows = List<Size>()
+  for row in rows {
+    cell = cells[row]
+    weights = weigh(cell)
+    add_fragments(edit fragments, cell, 0, cell.symbols.size, order, at => weights[at])
+    first_rows.grow_to(fragments.size, row)
+  }
+
+  placed = List.filled_by(fragments.size, at => {
+    Fragment { start, end, count, weight } = fragments.value_at(at)
+    ColumnFragment { row: first_rows[at], start, end, count, weight }
+  })
+
+  heaviest(placed, limit, fragment => fragment.weight)
+}
+
+// How strange the leader finds each symbol.
+fn oddities(cell: Sequence, leader: Entry) -> List<Int> {
+  costs = leader.model.costs(cell.symbols)
+  List.filled_by(costs.size, at => leader.norm.excess(cell.symbols[at], costs[at]))
+}
+
+// What the leader saves on each symbol over its rival.
+fn savings(cell: Sequence, leader: Entry, rival: read Entry?) -> List<Int> {
+  costs = leader.model.costs(cell.symbols)
+  rival_costs = rival.map(entry => entry.model.costs(cell.symbols))
+  List.filled_by(
+    costs.size,
+    at => leader.saving(cell.symbols[at], costs[at], rival_costs.map(all => all[at])),
+  )
+}

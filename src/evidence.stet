@@ -13,6 +13,9 @@ pub data Fragment {
   weight: Int,
 }
 
+// Each fragment, by its symbols.
+pub type Fragments = Map<List<Symbol>, Fragment>
+
 // Lists the heaviest fragments of the symbols in start..end, heaviest first, and in a tie the
 // earliest first. `weight_at` says how much the symbol at an index spoke for the verdict.
 pub fn most_telling(
@@ -35,7 +38,23 @@ pub fn most_telling(
       and are_heaviest(result, input, start, order, limit, weights)
   }
 
-  var fragments = Map<List<Symbol>, Fragment>()
+  var fragments = Fragments()
+  add_fragments(edit fragments, input, start, end, order, weight_at)
+  heaviest(fragments.values(), limit, fragment => fragment.weight)
+}
+
+// Adds the count and the weight of each fragment in start..end. One that's already there keeps its
+// place, and the new ones go at the end, in the order in which they occur.
+pub fn add_fragments(
+  edit fragments: Fragments,
+  input: Sequence,
+  start: Size,
+  end: Size,
+  order: Order,
+  weight_at: pure fn(Int) -> Int,
+) {
+  require start <= end <= input.symbols.size
+
   spec var weights = List<Int>()
   for last in start..end {
     invariant weights.size == last - start and every at in start..last {
@@ -80,43 +99,32 @@ pub fn most_telling(
     if not is_repeat { fragment.count += 1 }
     fragment.weight += weight
   }
-
-  telling = heaviest(fragments.values(), limit)
-  prove every _, fragment in fragments {
-    fragment.weight <= 0 or is_kept_or_outweighed(fragment, telling, limit)
-  }
-
-  prove every fragment in telling {
-    any _, each in fragments { each == fragment }
-  }
-
-  prove are_heaviest(telling, input, start, order, limit, weights)
-
-  telling
 }
 
 // A claim can say that a call of a named function returns, but can't say that of a closure.
 fn weigh(at: Int, weight_at: pure fn(Int) -> Int) -> Int { weight_at(at) }
 
-fn heaviest(fragments: [Fragment], limit: Size) -> List<Fragment> {
+// Keeps the heaviest of those that have any weight. A tie keeps its order.
+pub fn heaviest<T: Copy + Equal>(
+  fragments: [T],
+  limit: Size,
+  weight: pure fn(T) -> Int,
+) -> List<T> {
   claim result.size <= limit
-  claim every fragment in result { fragments.has(fragment) and fragment.weight > 0 }
+  claim every fragment in result { fragments.has(fragment) and weight(fragment) > 0 }
   claim every late in 0..result.size {
-    every early in 0..late { result[early].weight >= result[late].weight }
+    every early in 0..late { weight(result[early]) >= weight(result[late]) }
   }
 
   claim every fragment in fragments {
-    fragment.weight <= 0 or is_kept_or_outweighed(fragment, result, limit)
+    weight(fragment) <= 0
+      or result.has(fragment)
+      or (result.size == limit and every other in result { weight(other) >= weight(fragment) })
   }
 
-  var telling = fragments.filter(fragment => fragment.weight > 0)
-  telling.sort_with((a, b) => a.weight > b.weight)
+  var telling = fragments.filter(fragment => weight(fragment) > 0)
+  telling.sort_with((a, b) => weight(a) > weight(b))
   copy telling.first_items(limit)
-}
-
-spec fn is_kept_or_outweighed(fragment: Fragment, kept: [Fragment], limit: Int) -> Bool {
-  kept.has(fragment)
-    or (kept.size == limit and every other in kept { other.weight >= fragment.weight })
 }
 
 // Each fragment is a part of start..end that isn't empty and has weight, and the heaviest is first.

@@ -8,7 +8,7 @@ import ./norm { Norm }
 import ./profile { Order }
 import ./ranking { Standing, rank }
 import ./route { Leg, cheapest_route, is_cheapest, pays }
-import ./sequence { Sequence }
+import ./sequence { Sequence, Symbol }
 import ./settings { Settings }
 import ./smoothing { Cost }
 
@@ -31,6 +31,12 @@ pub data Entry { label: Text, reach: Order, model: Model, norm: Norm }
 pub fn Entry.fits(self, input: Sequence) -> Bool {
   @norm.fits(input.symbols, @model.costs(input.symbols))
     and @norm.knows_any(input, 0, input.symbols.size)
+}
+
+// What the profile saves on a symbol over its rival. With no rival, it's compared with itself
+// without its contexts.
+pub fn Entry.saving(self, symbol: Symbol, cost: Cost, rival_cost: Cost?) -> Int {
+  Int(rival_cost else @model.lone_cost(symbol)) - cost
 }
 
 pub type Reading {
@@ -100,10 +106,7 @@ pub fn Reading.telling(self, start: Size, end: Size, verdict: Verdict) -> List<F
   telling = most_telling(@input, start, end, entry.reach, @settings.max_fragments, at => {
     symbol = @input.symbols[at]
     if verdict is :unfamiliar { return entry.norm.excess(symbol, costs[at]) }
-
-    // With no runner-up, a profile is compared with itself without its contexts.
-    rival_cost = if rival == best { entry.model.lone_cost(symbol) } else { @columns[rival][at] }
-    Int(rival_cost) - costs[at]
+    entry.saving(symbol, costs[at], if rival == best { none } else { @columns[rival][at] })
   })
 
   prove @are_best_support(telling, start, end, verdict, best, rival)

@@ -1,5 +1,7 @@
-import profilefit { Classifier, ColumnJudgment, Row, RowStanding, Sequence, Settings }
-import ./samples { sample_profiles }
+import profilefit {
+  Classifier, ColumnFragment, ColumnJudgment, Row, RowStanding, Sequence, Settings,
+}
+import ./samples { sample_classifier, sample_profiles }
 
 const mostly_french: List<Text> = [
   "Nous avons votre colis",
@@ -22,6 +24,12 @@ fn ranking(column: ColumnJudgment) -> List<(Text, Int, Int)> {
 
 fn standings(column: ColumnJudgment) -> List<RowStanding> { column.rows.map(row => row.standing) }
 
+// The first telling fragment's text, row, start and end.
+fn first_telling(texts: [Text]) -> (Text, Int, Int, Int) {
+  first = judged(texts).telling[0]
+  (texts[first.row][first.start..first.end], first.row, first.start, first.end)
+}
+
 test "a French column with a German row" {
   column = judged(mostly_french)
   expect column.verdict == :known("french") and column.verdict.label() == "french"
@@ -30,6 +38,7 @@ test "a French column with a German row" {
   expect standings(column) == [:fits, :fits, :blank, :odd, :fits, :doubtful, :fits]
   expect column.rows[3].verdict == :known("german")
   expect column.rows[each(2, 5)].verdict == :too_short
+  expect first_telling(mostly_french) == ("e co", 0, 15, 19) and column.telling[0].count == 3
 }
 
 test "with a wide margin, the German row is only doubtful" {
@@ -43,12 +52,15 @@ test "with a small allowed share, the German row makes the column mixed" {
   expect column.verdict == :mixed and column.verdict.label() is none
   expect column.ranking == judged(mostly_french).ranking
   expect column.rows == judged(mostly_french).rows
+  expect column.telling == []
 }
 
 test "words that are each too short add up to a language" {
-  column = judged(["und", "der", "mit", "KT-4471", "ist", "wir", "das"])
+  texts: List<Text> = ["und", "der", "mit", "KT-4471", "ist", "wir", "das"]
+  column = judged(texts)
   expect column.verdict == :known("german")
   expect ranking(column) == [("german", 6, 180_334), ("parts", 1, 208_721), ("french", 0, 245_310)]
+  expect first_telling(texts) == ("wi", 5, 0, 2)
   for at, row in column.rows {
     expect row
       == if at == 3 {
@@ -85,10 +97,12 @@ test "half French and half German" {
 }
 
 test "a language that has no profile" {
-  column = judged(["Спасибо за заказ", "Посылка уже в пути", "Счёт оплачен"])
+  texts: List<Text> = ["Спасибо за заказ", "Посылка уже в пути", "Счёт оплачен"]
+  column = judged(texts)
   expect column.verdict == :unfamiliar
   expect column.ranking[0].label == "parts" and column.ranking[0].votes == 3
   expect standings(column) == [:odd, :odd, :odd]
+  expect first_telling(texts) == ("С", 0, 0, 2) and column.telling[0].count == 2
 }
 
 test "one short word, however often it comes" {
@@ -96,6 +110,7 @@ test "one short word, however often it comes" {
   expect column.verdict == :too_short
   expect ranking(column) == [("french", 1, 14_299), ("parts", 0, 14_694), ("german", 0, 17_413)]
   expect standings(column) == [:doubtful, :blank, :doubtful, :doubtful]
+  expect column.telling == []
 }
 
 test "a column with no rows" {
@@ -110,10 +125,20 @@ test "three rows of one sentence" {
   expect column.verdict == :known("french")
   expect ranking(column) == [("french", 1, 43_191), ("german", 0, 113_004), ("parts", 0, 202_633)]
   expect standings(column) == [:fits, :fits, :fits]
+
+  alone = sample_classifier().identify(Sequence.of_text("Nous avons votre colis")).telling
+  expect alone.size == 5
+    and column.telling == alone.map(fragment => ColumnFragment {
+      row: 0,
+      start: fragment.start,
+      end: fragment.end,
+      count: fragment.count,
+      weight: fragment.weight,
+    })
 }
 
 test "cells are one value just when they'd be one sample" {
-  classifier = Classifier.new(sample_profiles())
+  classifier = sample_classifier()
   cells = [
     Sequence.of_text("colis"),
     Sequence.of_text("Colis"),
@@ -140,7 +165,7 @@ test "a cell that's too short is odd if it's far over the leader's limits" {
 test "with no profiles, each cell that isn't blank is doubtful" {
   cells = ["Nous avons votre colis", " ", "ja"].map(text => Sequence.of_text(text))
   column = Classifier.new(Map()).judge_column(cells)
-  expect column.verdict == :unfamiliar and column.ranking == []
+  expect column.verdict == :unfamiliar and column.ranking == [] and column.telling == []
   expect standings(column) == [:doubtful, :blank, :doubtful]
 }
 
@@ -158,4 +183,18 @@ test "strange values that are each only doubtful don't pass together" {
 
 test "a column gets no label from a profile that has seen none of its letters" {
   expect judged([each("Ж", "猫", "🎁")], Settings { min_length: 1 }).verdict == :unfamiliar
+}
+
+test "a label's fragments aren't counted or placed in an odd row" {
+  texts: List<Text> = ["Wir haben die Rechnung für die Schule comme erhalten"]
+    + mostly_french[..3]
+    + mostly_french[4..]
+  column = judged(texts)
+  expect column.verdict == :known("french") and column.rows[0].standing == :odd
+  expect first_telling(texts) == ("e co", 1, 15, 19) and column.telling[0].count == 3
+}
+
+test "a fragment is placed in its value's first row, as that row was written" {
+  expect first_telling(["", "\u{feff}Nous avons votre colis"] + mostly_french)
+    == ("e co", 1, 18, 22)
 }
