@@ -1,0 +1,205 @@
+// Compares judge_column with a plain model, which asks `identify` about each cell.
+
+import ./column { ColumnCandidate, ColumnFragment, ColumnVerdict, Row, RowStanding }
+import ./sequence { Symbol }
+
+// A value, by its first row.
+data Held { row: Size, cell: Sequence }
+
+fn plain_values(texts: [Text]) -> List<Held> {
+  var values = List<Held>()
+  for row, text in texts {
+    if not text.is_blank() and not texts[..row].has(text) {
+      values.push(Held { row, cell: Sequence.of_text(text) })
+    }
+  }
+
+  values
+}
+
+fn Classifier.entry(self, label: Str) -> Entry {
+  @entries.first_where(entry => entry.label == label) else panic("each label has an entry")
+}
+
+fn Classifier.cost(self, cell: Sequence, label: Str) -> Int {
+  @identify(cell).ranking.filter(candidate => candidate.label == label)[0].cost
+}
+
+fn Classifier.plain_ranking(self, values: [Held]) -> List<ColumnCandidate> {
+  candidates = @labels().map(label => ColumnCandidate {
+    label,
+    votes: values.count(value => @identify(value.cell).ranking[0].label == label),
+    cost: values.sum(value => @cost(value.cell, label)),
+  })
+
+  candidates.sorted_by(candidate => (-candidate.votes, candidate.cost, candidate.label[..]))
+}
+
+fn Classifier.plain_standing(self, text: Str, ranking: [ColumnCandidate]) -> RowStanding {
+  if text.is_blank() { return :blank }
+  if ranking.is_empty() { return :doubtful }
+
+  (cell, leader) = (Sequence.of_text(text), @entry(ranking[0].label))
+  if @identify(cell).verdict is :known(label) {
+    if label == leader.label { return :fits }
+    if @cost(cell, label) + @settings.margin <= @cost(cell, leader.label) { return :odd }
+  }
+
+  costs = leader.model.costs(cell.symbols)
+  if leader.norm.fits(cell.symbols, costs) { return :doubtful }
+  overrun = leader.norm.overrun(leader.norm.total_excess(cell.symbols, costs))
+  if overrun >= @settings.margin { :odd } else { :doubtful }
+}
+
+fn length(values: [Held]) -> Int {
+  values.sum(value => value.cell.symbols.count(symbol => symbol != ' '))
+}
+
+fn Classifier.plain_verdict(
+  self,
+  values: [Held],
+  others: [Held],
+  ranking: [ColumnCandidate],
+) -> ColumnVerdict {
+  if length(values) < @settings.min_length { return :too_short }
+  if ranking.is_empty() { return :unfamiliar }
+
+  leader = @entry(ranking[0].label)
+  allowed = values.size * @settings.allowed_share / 100
+  symbols = others.flat_map(value => copy value.cell.symbols)
+  costs = others.flat_map(value => leader.model.costs(value.cell.symbols))
+  if values.size - others.size <= allowed
+      and length(others) >= @settings.min_length
+      and leader.norm.fits(symbols, costs)
+      and others.any(value => leader.norm.knows_any(value.cell, 0, value.cell.symbols.size)) {
+    return :known(leader.label)
+  }
+
+  var given = Map<Text, Int>()
+  for value in values {
+    if @identify(value.cell).verdict is :known(label) { given.increment(label) }
+  }
+
+  if given.count((_, count) => count > allowed) >= 2 { :mixed } else { :unfamiliar }
+}
+
+fn Classifier.plain_weight(
+  self,
+  cell: Sequence,
+  at: Int,
+  verdict: ColumnVerdict,
+  ranking: [ColumnCandidate],
+) -> Int {
+  leader = @entry(ranking[0].label)
+  cost = leader.model.costs(cell.symbols)[at]
+  if verdict is :unfamiliar { return leader.norm.excess(cell.symbols[at], cost) }
+  if ranking.size == 1 { return Int(leader.model.lone_cost(cell.symbols[at])) - cost }
+  Int(@entry(ranking[1].label).model.costs(cell.symbols)[at]) - cost
+}
+
+fn Classifier.plain_telling(
+  self,
+  values: [Held],
+  verdict: ColumnVerdict,
+  ranking: [ColumnCandidate],
+) -> List<ColumnFragment> {
+  if verdict is :too_short | :mixed or ranking.is_empty() { return [] }
+
+  reach = @entry(ranking[0].label).reach
+  var found = Map<List<Symbol>, ColumnFragment>()
+  for value in values {
+    // Each part of the cell is one occurrence, of the first run of symbols that spans it.
+    var runs = Map<(Size, Size), List<Symbol>>()
+    for at in 0..value.cell.symbols.size {
+      run = value.cell.symbols[..at + 1].last_items(reach)
+      (start, end) = (value.cell.offset(at + 1 - run.size), value.cell.offset(at + 1))
+      if start == end { continue }
+
+      is_new = not runs.has((start, end))
+      if is_new { runs[(start, end)] = copy run }
+      unseen = ColumnFragment { row: value.row, start, end, count: 0, weight: 0 }
+      edit fragment = found.get_or_insert(runs[(start, end)], unseen)
+      fragment.count += Int(is_new)
+      fragment.weight += @plain_weight(value.cell, at, verdict, ranking)
+    }
+  }
+
+  copy found.values()
+    .filter(fragment => fragment.weight > 0)
+    .sorted_by(fragment => (-fragment.weight, fragment.row, fragment.end))
+    .first_items(@settings.max_fragments)
+}
+
+fn Classifier.plain_judgment(self, texts: [Text]) -> ColumnJudgment {
+  values = plain_values(texts)
+  ranking = @plain_ranking(values)
+  rows = texts.map(text => Row {
+    verdict: @identify(Sequence.of_text(text)).verdict,
+    standing: @plain_standing(text, ranking),
+  })
+
+  others = values.filter(value => rows[value.row].standing != :odd)
+  verdict = @plain_verdict(values, others, ranking)
+  telling = @plain_telling(if verdict is :known(_) { others } else { values }, verdict, ranking)
+  ColumnJudgment { verdict, ranking, rows, telling }
+}
+
+// The last two are twins, so they tie on everything.
+const samples: List<(Text, Text)> = [
+  ("ab", "abab abba baba ab aab bab abab baab"),
+  ("cd", "cdcd dcdc cddc cd ccd dcd cdcd dccd a"),
+  ("ef", "efe fef effe ef fe efef b"),
+  ("twin", "efe fef effe ef fe efef b"),
+]
+
+// Words of each profile, of several and of none. Cells are made of up to two.
+const words: List<Text> = [
+  "", " ", "abab", "ab", "Baba ", "abba baba", "cdcd", "dc", "cddc dcd", "efef", "aaaa", "x",
+  "zyxzy",
+]
+
+type Word = Int where 0 <= it < 13
+type Cells = List<(Word, Word)> where it.size <= 8
+
+fn classifier_of(profile_count: Int, order: Int, settings: Settings) -> Classifier {
+  profiles = Map.of(
+    samples[..profile_count],
+    ((label, text)) => (label, Profile.of([Sequence.of_text(text)], order)),
+  )
+
+  Classifier.new(profiles, settings)
+}
+
+fn expect_plain_judgment(classifier: Classifier, texts: [Text]) {
+  expect (texts, classifier.judge_column(texts.map(text => Sequence.of_text(text))))
+    == (texts, classifier.plain_judgment(texts))
+}
+
+test "a column is judged as the plain model judges it" (cells: Cells) {
+  settings = each(
+    Settings {},
+    Settings { margin: 0, allowed_share: 50, max_fragments: 999 },
+    Settings { margin: 3000, allowed_share: 0, min_length: 1, max_fragments: 999 },
+    Settings { allowed_share: 100, min_length: 12, tolerance: 3.0 },
+  )
+
+  classifier = classifier_of(each(0, 1, 2, 4), each(1, 4), settings)
+  expect_plain_judgment(classifier, cells.map(((first, second)) => words[first] + words[second]))
+}
+
+test "so is each column of three words, and among those are all four verdicts" {
+  classifier =
+    classifier_of(3, 4, Settings { margin: 5000, allowed_share: each(25, 34), max_fragments: 999 })
+  var verdicts = Set<ColumnVerdict>()
+  for first in 0..words.size {
+    for second in 0..first {
+      for third in 0..second {
+        texts = [words[second], words[first], words[third]]
+        expect_plain_judgment(classifier, texts)
+        verdicts.add(classifier.plain_judgment(texts).verdict)
+      }
+    }
+  }
+
+  expect verdicts.has_all(Set.of([:known("ab"), :known("cd"), :too_short, :mixed, :unfamiliar]))
+}
