@@ -1,0 +1,77 @@
+// Judges two columns of a million short cells, whose answers are known.
+
+import profilefit { Classifier, ColumnJudgment, Sequence }
+import random
+
+const files = embed "../demo/samples/"
+
+const row_count = 1_000_000
+
+type Wrong { what: Text }
+
+Wrong is Shown {
+  fn text(self) -> Text { @what }
+}
+
+fn trained_classifier() -> Classifier {
+  var samples = List<(Text, Sequence)>()
+  for (name, bytes) in files {
+    text = bytes.utf8_lossy()
+    for line in text.lines() {
+      samples.push((name.trim_suffix(".txt"), Sequence.of_text(line)))
+    }
+  }
+
+  Classifier.new(profilefit.train(samples))
+}
+
+fn timed(classifier: Classifier, name: Str, cells: [Sequence]) -> ColumnJudgment {
+  started = Clock.monotonic()
+  column = classifier.judge_column(cells)
+  Console.print("judged {cells.size} {name} in {Clock.monotonic() - started}")
+  column
+}
+
+// Each part number is different, and every hundredth row has one of a few Russian phrases.
+fn judge_part_numbers(classifier: Classifier) {
+  prefixes = ["KT", "AB", "ZX", "QX", "MN", "RS", "LP", "TR", "BX", "DK"]
+  cells = List.filled_by(
+    row_count,
+    row => Sequence.of_text(
+      if row % 100 == 0 {
+        "Спасибо за заказ {row % 700}"
+      } else {
+        "{prefixes[row / 100_000]}-{(row % 100_000).zero_pad(5)}"
+      }
+    ),
+  )
+
+  column = timed(classifier, "part numbers", cells)
+  votes = column.ranking.sum(candidate => candidate.votes)
+  if column.verdict.label() != "parts" or votes != row_count - row_count / 100 + 7 {
+    fail Wrong { what: "the part numbers were ranked {column.ranking}" }
+  }
+
+  for at, row in column.rows {
+    if (row.standing is :odd) != (at % 100 == 0) { fail Wrong { what: "row {at} is {row}" } }
+  }
+}
+
+// Hardly a fragment is repeated here, which is the most work for the telling fragments.
+fn judge_noise(classifier: Classifier) {
+  var rng = random.new(1)
+  cells = List.filled_by(row_count, _ => {
+    Sequence.of_symbols(List.filled_by(6, _ => u32(1000 + rng.below(1000))))
+  })
+
+  column = timed(classifier, "cells of noise", cells)
+  if column.verdict is not :unfamiliar or column.telling.size != 5 {
+    fail Wrong { what: "the noise was {column.verdict}, by {column.telling}" }
+  }
+}
+
+fn main() {
+  classifier = trained_classifier()
+  judge_part_numbers(classifier)
+  judge_noise(classifier)
+}
