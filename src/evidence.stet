@@ -40,7 +40,23 @@ pub fn most_telling(
 
   var fragments = Fragments()
   add_fragments(edit fragments, input, start, end, order, weight_at)
-  heaviest(fragments.values(), limit, fragment => fragment.weight)
+  telling = heaviest(fragments.values(), limit, fragment => fragment.weight)
+  prove every _, fragment in fragments {
+    fragment.weight <= 0 or is_kept_or_outweighed(fragment, telling, limit)
+  }
+
+  prove every fragment in telling {
+    any _, each in fragments { each == fragment }
+  }
+
+  prove every weights: List<Int> {
+    if weights.size == end - start
+        and are_added(Fragments(), fragments, input, start, order, weights) {
+      are_heaviest(telling, input, start, order, limit, weights)
+    }
+  }
+
+  telling
 }
 
 // Adds the count and the weight of each fragment in start..end. One that's already there keeps its
@@ -55,25 +71,23 @@ pub fn add_fragments(
 ) {
   require start <= end <= input.symbols.size
 
+  claim are_placed(old fragments, fragments, input.offset(start), input.offset(end))
+  claim any weights: List<Int> {
+    weights.size == end - start
+      and (every at in start..end {
+        weigh(at, weight_at) returns _ and weights[at - start] == weigh(at, weight_at)
+      })
+      and are_added(old fragments, fragments, input, start, order, weights)
+  }
+
   spec var weights = List<Int>()
   for last in start..end {
     invariant weights.size == last - start and every at in start..last {
       weigh(at, weight_at) returns _ and weights[at - start] == weigh(at, weight_at)
     }
 
-    invariant every _, fragment in fragments {
-      input.offset(start) <= fragment.start < fragment.end <= input.offset(end)
-    }
-
-    invariant every key: List<Symbol> {
-      (fragments.get(key)?.weight else 0) == weight_of(key, input, start, order, weights)
-    }
-
-    invariant every key, fragment in fragments {
-      any at in start..last {
-        key == run_to(at, input, start, order) and is_at(fragment, at, input, start, order)
-      }
-    }
+    invariant are_placed(old fragments, fragments, input.offset(start), input.offset(end))
+    invariant are_added(old fragments, fragments, input, start, order, weights)
 
     weight = weigh(last, weight_at)
     proof weight_grows(input, start, order, weights, weight)
@@ -125,6 +139,44 @@ pub fn heaviest<T: Copy + Equal>(
   var telling = fragments.filter(fragment => weight(fragment) > 0)
   telling.sort_with((a, b) => weight(a) > weight(b))
   copy telling.first_items(limit)
+}
+
+spec fn is_kept_or_outweighed(fragment: Fragment, kept: [Fragment], limit: Int) -> Bool {
+  kept.has(fragment)
+    or (kept.size == limit and every other in kept { other.weight >= fragment.weight })
+}
+
+// The fragments that were there are where they were, and those after them are parts of start..end.
+pub spec fn are_placed(before: Fragments, after: Fragments, start: Int, end: Int) -> Bool {
+  before.size <= after.size and every at in 0..after.size {
+    fragment = after.value_at(at)
+    if at < before.size {
+      fragment.start == before.value_at(at).start and fragment.end == before.value_at(at).end
+    } else {
+      start <= fragment.start < fragment.end <= end
+    }
+  }
+}
+
+// `weights` has one for each symbol from start on. Each run has gained the weight of all the places
+// where it occurs, and one that's new is at such a place.
+spec fn are_added(
+  before: Fragments,
+  after: Fragments,
+  input: Sequence,
+  start: Int,
+  order: Int,
+  weights: [Int],
+) -> Bool {
+  (every key: List<Symbol> {
+    (after.get(key)?.weight else 0)
+      == (before.get(key)?.weight else 0) + weight_of(key, input, start, order, weights)
+  })
+    and every key, fragment in after {
+      before.has(key) or any at in start..start + weights.size {
+        key == run_to(at, input, start, order) and is_at(fragment, at, input, start, order)
+      }
+    }
 }
 
 // Each fragment is a part of start..end that isn't empty and has weight, and the heaviest is first.

@@ -87,6 +87,10 @@ pub fn Norm.fits(self, symbols: [Symbol], costs: [Cost]) -> Bool {
 pub fn Norm.total_excess(self, symbols: [Symbol], costs: [Cost]) -> Excess {
   require costs.size == symbols.size
 
+  claim result.misplacement
+    == range_list(0, symbols.size).sum(at => @misplacement_excess(symbols[at], costs[at]))
+  claim result.rarity == symbols.sum(symbol => @rarity_excess(symbol))
+
   var misplacement = 0, rarity = 0
   for at, symbol in symbols {
     invariant misplacement == range_list(0, at).sum(i => @misplacement_excess(symbols[i], costs[i]))
