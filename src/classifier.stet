@@ -136,6 +136,15 @@ pub fn Classifier.divide(self, input: Sequence) -> List<Stretch> {
 
 // Says what a column holds, and which of its rows don't belong. Each different cell counts once.
 pub fn Classifier.judge_column(self, cells: [Sequence]) -> ColumnJudgment {
+  claim column.ranks_all(result, @entries)
+  claim column.has_rows_of(result, cells)
+  claim every row, cell in cells {
+    if @identify(cell) returns alone { result.rows[row].verdict == alone.verdict }
+  }
+
+  claim column.has_fair_label(result, cells, @settings.allowed_share)
+  claim column.shows_parts_of(result, cells) and result.telling.size <= @settings.max_fragments
+
   column.judge(cells, @entries, @settings)
 }
 

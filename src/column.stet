@@ -6,7 +6,7 @@ import ./profile { Order }
 import ./reading { Entry, Verdict }
 import ./sequence { Sequence }
 import ./settings { Margin, Percent, Settings }
-import ./values { Layout, Value }
+import ./values { Layout, Value, is_verdict_alone, same_samples_get_one_verdict, value_rows }
 
 // A column is mixed if it gets no label, and two labels each have more than the allowed share of
 // it.
@@ -48,6 +48,17 @@ pub data ColumnJudgment {
 data Tally { index: Size, votes: Size, cost: Int }
 
 pub fn judge(cells: [Sequence], entries: [Entry], settings: Settings) -> ColumnJudgment {
+  proved require are_in_label_order(entries)
+
+  claim ranks_all(result, entries)
+  claim has_rows_of(result, cells)
+  claim every row, cell in cells {
+    is_verdict_alone(result.rows[row].verdict, cell, entries, settings)
+  }
+
+  claim has_fair_label(result, cells, settings.allowed_share)
+  claim shows_parts_of(result, cells) and result.telling.size <= settings.max_fragments
+
   layout = Layout.of(cells)
   values = layout.first_rows.map(row => Value.of(cells[row], entries, settings))
   tallies = rank_by_votes(values, entries.size)
@@ -58,31 +69,46 @@ pub fn judge(cells: [Sequence], entries: [Entry], settings: Settings) -> ColumnJ
     Row { verdict: value.verdict, standing: standing_of(value, leader, entries, settings.margin) }
   })
 
+  prove every row, cell in cells {
+    is_verdict_alone(rows[row].verdict, cell, entries, settings)
+  } by {
+    if layout.values[row] is some(value) {
+      same_samples_get_one_verdict(cells[layout.first_rows[value]], cell, entries, settings)
+    }
+  }
+
+  prove every value, row in layout.first_rows {
+    rows[row].standing == standing_of(values[value], leader, entries, settings.margin)
+  }
+
+  prove layout.first_rows.count(row => rows.get(row)?.standing == :odd)
+    == values.count(value => standing_of(value, leader, entries, settings.margin) is :odd)
+
   ranking = tallies.map(tally => ColumnCandidate {
     label: entries[tally.index].label,
     votes: tally.votes,
     cost: tally.cost,
   })
 
-  if tallies.is_empty() or verdict is :too_short | :mixed {
-    return ColumnJudgment { verdict, ranking, rows, telling: [] }
-  }
-
-  best = entries[tallies[0].index]
-  limit = settings.max_fragments
-  telling = if verdict is :unfamiliar {
-    most_telling(cells, layout.first_rows, best.reach, limit, cell => oddities(cell, best))
-  } else {
-    others = layout.first_rows.filter(row => rows[row].standing is not :odd)
-    rival: read Entry? = if tallies.get(1) is some(second) { entries[second.index] } else { none }
-    most_telling(cells, others, best.reach, limit, cell => savings(cell, best, rival))
-  }
-
+  witnesses = layout.first_rows.filter(row => is_witness(rows[row].standing, verdict))
+  telling = telling_of(cells, witnesses, verdict, tallies, entries, settings.max_fragments)
   ColumnJudgment { verdict, ranking, rows, telling }
 }
 
 // In a tie, the earlier entry comes first.
 fn rank_by_votes(values: [Value], entry_count: Size) -> List<Tally> {
+  claim result.size == entry_count
+  claim every index in 0..entry_count { result.any(tally => tally.index == index) }
+  claim every tally in result { tally.index < entry_count }
+  claim every late in 0..result.size {
+    every early in 0..late {
+      (one, other) = (result[early], result[late])
+      one.votes > other.votes
+        or (one.votes == other.votes
+          and (one.cost < other.cost or (one.cost == other.cost and one.index < other.index)))
+    }
+  }
+
   var tallies = List.filled_by(entry_count, index => Tally {
     index,
     votes: values.count(value => value.vote == index),
@@ -141,6 +167,35 @@ fn earns_label(values: [Value], leader: Size, entries: [Entry], settings: Settin
 
 fn is_over_share(part: Size, whole: Size, share: Percent) -> Bool { 100 * part > share * whole }
 
+// Whether the fragments of a value with this standing count toward the telling ones.
+table is_witness(standing: RowStanding, verdict: ColumnVerdict) -> Bool {
+  _    | :too_short or :mixed => false
+  _    | :unfamiliar          => true
+  :odd | :known(_)            => false
+  _    | :known(_)            => true
+}
+
+// Lists the fragments of the cells in these rows that did most for the verdict.
+fn telling_of(
+  cells: [Sequence],
+  rows: [Size],
+  verdict: ColumnVerdict,
+  tallies: [Tally],
+  entries: [Entry],
+  limit: Size,
+) -> List<ColumnFragment> {
+  claim result.size <= limit and are_telling_parts(result, cells)
+  claim every fragment in result { rows.has(fragment.row) }
+
+  leader = entries[tallies.first()?.index else return []]
+  rival: read Entry? = if tallies.get(1) is some(second) { entries[second.index] } else { none }
+  most_telling(cells, rows, leader.reach, limit, cell => if verdict is :unfamiliar {
+    oddities(cell, leader)
+  } else {
+    savings(cell, leader, rival)
+  })
+}
+
 // Lists the heaviest fragments of the cells in these rows, heaviest first, and in a tie the
 // earliest first. `weigh` says how much each of a cell's symbols spoke for the verdict.
 fn most_telling(
@@ -150,8 +205,17 @@ fn most_telling(
   limit: Size,
   weigh: pure fn(Sequence) -> List<Int>,
 ) -> List<ColumnFragment> {
+  claim result.size <= limit and are_telling_parts(result, cells)
+  claim every fragment in result { rows.has(fragment.row) }
+
   var fragments = Fragments(), first_rows = List<Size>()
   for row in rows {
+    invariant first_rows.size == fragments.size and every at, first in first_rows {
+      rows.has(first)
+        and first < cells.size
+        and fragments.value_at(at).start < fragments.value_at(at).end <= cells[first].source_size()
+    }
+
     cell = cells[row]
     weights = weigh(cell)
     add_fragments(edit fragments, cell, 0, cell.symbols.size, order, at => weights[at])
@@ -180,4 +244,65 @@ fn savings(cell: Sequence, leader: Entry, rival: read Entry?) -> List<Int> {
     costs.size,
     at => leader.saving(cell.symbols[at], costs[at], rival_costs.map(all => all[at])),
   )
+}
+
+pub spec fn are_in_label_order(entries: [Entry]) -> Bool {
+  every late in 0..entries.size {
+    every early in 0..late { entries[early].label < entries[late].label }
+  }
+}
+
+// The ranking has every entry once, by most votes, then lowest cost, then label.
+pub spec fn ranks_all(column: ColumnJudgment, entries: [Entry]) -> Bool {
+  column.ranking.size == entries.size
+    and (every entry in entries {
+      column.ranking.any(candidate => candidate.label == entry.label)
+    })
+    and every late in 0..column.ranking.size {
+      every early in 0..late {
+        (one, other) = (column.ranking[early], column.ranking[late])
+        one.votes > other.votes
+          or (one.votes == other.votes
+            and (one.cost < other.cost or (one.cost == other.cost and one.label < other.label)))
+      }
+    }
+}
+
+// Each cell has a row, which is blank just if the cell is, and fits just if its own label is the
+// leader's.
+pub spec fn has_rows_of(column: ColumnJudgment, cells: [Sequence]) -> Bool {
+  column.rows.size == cells.size and every at, row in column.rows {
+    (row.standing is :blank) == cells[at].is_blank()
+      and (row.standing is :fits)
+        == (row.verdict is :known(label) and column.ranking.first()?.label == label)
+  }
+}
+
+// If there's a label, it's the leader's, and no more than this percentage of the values are odd.
+pub spec fn has_fair_label(column: ColumnJudgment, cells: [Sequence], share: Int) -> Bool {
+  :known(label) = column.verdict else return true
+  firsts = value_rows(cells, cells.size)
+  column.ranking.first()?.label == label
+    and 100 * firsts.count(row => column.rows.get(row)?.standing == :odd) <= share * firsts.size
+}
+
+// The fragments are from rows that the verdict rests on.
+pub spec fn shows_parts_of(column: ColumnJudgment, cells: [Sequence]) -> Bool {
+  are_telling_parts(column.telling, cells) and every fragment in column.telling {
+    column.verdict is :unfamiliar
+      or (column.verdict is :known(_) and column.rows.get(fragment.row)?.standing != :odd)
+  }
+}
+
+// Each fragment is a part of its row's cell that isn't empty and has weight, and the heaviest is
+// first.
+spec fn are_telling_parts(fragments: [ColumnFragment], cells: [Sequence]) -> Bool {
+  (every fragment in fragments {
+    fragment.row < cells.size
+      and fragment.start < fragment.end <= cells[fragment.row].source_size()
+      and fragment.weight > 0
+  })
+    and every late in 0..fragments.size {
+      every early in 0..late { fragments[early].weight >= fragments[late].weight }
+    }
 }

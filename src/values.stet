@@ -15,8 +15,21 @@ pub data Layout {
 }
 
 pub fn Layout.of(cells: [Sequence]) -> Layout {
+  claim result.is_of(cells)
+
   var samples = Map<Sample, Size>(), first_rows = List<Size>(), values = List<Size?>()
   for row, cell in cells {
+    invariant first_rows == value_rows(cells, row) and values.size == row
+    invariant samples.size == first_rows.size and every value, first in first_rows {
+      first < row
+        and samples.key_at(value) == cells[first].sample()
+        and samples.value_at(value) == value
+        and values[first] == value
+    }
+
+    invariant every at in 0..row { is_held(cells, at, values[at], first_rows) }
+
+    prove is_first(cells, row) == (not cell.is_blank() and not samples.has(cell.sample()))
     if cell.is_blank() {
       values.push(none)
       continue
@@ -56,5 +69,75 @@ pub fn Value.of(cell: Sequence, entries: [Entry], settings: Settings) -> Value {
       excess: entries[index].norm.total_excess(cell.symbols, reading.columns[index]),
       knows_any: entries[index].norm.knows_any(cell, 0, end),
     }),
+  }
+}
+
+pub spec fn Layout.is_of(self, cells: [Sequence]) -> Bool {
+  @first_rows == value_rows(cells, cells.size)
+    and @values.size == cells.size
+    and (every value, row in @first_rows { row < cells.size and @values[row] == value })
+    and every row in 0..cells.size { is_held(cells, row, @values[row], @first_rows) }
+}
+
+// The row is blank, or is the same sample as the first row of its value.
+spec fn is_held(cells: [Sequence], row: Int, value: Size?, first_rows: [Size]) -> Bool {
+  0 <= row < cells.size
+    and if value is some(index) {
+      index < first_rows.size
+        and first_rows[index] <= row
+        and not cells[row].is_blank()
+        and cells[first_rows[index]].sample() == cells[row].sample()
+    } else {
+      cells[row].is_blank()
+    }
+}
+
+// The rows before `end` that each bring a new value.
+pub spec fn value_rows(cells: [Sequence], end: Int) -> [Int] {
+  range_list(0, end).filter(row => is_first(cells, row))
+}
+
+spec fn is_first(cells: [Sequence], row: Int) -> Bool {
+  0 <= row < cells.size
+    and not cells[row].is_blank()
+    and every earlier in 0..row { cells[earlier].sample() != cells[row].sample() }
+}
+
+pub proof fn same_samples_make_equal_values(
+  first: Sequence,
+  second: Sequence,
+  entries: [Entry],
+  settings: Settings,
+) {
+  require first.sample() == second.sample()
+
+  claim if Value.of(first, entries, settings) returns one
+      and Value.of(second, entries, settings) returns other {
+    one == other
+  }
+}
+
+pub spec fn is_verdict_alone(
+  verdict: Verdict,
+  cell: Sequence,
+  entries: [Entry],
+  settings: Settings,
+) -> Bool {
+  if Reading.new(entries, settings, cell) returns reading
+      and reading.verdict(0, cell.symbols.size) returns alone {
+    verdict == alone
+  }
+}
+
+pub proof fn same_samples_get_one_verdict(
+  first: Sequence,
+  second: Sequence,
+  entries: [Entry],
+  settings: Settings,
+) {
+  require first.sample() == second.sample()
+
+  claim if Value.of(first, entries, settings) returns value {
+    is_verdict_alone(value.verdict, second, entries, settings)
   }
 }
