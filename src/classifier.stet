@@ -12,6 +12,7 @@ import ./smoothing { Smoothing }
 import ./stretches {
   Stretch, are_apart, covers, has_paid_end, is_cut_from, is_judged, stretches_of,
 }
+import ./values { has_values_of }
 
 // A profile's place in a ranking. The cost is how surprising the input is to it, in thousandths of
 // a bit, so a profile that costs 1,000 less than another finds the input twice as likely.
@@ -136,6 +137,7 @@ pub fn Classifier.divide(self, input: Sequence) -> List<Stretch> {
 
 // Says what a column holds, and which of its rows don't belong. Each different cell counts once.
 pub fn Classifier.judge_column(self, cells: [Sequence]) -> ColumnJudgment {
+  claim column.is_judgment(result, cells, @entries, @settings)
   claim column.ranks_all(result, @entries)
   claim column.has_rows_of(result, cells)
   claim every row, cell in cells {
@@ -146,6 +148,24 @@ pub fn Classifier.judge_column(self, cells: [Sequence]) -> ColumnJudgment {
   claim column.shows_parts_of(result, cells) and result.telling.size <= @settings.max_fragments
 
   column.judge(cells, @entries, @settings)
+}
+
+// Reordering the rows, repeating cells or adding blank ones leaves a column with the same values.
+pub proof fn same_values_are_judged_alike(
+  classifier: Classifier,
+  first: [Sequence],
+  second: [Sequence],
+) {
+  require has_values_of(first, second) and has_values_of(second, first)
+
+  claim if classifier.judge_column(first) returns one
+      and classifier.judge_column(second) returns other {
+    column.are_alike(one, first, other, second)
+  }
+
+  if classifier.judge_column(first) returns one and classifier.judge_column(second) returns other {
+    column.only_values_matter(first, second, one, other, classifier.entries, classifier.settings)
+  }
 }
 
 pub spec fn is_ranking(ranking: [Candidate], labels: [Text]) -> Bool {

@@ -1,12 +1,17 @@
 // Judges a column of cells as a whole, by what each of its values gets alone.
 
+part proofs/column
+
 import ./evidence { Fragment, Fragments, add_fragments, heaviest }
 import ./norm { Excess }
 import ./profile { Order }
 import ./reading { Entry, Verdict }
 import ./sequence { Sequence }
 import ./settings { Margin, Percent, Settings }
-import ./values { Layout, Value, is_verdict_alone, same_samples_get_one_verdict, value_rows }
+import ./values {
+  Layout, Value, are_values, has_values_of, same_cells_give_same_values, value_samples,
+  is_verdict_alone, same_samples_get_one_verdict, value_rows,
+}
 
 // A column is mixed if it gets no label, and two labels each have more than the allowed share of
 // it.
@@ -50,6 +55,7 @@ data Tally { index: Size, votes: Size, cost: Int }
 pub fn judge(cells: [Sequence], entries: [Entry], settings: Settings) -> ColumnJudgment {
   proved require are_in_label_order(entries)
 
+  claim is_judgment(result, cells, entries, settings)
   claim ranks_all(result, entries)
   claim has_rows_of(result, cells)
   claim every row, cell in cells {
@@ -77,12 +83,17 @@ pub fn judge(cells: [Sequence], entries: [Entry], settings: Settings) -> ColumnJ
     }
   }
 
-  prove every value, row in layout.first_rows {
-    rows[row].standing == standing_of(values[value], leader, entries, settings.margin)
-  }
+  prove verdict is not :known(_) or has_few_odd(rows, cells, settings.allowed_share) by {
+    if leader is some(index) {
+      prove every value, row in layout.first_rows {
+        (rows[row].standing is :odd)
+          == is_odd(values[value], index, entries[index], settings.margin)
+      }
 
-  prove layout.first_rows.count(row => rows.get(row)?.standing == :odd)
-    == values.count(value => standing_of(value, leader, entries, settings.margin) is :odd)
+      prove layout.first_rows.count(row => rows.get(row)?.standing == :odd)
+        == values.count(value => is_odd(value, index, entries[index], settings.margin))
+    }
+  }
 
   ranking = tallies.map(tally => ColumnCandidate {
     label: entries[tally.index].label,
@@ -92,7 +103,9 @@ pub fn judge(cells: [Sequence], entries: [Entry], settings: Settings) -> ColumnJ
 
   witnesses = layout.first_rows.filter(row => is_witness(rows[row].standing, verdict))
   telling = telling_of(cells, witnesses, verdict, tallies, entries, settings.max_fragments)
-  ColumnJudgment { verdict, ranking, rows, telling }
+  column = ColumnJudgment { verdict, ranking, rows, telling }
+  prove follows_from(column, cells, values, entries, settings)
+  column
 }
 
 // In a tie, the earlier entry comes first.
@@ -120,6 +133,8 @@ fn rank_by_votes(values: [Value], entry_count: Size) -> List<Tally> {
 }
 
 fn standing_of(value: Value, leader: Size?, entries: [Entry], margin: Margin) -> RowStanding {
+  claim (result is :odd) == (leader is some(index) and is_odd(value, index, entries[index], margin))
+
   index = leader else return :doubtful
   (entry, score) = (entries[index], value.scores[index])
   if value.verdict.label() == entry.label { return :fits }
@@ -137,6 +152,13 @@ fn verdict_of(
   entries: [Entry],
   settings: Settings,
 ) -> ColumnVerdict {
+  claim if result is :known(label) {
+    leader is some(index)
+      and label == entries[index].label
+      and 100 * values.count(value => is_odd(value, index, entries[index], settings.margin))
+        <= settings.allowed_share * values.size
+  }
+
   if values.sum(value => value.length) < settings.min_length { return :too_short }
 
   if leader is some(index) and earns_label(values, index, entries, settings) {
@@ -153,16 +175,38 @@ fn verdict_of(
 
 // Few enough values are odd, and the others pass the leader's test of fit as one input.
 fn earns_label(values: [Value], leader: Size, entries: [Entry], settings: Settings) -> Bool {
-  others = values.filter(value => standing_of(value, leader, entries, settings.margin) is not :odd)
-  excess = Excess {
-    misplacement: others.sum(value => value.scores[leader].excess.misplacement),
-    rarity: others.sum(value => value.scores[leader].excess.rarity),
+  claim result == deserves_label(values, leader, entries[leader], settings)
+
+  entry = entries[leader]
+  var odd_count: Size = 0, length = 0, misplacement = 0, rarity = 0, knows_any = false
+  for done, value in values {
+    invariant odd_count
+      == values[..done].count(each => is_odd(each, leader, entry, settings.margin))
+    invariant length
+      == others_of(values[..done], leader, entry, settings.margin).sum(each => each.length)
+    invariant misplacement == others_of(values[..done], leader, entry, settings.margin)
+      .sum(each => each.scores.get(leader)?.excess.misplacement else 0)
+    invariant rarity == others_of(values[..done], leader, entry, settings.margin)
+      .sum(each => each.scores.get(leader)?.excess.rarity else 0)
+    invariant knows_any == others_of(values[..done], leader, entry, settings.margin)
+      .any(each => each.scores.get(leader)?.knows_any == true)
+
+    if standing_of(value, leader, entries, settings.margin) is :odd {
+      odd_count += 1
+      continue
+    }
+
+    score = value.scores[leader]
+    length += value.length
+    misplacement += score.excess.misplacement
+    rarity += score.excess.rarity
+    knows_any = knows_any or score.knows_any
   }
 
-  not is_over_share(values.size - others.size, values.size, settings.allowed_share)
-    and others.sum(value => value.length) >= settings.min_length
-    and entries[leader].norm.overrun(excess) <= 0
-    and others.any(value => value.scores[leader].knows_any)
+  not is_over_share(odd_count, values.size, settings.allowed_share)
+    and length >= settings.min_length
+    and entry.norm.overrun(Excess { misplacement, rarity }) <= 0
+    and knows_any
 }
 
 fn is_over_share(part: Size, whole: Size, share: Percent) -> Bool { 100 * part > share * whole }
@@ -281,9 +325,44 @@ pub spec fn has_rows_of(column: ColumnJudgment, cells: [Sequence]) -> Bool {
 // If there's a label, it's the leader's, and no more than this percentage of the values are odd.
 pub spec fn has_fair_label(column: ColumnJudgment, cells: [Sequence], share: Int) -> Bool {
   :known(label) = column.verdict else return true
+  column.ranking.first()?.label == label and has_few_odd(column.rows, cells, share)
+}
+
+spec fn has_few_odd(rows: [Row], cells: [Sequence], share: Int) -> Bool {
+  opaque
   firsts = value_rows(cells, cells.size)
-  column.ranking.first()?.label == label
-    and 100 * firsts.count(row => column.rows.get(row)?.standing == :odd) <= share * firsts.size
+  100 * firsts.count(row => rows.get(row)?.standing == :odd) <= share * firsts.size
+}
+
+// The value doesn't get the leader's label alone, and is clear of it by the margin in one of two
+// ways.
+spec fn is_odd(value: Value, leader: Int, entry: Entry, margin: Int) -> Bool {
+  score = value.scores.get(leader) else return false
+  if value.verdict is :known(label) {
+    if label == entry.label { return false }
+    if value.vote is some(best)
+        and value.scores.get(best) is some(own)
+        and own.cost + margin <= score.cost {
+      return true
+    }
+  }
+
+  entry.norm.is_over_by(score.excess.misplacement, score.excess.rarity, max(margin, 1))
+}
+
+spec fn others_of(values: [Value], leader: Int, entry: Entry, margin: Int) -> [Value] {
+  values.filter(value => not is_odd(value, leader, entry, margin))
+}
+
+spec fn deserves_label(values: [Value], leader: Int, entry: Entry, settings: Settings) -> Bool {
+  odd_count = values.count(value => is_odd(value, leader, entry, settings.margin))
+  others = others_of(values, leader, entry, settings.margin)
+  misplacement = others.sum(value => value.scores.get(leader)?.excess.misplacement else 0)
+  rarity = others.sum(value => value.scores.get(leader)?.excess.rarity else 0)
+  100 * odd_count <= settings.allowed_share * values.size
+    and others.sum(value => value.length) >= settings.min_length
+    and not entry.norm.is_over_by(misplacement, rarity, 1)
+    and others.any(value => value.scores.get(leader)?.knows_any == true)
 }
 
 // The fragments are from rows that the verdict rests on.
@@ -304,5 +383,70 @@ spec fn are_telling_parts(fragments: [ColumnFragment], cells: [Sequence]) -> Boo
   })
     and every late in 0..fragments.size {
       every early in 0..late { fragments[early].weight >= fragments[late].weight }
+    }
+}
+
+// The judgment depends on the cells only through their values.
+pub spec fn is_judgment(
+  column: ColumnJudgment,
+  cells: [Sequence],
+  entries: [Entry],
+  settings: Settings,
+) -> Bool {
+  any values: List<Value> { follows_from(column, cells, values, entries, settings) }
+}
+
+spec fn follows_from(
+  column: ColumnJudgment,
+  cells: [Sequence],
+  values: [Value],
+  entries: [Entry],
+  settings: Settings,
+) -> Bool {
+  if not (rank_by_votes(values, entries.size) returns _) { return false }
+  tallies = rank_by_votes(values, entries.size)
+  leader = tallies.first()?.index
+  are_values(values, cells, entries, settings)
+    and column.ranking.size == tallies.size
+    and (every at, tally in tallies {
+      candidate = column.ranking[at]
+      candidate.label == entries.get(tally.index)?.label
+        and candidate.votes == tally.votes
+        and candidate.cost == tally.cost
+    })
+    and verdict_of(values, leader, entries, settings) returns _
+    and column.verdict == verdict_of(values, leader, entries, settings)
+    and column.rows.size == cells.size
+    and every row, cell in cells {
+      if cell.is_blank() {
+        column.rows[row].standing is :blank
+      } else {
+        any at, sample in value_samples(cells) {
+          sample == cell.sample()
+            and standing_of(values[at], leader, entries, settings.margin) returns _
+            and column.rows[row].standing
+              == standing_of(values[at], leader, entries, settings.margin)
+        }
+      }
+    }
+}
+
+// They have the same verdict and ranking, and cells that are the same have the same standing.
+pub spec fn are_alike(
+  one: ColumnJudgment,
+  first: [Sequence],
+  other: ColumnJudgment,
+  second: [Sequence],
+) -> Bool {
+  one.verdict == other.verdict
+    and one.ranking == other.ranking
+    and one.rows.size == first.size
+    and other.rows.size == second.size
+    and every left in 0..first.size {
+      every right in 0..second.size {
+        if first[left].sample() == second[right].sample() {
+          one.rows[left].standing == other.rows[right].standing
+        }
+      }
     }
 }

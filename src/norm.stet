@@ -222,6 +222,11 @@ pub spec fn Norm.is_within_limits(self, symbols: [Symbol], costs: [Cost]) -> Boo
     and symbols.sum(symbol => @rarity_excess(symbol)) <= @rarity.slack
 }
 
+// An input with this excess is over one of the limits by at least the amount.
+pub spec fn Norm.is_over_by(self, misplacement: Int, rarity: Int, amount: Int) -> Bool {
+  misplacement >= @misplacement.slack + amount or rarity >= @rarity.slack + amount
+}
+
 pub spec fn Norm.has_common_ground(self, input: Sequence, start: Int, end: Int) -> Bool {
   opaque
   0 <= start <= end <= input.symbols.size

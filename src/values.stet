@@ -1,5 +1,7 @@
 // Finds a column's values, which are its different cells that aren't blank, and reads each alone.
 
+part proofs/values
+
 import ./norm { Excess }
 import ./ranking { total }
 import ./reading { Entry, Reading, Verdict }
@@ -103,20 +105,6 @@ spec fn is_first(cells: [Sequence], row: Int) -> Bool {
     and every earlier in 0..row { cells[earlier].sample() != cells[row].sample() }
 }
 
-pub proof fn same_samples_make_equal_values(
-  first: Sequence,
-  second: Sequence,
-  entries: [Entry],
-  settings: Settings,
-) {
-  require first.sample() == second.sample()
-
-  claim if Value.of(first, entries, settings) returns one
-      and Value.of(second, entries, settings) returns other {
-    one == other
-  }
-}
-
 pub spec fn is_verdict_alone(
   verdict: Verdict,
   cell: Sequence,
@@ -129,15 +117,33 @@ pub spec fn is_verdict_alone(
   }
 }
 
-pub proof fn same_samples_get_one_verdict(
-  first: Sequence,
-  second: Sequence,
+// These are the cells' values, in the order of their first rows.
+pub spec fn are_values(
+  values: [Value],
+  cells: [Sequence],
   entries: [Entry],
   settings: Settings,
-) {
-  require first.sample() == second.sample()
+) -> Bool {
+  rows = value_rows(cells, cells.size)
+  values.size == rows.size and every at, row in rows {
+    0 <= row < cells.size
+      and Value.of(cells[row], entries, settings) returns _
+      and values[at] == Value.of(cells[row], entries, settings)
+  }
+}
 
-  claim if Value.of(first, entries, settings) returns value {
-    is_verdict_alone(value.verdict, second, entries, settings)
+// The sample of each value.
+pub spec fn value_samples(cells: [Sequence]) -> [Sample?] {
+  value_rows(cells, cells.size).map(row => sample_at(cells, row))
+}
+
+spec fn sample_at(cells: [Sequence], row: Int) -> Sample? {
+  if 0 <= row < cells.size { cells[row].sample() } else { none }
+}
+
+// Each of the other cells is blank, or is the same sample as one of these.
+pub spec fn has_values_of(cells: [Sequence], others: [Sequence]) -> Bool {
+  every other in others {
+    other.is_blank() or cells.any(cell => cell.sample() == other.sample())
   }
 }
