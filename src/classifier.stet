@@ -145,6 +145,7 @@ pub fn Classifier.judge_column(self, cells: [Sequence]) -> ColumnJudgment {
   }
 
   claim column.has_fair_label(result, cells, @settings.allowed_share)
+  claim column.agrees_with_lone_value(result, cells)
   claim column.shows_parts_of(result, cells) and result.telling.size <= @settings.max_fragments
 
   column.judge(cells, @entries, @settings)

@@ -63,6 +63,7 @@ pub fn judge(cells: [Sequence], entries: [Entry], settings: Settings) -> ColumnJ
   }
 
   claim has_fair_label(result, cells, settings.allowed_share)
+  claim agrees_with_lone_value(result, cells)
   claim shows_parts_of(result, cells) and result.telling.size <= settings.max_fragments
 
   layout = Layout.of(cells)
@@ -95,11 +96,23 @@ pub fn judge(cells: [Sequence], entries: [Entry], settings: Settings) -> ColumnJ
     }
   }
 
+  proof if values.size == 1 {
+    one_value_keeps_its_verdict(values, leader, entries, settings)
+  }
+
   ranking = tallies.map(tally => ColumnCandidate {
     label: entries[tally.index].label,
     votes: tally.votes,
     cost: tally.cost,
   })
+
+  prove every index in 0..entries.size {
+    ranking.any(candidate => candidate.label == entries[index].label)
+  } by {
+    if tallies.find_where(tally => tally.index == index) is some(at) {
+      prove ranking[at].label == entries[index].label
+    }
+  }
 
   witnesses = layout.first_rows.filter(row => is_witness(rows[row].standing, verdict))
   telling = telling_of(cells, witnesses, verdict, tallies, entries, settings.max_fragments)
@@ -112,7 +125,10 @@ pub fn judge(cells: [Sequence], entries: [Entry], settings: Settings) -> ColumnJ
 fn rank_by_votes(values: [Value], entry_count: Size) -> List<Tally> {
   claim result.size == entry_count
   claim every index in 0..entry_count { result.any(tally => tally.index == index) }
-  claim every tally in result { tally.index < entry_count }
+  claim every tally in result {
+    tally.index < entry_count and tally.votes == values.count(value => value.vote == tally.index)
+  }
+
   claim every late in 0..result.size {
     every early in 0..late {
       (one, other) = (result[early], result[late])
@@ -326,6 +342,20 @@ pub spec fn has_rows_of(column: ColumnJudgment, cells: [Sequence]) -> Bool {
 pub spec fn has_fair_label(column: ColumnJudgment, cells: [Sequence], share: Int) -> Bool {
   :known(label) = column.verdict else return true
   column.ranking.first()?.label == label and has_few_odd(column.rows, cells, share)
+}
+
+// If the column has just one value, its verdict is the one that the value gets alone.
+pub spec fn agrees_with_lone_value(column: ColumnJudgment, cells: [Sequence]) -> Bool {
+  [row] = value_rows(cells, cells.size) else return true
+  column.rows.get(row) is some(only) and is_same_verdict(column.verdict, only.verdict)
+}
+
+spec fn is_same_verdict(verdict: ColumnVerdict, alone: Verdict) -> Bool {
+  match alone {
+    :known(label) => verdict is :known(same) and same == label
+    :too_short => verdict is :too_short
+    :unfamiliar => verdict is :unfamiliar
+  }
 }
 
 spec fn has_few_odd(rows: [Row], cells: [Sequence], share: Int) -> Bool {

@@ -60,6 +60,9 @@ pub data Value {
 }
 
 pub fn Value.of(cell: Sequence, entries: [Entry], settings: Settings) -> Value {
+  claim result.length == cell.length(0, cell.symbols.size)
+  claim result.is_consistent(entries, settings.min_length)
+
   reading = Reading.new(entries, settings, cell)
   end = cell.symbols.size
   Value {
@@ -71,6 +74,24 @@ pub fn Value.of(cell: Sequence, entries: [Entry], settings: Settings) -> Value {
       excess: entries[index].norm.total_excess(cell.symbols, reading.columns[index]),
       knows_any: entries[index].norm.knows_any(cell, 0, end),
     }),
+  }
+}
+
+// The value's verdict is the one that its length and its score under its best entry call for.
+pub spec fn Value.is_consistent(self, entries: [Entry], min_length: Int) -> Bool {
+  if @scores.size != entries.size { return false }
+  best = @vote
+    else return entries.is_empty()
+      and if @length < min_length { @verdict is :too_short } else { @verdict is :unfamiliar }
+  if best >= entries.size { return false }
+  if @length < min_length { return @verdict is :too_short }
+
+  (entry, score) = (entries[best], @scores[best])
+  if score.knows_any
+      and not entry.norm.is_over_by(score.excess.misplacement, score.excess.rarity, 1) {
+    @verdict is :known(label) and label == entry.label
+  } else {
+    @verdict is :unfamiliar
   }
 }
 

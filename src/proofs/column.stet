@@ -86,3 +86,17 @@ proof fn label_ignores_order(
 
   permutation_filter(ones, others, value => not is_odd(value, leader, entry, settings.margin))
 }
+
+proof fn one_value_keeps_its_verdict(
+  values: [Value],
+  leader: Size?,
+  entries: [Entry],
+  settings: Settings,
+) {
+  require values.size == 1 and values[0].is_consistent(entries, settings.min_length)
+  require leader == values[0].vote and are_in_label_order(entries)
+
+  claim if verdict_of(values, leader, entries, settings) returns verdict {
+    is_same_verdict(verdict, values[0].verdict)
+  }
+}
