@@ -22,7 +22,9 @@ const texts: List<Text> = [
 type TextIndex = Int where 0 <= it < 12
 type Column = List<TextIndex> where it.size <= 10
 
-fn classifiers() -> List<Classifier> {
+const classifiers = trained_classifiers()
+
+fn trained_classifiers() -> List<Classifier> {
   profiles = sample_profiles()
   [
     Classifier.new(profiles),
@@ -48,7 +50,7 @@ test "reordering, repeating and adding blanks change no verdict, ranking or stan
     cells.flat_map(cell => List.filled(1 + rng.below(4), cell)) + ["", " \t", "\u{feff}"]
   rng.shuffle(edit changed)
 
-  for classifier in classifiers() {
+  for classifier in classifiers {
     (before, after) = (judged(classifier, cells), judged(classifier, changed))
     expect after.verdict == before.verdict and after.ranking == before.ranking
     for row, cell in changed {
@@ -63,7 +65,7 @@ test "reordering, repeating and adding blanks change no verdict, ranking or stan
 
 test "a label is the leader's, and never comes with too many odd values" (column: Column) {
   cells = column.map(at => texts[at])
-  for classifier in classifiers() {
+  for classifier in classifiers {
     found = judged(classifier, cells)
     label = found.verdict.label() else continue
     var odd = Set<Text>()
@@ -77,7 +79,7 @@ test "a label is the leader's, and never comes with too many odd values" (column
 }
 
 test "a column of one value gets what the value gets alone" (drawn: Text) {
-  for classifier in classifiers() {
+  for classifier in classifiers {
     for text in texts + [drawn] {
       alone = classifier.identify(Sequence.of_text(text))
       found = judged(classifier, ["", text, text])
@@ -100,7 +102,7 @@ test "invisible characters in a column change only its fragments' positions" (co
     "{mark}{cells[row].replace("e", "e{mark}")}"
   })
 
-  for classifier in classifiers() {
+  for classifier in classifiers {
     (plain, found) = (judged(classifier, cells), judged(classifier, marked))
     expect ColumnJudgment { ..found, telling: plain.telling } == plain
     expect found.telling.map(each => (each.row, each.count, each.weight))
