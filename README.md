@@ -2,7 +2,8 @@
 
 Tells which language, format or style a text or another sequence is in, from profiles that it
 learns from your samples. It divides mixed input into stretches, shows the fragments that gave each
-away, and says "unknown" for input that is too short or like none of the samples.
+away, and says "unknown" for input that is too short or like none of the samples. It also says
+what a whole column holds, and which of its rows don't belong.
 
 Add it to a project with `stet add PATH/TO/THIS/FOLDER local/profilefit`, and then:
 
@@ -58,6 +59,7 @@ tmp/demo`, and try `tmp/demo "Guten Morgen" KT-4471`.
 | `Classifier.new(profiles, settings)` | Smooths the profiles. Make it once and keep it. It fails if a profile has learned nothing, as when all its samples were blank. |
 | `classifier.identify(input)` | Returns a `verdict`, the `ranking` of every profile, and the `telling` fragments. |
 | `classifier.divide(input)` | Returns stretches, each with a `start`, an `end`, a `verdict` and `telling` fragments. |
+| `classifier.judge_column(cells)` | Returns a column's `verdict`, `ranking` and `telling` fragments, and a verdict and a `standing` for each of its `rows`. See "Columns". |
 
 Read the samples and the input with the same kind of `Sequence`.
 
@@ -85,6 +87,77 @@ runner-up, and unfamiliar input's are those that were strangest.
 | `tolerance` | 0.35 | How much odder than a profile's own samples input may be, from 0 to 16. Raise it if your own kinds are called unfamiliar, and lower it if strangers get a label. |
 | `switch_penalty` | 16,000 | What a switch has to save. In text it's doubled unless the switch comes just after white space. |
 | `max_fragments` | 5 | How many telling fragments a result may have. |
+| `margin` | 12,000 | How clearly a cell has to differ from its column to be odd. It's 0 or more. |
+| `allowed_share` | 25 | The percentage of a column's values that may be odd, from 0 to 100. |
+
+## Columns
+
+```stet
+import local/profilefit { Classifier, Sequence }
+
+fn main() {
+  profiles = profilefit.train([
+    ("french", Sequence.of_text("Nous avons bien reçu votre commande, et nous vous remercions.")),
+    ("french", Sequence.of_text("Le colis sera livré dans les trois jours, avec la facture.")),
+    ("german", Sequence.of_text("Wir haben Ihre Bestellung erhalten und danken Ihnen dafür.")),
+    ("german", Sequence.of_text("Das Paket wird in drei Tagen mit der Rechnung geliefert.")),
+  ])
+
+  cells = ["votre colis", "la facture", "", "Wir haben die Rechnung", "oui", "la commande"]
+  column = Classifier.new(profiles).judge_column(cells.map(cell => Sequence.of_text(cell)))
+
+  match column.verdict {
+    :known(label) => Console.print("The column is {label}.")
+    :mixed => Console.print("The column is mixed.")
+    :too_short | :unfamiliar => Console.print("The column is unknown.")
+  }
+
+  for at, row in column.rows {
+    match row.standing {
+      :odd => Console.print("Row {at} is odd: {row.verdict.label() else "unknown"}.")
+      :doubtful => Console.print("Row {at} is doubtful.")
+      :blank | :fits => {}
+    }
+  }
+}
+```
+
+```text
+The column is french.
+Row 3 is odd: german.
+Row 4 is doubtful.
+```
+
+A column's *values* are its different cells that aren't blank. Cells are the same just when they'd
+be the same sample. Each value counts once, and no fragment runs from one into the next.
+
+Each value votes for the first profile of its own ranking, even if it's too short. The column's
+`ranking` gives each profile's `votes` and its `cost` for all the values, by most votes, then lowest
+cost, then label. The first is the *leader*.
+
+Rows are numbered from 0. Whatever the column's verdict, each has the `verdict` that its cell gets
+alone, and a `standing`:
+
+| Standing | The cell |
+|-|-|
+| `:blank` | is blank. |
+| `:fits` | gets the leader's label alone. |
+| `:odd` | gets another label alone, which costs at least `margin` less than the leader does. Or it's over the leader's limit on order or on rarity by at least `margin`, as even one that's too short can be. |
+| `:doubtful` | is none of those. |
+
+The column's verdict is the first of these that applies:
+
+| Verdict | When |
+|-|-|
+| `:too_short` | The values together have fewer symbols than `min_length`. |
+| `:known(label)` | No more than `allowed_share` of the values are odd, and the others together are long enough and pass the leader's test of fit, as one input. The label is the leader's. |
+| `:mixed` | Two labels are each given to more than `allowed_share` of the values, judged alone. |
+| `:unfamiliar` | Otherwise. |
+
+A label's `telling` fragments come from the values that aren't odd, and favor the leader over the
+second in the ranking. An unfamiliar column's come from all the values, and are those strangest to
+the leader. Other columns have none. Each has the `row` where it first occurs, its `start` and `end`
+in that cell, and its `count` and `weight` over those values.
 
 ## How well it does
 
@@ -112,6 +185,12 @@ English, Russian, Japanese and Hindi. The defaults were chosen on messages from 
 - Time grows in step with the input and with the number of profiles. With two profiles, 20 MB took
   1.6 s to learn, 2 s to identify and 3 s to divide, and the run peaked at 1 GB. Each further
   profile holds 4 bytes for each symbol of the input.
+- With few samples, a close relative's column may get a label. With the demo's samples, a column of
+  Dutch is called German.
+- A near miss in a format may be only doubtful, as "KT-44" is among the demo's part numbers, or may
+  even fit, as "KT4471" does. Many near misses make a column unfamiliar though no row is odd.
+- A column's time grows in step with its size. With three profiles, a million different short cells
+  took 2 to 3 s, and the run peaked at 0.9 GB. Each further profile holds 32 bytes for each value.
 - A profile's copy of its samples takes about 5 bytes for each character. Merging two profiles of
   10 MB of samples took 0.1 s, and those that they share take as long as learning them did. To merge
   many, write `all = all.merged(next)`, which doesn't copy `all`.
@@ -148,6 +227,16 @@ English, Russian, Japanese and Hindi. The defaults were chosen on messages from 
   For a label, the weight is what its profile saves over the runner-up for that same stretch, or
   over itself with no contexts if it's the only profile. For unfamiliar input, it's how odd the
   cheapest profile finds the fragment's last symbol, by order or by rarity, whichever is worse.
+- Two columns with the same values get the same verdict and ranking, and the same cell has the same
+  standing in both. So reordering rows, repeating cells or adding blank ones changes none of those.
+- A column's ranking has every profile once, in order of votes, cost and label. A column only gets
+  the label of the first, and never with more than `allowed_share` of its values odd.
+- A column of one value gets the verdict that the value gets alone.
+- Each row has the verdict that `identify` gives its cell. It's blank exactly when the cell is, and
+  fits exactly when that verdict is the leader's label.
+- Each of a column's telling fragments is a part of its row's cell that isn't empty and has a
+  positive weight, and the heaviest comes first. A label's are never in an odd row, and a column
+  that's mixed or too short has none.
 
 These are about calls that return. Indexes and sums are checked at run time where they aren't
 proved.
@@ -159,6 +248,8 @@ unknown stretch for any input that has several pieces. These are only tested:
 - against plain models: which samples count as the same, the smoothed costs, how the limits follow
   from the samples and `tolerance`, how pieces are joined into stretches, and the fragments' counts,
   first places and order in a tie, and that none is listed twice
+- against a plain model of a column: its votes and costs, which rows are odd rather than doubtful,
+  which verdict a column of several values gets, and which telling fragments it has
 - on examples and generated text: how text becomes symbols, which of them count as white space, that
   the six invisible characters change nothing but positions, which stretch each of those is in, that
   no cut parts a letter from its accent, and that the limits tell real languages and formats apart

@@ -198,3 +198,22 @@ test "a fragment is placed in its value's first row, as that row was written" {
   expect first_telling(["", "\u{feff}Nous avons votre colis"] + mostly_french)
     == ("e co", 1, 18, 22)
 }
+
+// README.md gives these as limits.
+test "with few samples, a close relative's column gets a label" {
+  dutch: List<Text> = [
+    "Wij hebben uw bestelling ontvangen",
+    "Het pakket wordt morgen geleverd",
+    "De rekening is betaald",
+    "Bedankt voor uw bericht",
+  ]
+  expect judged(dutch).verdict == :known("german")
+}
+
+test "a near miss in a format is only doubtful, or even fits" {
+  texts: List<Text> = ["KT-4471", "AB-1234", "ZX-9021-B", "QX-90210-B", "KT-44", "KT4471"]
+  expect standings(judged(texts)) == [:fits, :fits, :fits, :fits, :doubtful, :fits]
+
+  many = judged(texts + ["KT 4471", "4471-KT", "KT-44O1", "KT_4471"])
+  expect many.verdict == :unfamiliar and not standings(many).has(:odd)
+}
