@@ -1,7 +1,9 @@
 # Notes
 
 ## Open questions
-None.
+- May `Settings` gain fields? `margin` and `allowed_share` are there, with defaults, beside the
+  other settings. So a program that takes a `Settings` apart by a pattern of its four older fields,
+  with no `..`, has to add that to build. Making a `Settings` and reading its fields work as before.
 
 ## Rules that must always hold
 1. The stretches cover my input from start to end, with no gaps and no overlaps.

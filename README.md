@@ -189,8 +189,9 @@ English, Russian, Japanese and Hindi. The defaults were chosen on messages from 
   Dutch is called German.
 - A near miss in a format may be only doubtful, as "KT-44" is among the demo's part numbers, or may
   even fit, as "KT4471" does. Many near misses make a column unfamiliar though no row is odd.
-- A column's time grows in step with its size. With three profiles, a million different short cells
-  took 2 to 3 s, and the run peaked at 0.9 GB. Each further profile holds 32 bytes for each value.
+- A column takes about a fifth longer than identifying each of its cells does. With three profiles,
+  a million different cells of 6 to 8 symbols took 2 to 3 s, and the run peaked at 0.9 GB. With 20
+  profiles, a million of three words took 30 to 40 s. Each profile holds 32 bytes for each value.
 - A profile's copy of its samples takes about 5 bytes for each character. Merging two profiles of
   10 MB of samples took 0.1 s, and those that they share take as long as learning them did. To merge
   many, write `all = all.merged(next)`, which doesn't copy `all`.
