@@ -1,9 +1,10 @@
 # Notes
 
 ## Open questions
-- May `Settings` gain fields? `margin` and `allowed_share` are there, with defaults, beside the
-  other settings. So a program that takes a `Settings` apart by a pattern of its four older fields,
-  with no `..`, has to add that to build. Making a `Settings` and reading its fields work as before.
+- Should a short stretch be joined to its neighbors even if the result doesn't fit their profile?
+  The ticket on short numbers makes no exception, but rule 3 outranks it, so those stay apart. With
+  the demo's samples, "La commande 4471 est prête." is unfamiliar as a whole, and so it's still
+  three stretches. To join it, rule 3 would have to leave out the short parts of a stretch.
 
 ## Rules that must always hold
 1. The stretches cover my input from start to end, with no gaps and no overlaps.
@@ -21,6 +22,9 @@
 10. A column only gets the label that's first in its ranking, and never with more than the allowed
     share of odd values.
 11. A column of one value gets the verdict that the value gets alone.
+12. Joining a short stretch to its neighbors never takes a label from any part of my input, and
+    never changes one.
+13. That joining only removes cuts. None is added, and none moves.
 
 ## Other rules
 - In text, a symbol is a character as a person sees it, however its accents are encoded. A run of
@@ -48,7 +52,10 @@
   white space that an end of the text counts as is no fragment by itself.
 - Empty input has no stretches, and blank input has one that is too short.
 - A piece that pays for its switches but is too short, such as a number in a sentence whose profile
-  has seen no digits, is an unknown stretch. It isn't given to a neighbor.
+  has seen no digits, is an unknown stretch, unless it lies between two stretches with one label.
+  Then the three are one stretch, and so is a whole run of them, if that gets the label as a whole.
+- In a run that doesn't get its label as a whole, short stretches are joined from the left, until
+  none is left that would get the label together with its two neighbors.
 - Short pieces that touch get no label together, so `divide` may call all of an input unfamiliar
   where `identify` gives it a label.
 - Unknown pieces that touch become one stretch, which is unfamiliar unless it's still too short.
