@@ -90,6 +90,9 @@ runner-up, and unfamiliar input's are those that were strangest.
 | `margin` | 12,000 | How clearly a cell has to differ from its column to be odd. It's 0 or more. |
 | `allowed_share` | 25 | The percentage of a column's values that may be odd, from 0 to 100. |
 
+`Settings` may gain new fields that have defaults. So if you take one apart by a pattern, end the
+pattern with `..`.
+
 ## Columns
 
 ```stet
