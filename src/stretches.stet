@@ -1,5 +1,7 @@
 // Judges the pieces of an input, and joins them into stretches.
 
+part bridges
+
 import ./evidence { Fragment, are_telling }
 import ./reading { Reading, Verdict, rise_to }
 
@@ -21,7 +23,7 @@ pub fn stretches_of(reading: Reading) -> List<Stretch> {
       and stretch.telling.size <= reading.settings.max_fragments
   }
 
-  runs_of(reading, reading.piece_ends()).map(run => Stretch {
+  bridged(runs_of(reading, reading.piece_ends()), reading).map(run => Stretch {
     start: reading.input.offset(run.start),
     end: reading.input.offset(run.end),
     verdict: run.verdict,
