@@ -2,22 +2,48 @@
 
 part of stretches
 
-// A label is only given to what fits as a whole, so a chain that doesn't is left in its parts.
 fn bridged(runs: [Run], reading: Reading) -> List<Run> {
   var joined = List<Run>(), first: Size = 0
   while first < runs.size {
     last = chain_end(runs, first)
-    whole = spanning(runs[first], runs[last])
-    if last > first and reading.verdict(whole.start, whole.end) == whole.verdict {
-      joined.push(whole)
-    } else {
-      joined.extend(runs[first..last + 1])
-    }
-
+    joined.append(joined_chain(runs[first..last + 1], reading))
     first = last + 1
   }
 
   joined
+}
+
+// A label is only given to what fits as a whole, so a chain that doesn't is joined in parts.
+fn joined_chain(chain: [Run], reading: Reading) -> List<Run> {
+  if chain.size == 1 { return copy chain }
+
+  whole = spanning(chain[0], chain[chain.size - 1])
+  if reading.verdict(whole.start, whole.end) == whole.verdict { return [whole] }
+  partly_joined(chain, reading)
+}
+
+// Joins three runs at a time, from the left, wherever they keep their label. They're judged by
+// their summaries, since reading a growing run again for each gap would take quadratic time.
+fn partly_joined(chain: [Run], reading: Reading) -> List<Run> {
+  var runs = List<Run>(), summaries = List<Summary>()
+  for run in chain {
+    runs.push(run)
+    summaries.push(reading.summary(run.start, run.end))
+
+    // A run that has grown may now make up for the gap before it.
+    while is_gap(runs, runs.size - 2) {
+      at = runs.size - 3
+      summary = summaries[at].plus(summaries[at + 1]).plus(summaries[at + 2])
+      if reading.verdict_of(summary) != runs[at].verdict { break }
+
+      runs[at] = spanning(runs[at], runs[at + 2])
+      summaries[at] = summary
+      runs.truncate(at + 1)
+      summaries.truncate(at + 1)
+    }
+  }
+
+  runs
 }
 
 // The last run of the chain that starts at this one, which may be all of it.

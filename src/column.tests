@@ -1,9 +1,9 @@
 import ./model { Model }
 import ./norm { Excess, Norm }
 import ./profile { Profile }
+import ./reading { Score }
 import ./sequence { Sequence }
 import ./smoothing { Smoothing }
-import ./values { Score }
 
 fn entries() -> List<Entry> {
   profile = Profile.of([Sequence.of_bytes("abc")])

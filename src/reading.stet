@@ -1,12 +1,12 @@
 // Reads one input with every profile, so that any part of it can then be judged.
 
-part cuts, proofs/cuts
+part cuts, summary, proofs/cuts
 
 import ./evidence { Fragment, are_heaviest, are_telling, most_telling }
 import ./model { Model }
-import ./norm { Norm }
+import ./norm { Excess, Norm }
 import ./profile { Order }
-import ./ranking { Standing, rank }
+import ./ranking { Standing, rank, total }
 import ./route { Leg, cheapest_route, is_cheapest, pays }
 import ./sequence { Sequence, Symbol }
 import ./settings { Settings }

@@ -3,7 +3,7 @@
 part bridges
 
 import ./evidence { Fragment, are_telling }
-import ./reading { Reading, Verdict, rise_to }
+import ./reading { Reading, Summary, Verdict, rise_to }
 
 // The part of the source in start..end.
 pub data Stretch { start: Size, end: Size, verdict: Verdict, telling: List<Fragment> }

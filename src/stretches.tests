@@ -73,6 +73,14 @@ fn plainly_bridged(take parts: List<Part>, reading: Reading) -> List<Part> {
     }
   }
 
+  // In what's left, the first three that can be joined are, for as long as there are any.
+  var first = 0
+  while first < parts.size {
+    size = parts.size
+    try_join(edit parts, first, first + 2, reading)
+    first = if parts.size < size { 0 } else { first + 1 }
+  }
+
   parts
 }
 

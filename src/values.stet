@@ -2,9 +2,8 @@
 
 part proofs/values
 
-import ./norm { Excess }
 import ./ranking { total }
-import ./reading { Entry, Reading, Verdict }
+import ./reading { Entry, Reading, Score, Verdict }
 import ./sequence { Sample, Sequence }
 import ./settings { Settings }
 
@@ -44,9 +43,6 @@ pub fn Layout.of(cells: [Sequence]) -> Layout {
 
   Layout { first_rows, values }
 }
-
-// How a value does under one profile.
-pub data Score { cost: Int, excess: Excess, knows_any: Bool }
 
 // All that's needed of a value to judge its column. A Reading would hold far more.
 pub data Value {

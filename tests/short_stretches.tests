@@ -84,12 +84,30 @@ test "stretches that together fit their profile poorly stay apart, and keep thei
   expect divided(text) == "french 0..12, too_short 12..17, french 17..28"
 }
 
-test "so do stretches that together fit another profile better, however high the tolerance" {
-  samples = [("a", "a".repeat(99)), ("b", "{"b".repeat(90)}{"a".repeat(9)}")]
-  profiles =
-    profilefit.train(samples.map(((label, text)) => (label, Sequence.of_bytes(text))), order: 1)
+// Everything fits these profiles, so only their costs count. Those of b and c have seen some a's.
+fn divided_leniently(text: Str) -> Text {
+  profiles = profilefit.train(
+    ["a", "b", "c"].map(label => ("{label}", Sequence.of_bytes("{label.repeat(90)}aaaaaaaaa"))),
+    order: 1,
+  )
   lenient = Classifier.new(profiles, Settings { switch_penalty: 4000, tolerance: 16.0 })
-  input = Sequence.of_bytes("aaaaabbbbaaaaa")
-  expect lenient.identify(input).verdict == :known("b")
-  expect outline(lenient.divide(input)) == "a 0..5, too_short 5..9, a 9..14"
+  outline(lenient.divide(Sequence.of_bytes(text)))
+}
+
+const side = "a".repeat(12)
+
+test "so do stretches that together fit another profile better, however high the tolerance" {
+  expect divided_leniently("{side}bbbbaaaaa") == "a 0..12, too_short 12..16, a 16..21"
+  expect divided_leniently("aaaaacccc{side}") == "a 0..5, too_short 5..9, a 9..21"
+}
+
+test "a run that gets its label as a whole is joined, though no three of its stretches would be" {
+  expect divided_leniently("{side}bbbbaaaaacccc{side}") == "a 0..37"
+}
+
+test "a run that doesn't fit as a whole is still joined where it does" {
+  text = "{french} commande 4471 commande 4471 commande"
+  expect classifier.identify(Sequence.of_text(text)).verdict == :unfamiliar
+  expect divided(text)
+    == "french 0..79, too_short 79..84, french 84..93, too_short 93..98, french 98..106"
 }
