@@ -1,6 +1,6 @@
 // Judges the pieces of an input, and joins them into stretches.
 
-part bridges
+part bridges, proofs/bridges
 
 import ./evidence { Fragment, are_telling }
 import ./reading { Reading, Summary, Verdict, rise_to }
@@ -14,6 +14,7 @@ data Run { start: Size, end: Size, verdict: Verdict, is_joined: Bool = false }
 pub fn stretches_of(reading: Reading) -> List<Stretch> {
   claim covers(result, reading.input.source_size()) and are_apart(result)
   claim every stretch in result { is_judged(stretch, reading) }
+  claim joins_short_runs(result, reading)
   claim every stretch in result {
     has_paid_end(stretch, reading) and is_cut_from(stretch, reading, reading.piece_ends())
   }
@@ -23,7 +24,13 @@ pub fn stretches_of(reading: Reading) -> List<Stretch> {
       and stretch.telling.size <= reading.settings.max_fragments
   }
 
-  bridged(runs_of(reading, reading.piece_ends()), reading).map(run => Stretch {
+  ends = reading.piece_ends()
+  runs = bridged(runs_of(reading, ends), reading)
+  prove every run in runs {
+    has_earned_label(run, reading) and is_of_pieces(run, reading, ends)
+  }
+
+  runs.map(run => Stretch {
     start: reading.input.offset(run.start),
     end: reading.input.offset(run.end),
     verdict: run.verdict,
