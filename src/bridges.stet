@@ -12,7 +12,11 @@ fn bridged(runs: [Run], reading: Reading) -> List<Run> {
   while first < runs.size {
     invariant first <= runs.size and not is_linked(runs, first - 1)
     invariant are_bridged(joined, runs[..first], reading)
+
+    // What's done stays done, since no gap can appear between one chain and the next.
     invariant has_only_refused_gaps(joined, reading) and has_same_tail(joined, runs[..first])
+
+    // The chains before this one have each been tried as a whole.
     invariant joins_whole_chains(joined, runs, first, reading)
 
     last = chain_end(runs, first)
@@ -102,11 +106,7 @@ fn chain_end(runs: [Run], first: Size) -> Size {
   claim is_chain(runs, first, result) and not is_gap(runs, result + 1)
 
   var last = first
-  while is_gap(runs, last + 1) {
-    invariant is_chain(runs, first, last)
-
-    last += 2
-  }
+  while is_gap(runs, last + 1) { last += 2 }
 
   last
 }

@@ -19,8 +19,9 @@ proof fn seam_is_no_gap(
 
   claim has_only_refused_gaps(joined + parts, reading)
 
+  // Only the two runs at the seam have gained a neighbor.
   prove not is_between_twins(joined + parts, joined.size)
-  prove not is_between_twins(joined + parts, joined.size - 1)
+    and not is_between_twins(joined + parts, joined.size - 1)
 }
 
 // If the joined runs end with a short one, it comes after the same verdict as it did before.
