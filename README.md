@@ -58,7 +58,7 @@ tmp/demo`, and try `tmp/demo "Guten Morgen" KT-4471`.
 | `profile.merged(other)` | Returns the profile of both sets of samples, which may overlap. It fails if their orders differ. |
 | `Classifier.new(profiles, settings)` | Smooths the profiles. Make it once and keep it. It fails if a profile has learned nothing, as when all its samples were blank. |
 | `classifier.identify(input)` | Returns a `verdict`, the `ranking` of every profile, and the `telling` fragments. |
-| `classifier.divide(input)` | Returns stretches, each with a `start`, an `end`, a `verdict` and `telling` fragments. |
+| `classifier.divide(input)` | Returns stretches, each with a `start`, an `end`, a `verdict` and `telling` fragments. See "Short stretches". |
 | `classifier.judge_column(cells)` | Returns a column's `verdict`, `ranking` and `telling` fragments, and a verdict and a `standing` for each of its `rows`. See "Columns". |
 
 Read the samples and the input with the same kind of `Sequence`.
@@ -92,6 +92,22 @@ runner-up, and unfamiliar input's are those that were strangest.
 
 `Settings` may gain new fields that have defaults. So if you take one apart by a pattern, end the
 pattern with `..`.
+
+## Short stretches
+
+A stretch that's too short is joined to its neighbors when both have the same label, so the number
+doesn't break up "Nous avons reçu votre commande 4471 et la facture est dans le colis." Where
+several follow one another, the whole run becomes one stretch, and its telling fragments are chosen
+over all of it. This goes for every kind of sequence, and "too short" follows `min_length`.
+
+**Like any stretch, the joined one has to get its label as a whole,** short parts included: that
+profile has to find it cheapest, and it has to pass the test of fit. If a run doesn't, it's joined
+from the left wherever three stretches do. The rest stay apart, and keep their labels. The demo's
+French samples have no digits, so with them "La commande 4471 est prête." is unfamiliar as a whole,
+and is still three stretches. If your input has numbers in its sentences, give samples that do too.
+
+A short stretch at the start or end of the input, or between two different labels, is never joined.
+Nor is an unfamiliar stretch, or one with a label of its own.
 
 ## Columns
 
@@ -188,6 +204,9 @@ English, Russian, Japanese and Hindi. The defaults were chosen on messages from 
 - Time grows in step with the input and with the number of profiles. With two profiles, 20 MB took
   1.6 s to learn, 2 s to identify and 3 s to divide, and the run peaked at 1 GB. Each further
   profile holds 4 bytes for each symbol of the input.
+- Time stays in step with the input however many short stretches it has. With three profiles, 21 MB
+  with 300,000 short numbers took 3 s to divide. With 600,000 more, too many for one stretch, 29 MB
+  took 6 s, and the run peaked at 1.7 GB.
 - With few samples, a close relative's column may get a label. With the demo's samples, a column of
   Dutch is called German.
 - A near miss in a format may be only doubtful, as "KT-44" is among the demo's part numbers, or may
@@ -219,6 +238,10 @@ English, Russian, Japanese and Hindi. The defaults were chosen on messages from 
 - A stretch only has the label of the profile that finds it cheapest, and only if the whole stretch
   passes that profile's test of fit. A stretch that wasn't joined from several pieces gets that
   label whenever it's long enough and passes.
+- Joining short stretches to their neighbors adds no cut and moves none. Every part that had a label
+  before it keeps that label, and the only parts that gain one are short stretches between two with
+  that label. A whole run of those is one stretch if it gets the label as a whole, and one is only
+  left between two with the same label if the three together wouldn't get it.
 - `divide` only cuts where its searches do. The first finds a division among the profiles that no
   other beats, and the second does the same within each part, between familiar and odd material.
   Both charge `switch_penalty`, doubled only in text and only where no white space comes just
@@ -250,8 +273,9 @@ seen. They also don't say that `divide` keeps a cut that its searches found, so 
 unknown stretch for any input that has several pieces. These are only tested:
 
 - against plain models: which samples count as the same, the smoothed costs, how the limits follow
-  from the samples and `tolerance`, how pieces are joined into stretches, and the fragments' counts,
-  first places and order in a tie, and that none is listed twice
+  from the samples and `tolerance`, how pieces are joined into stretches, which short stretches are
+  joined first in a run that doesn't get its label as a whole, and the fragments' counts, first
+  places and order in a tie, and that none is listed twice
 - against a plain model of a column: its votes and costs, which rows are odd rather than doubtful,
   which verdict a column of several values gets, and which telling fragments it has
 - on examples and generated text: how text becomes symbols, which of them count as white space, that
