@@ -220,40 +220,62 @@ English, Russian, Japanese and Hindi. The defaults were chosen on messages from 
 
 ## What's proved
 
-- The stretches cover the input from start to end, with no gap, no overlap and no empty stretch. No
-  two neighbors have the same label, or are both unknown.
-- However a profile was made, each fragment's count is just the times that it occurs in the symbols
-  of the profile's different samples. Learning adds one sample to those, and changes nothing if it's
-  blank or already there. `train` gives each label just its own samples.
+Input passes a profile's *test of fit* when it's within two limits, on how strangely its symbols are
+ordered and on how rare they are, and the profile has seen one of them that isn't white space. That
+last part is waived at a `tolerance` so high that the limit on rarity allows any symbol.
+
+### Profiles
+
+- However a profile was made, a fragment's count is the times that it occurs in the profile's
+  different samples, for each fragment no longer than the order.
+- Learning adds just that sample, and changes nothing if it's blank or already there. `train` gives
+  each label just its own samples.
 - Merging two profiles of one order gives exactly the profile of training on both sets of samples,
-  whether or not they overlap. Profiles with the same order and the same samples are equal, whatever
-  chain of learning and merging made them.
+  whether or not they overlap. Profiles with the same order and the same samples are equal.
+
+### Verdicts
+
 - The ranking has every profile once, in order of cost and then of label, and a label is that of
   the first. Each label's costs and limits are made from its own profile.
 - Input or a stretch is called too short exactly when it has fewer symbols than `min_length`.
-  `identify` gives any other input a label exactly when it passes the first profile's test of fit.
-  That test is passed exactly when the symbols are within the profile's limits on both order and
-  rarity, and the profile has seen one of them that isn't white space. That last part is waived at a
-  `tolerance` so high that the limit on rarity allows any symbol.
+- `identify` gives any other input a label exactly when it passes the first profile's test of fit.
+
+### Stretches
+
+`divide` cuts the input into *pieces*, first where the best profile changes, and then where that
+profile starts or stops finding the material odd. It then joins some of the pieces into stretches.
+
+- The stretches cover the input from start to end, with no gap, no overlap and no empty stretch. No
+  two neighbors have the same label, or are both unknown.
 - A stretch only has the label of the profile that finds it cheapest, and only if the whole stretch
-  passes that profile's test of fit. A stretch that wasn't joined from several pieces gets that
-  label whenever it's long enough and passes.
-- Joining short stretches to their neighbors adds no cut and moves none. Every part that had a label
-  before it keeps that label, and the only parts that gain one are short stretches between two with
-  that label. A whole run of those is one stretch if it gets the label as a whole, and one is only
-  left between two with the same label if the three together wouldn't get it.
-- `divide` only cuts where its searches do. The first finds a division among the profiles that no
-  other beats, and the second does the same within each part, between familiar and odd material.
-  Both charge `switch_penalty`, doubled only in text and only where no white space comes just
-  before.
-- Each cut pays. Some run of symbols just before it is cheaper by at least its penalty one way, and
-  some run just after it is cheaper by as much the other way. The two ways are two profiles, or two
-  of "familiar", "out of order" and "rare" for one profile. Those runs needn't be whole stretches.
-- Each telling fragment is a part of its input or stretch that isn't empty and has a positive
-  weight. The heaviest comes first, and none is left out for a lighter one or while there's room.
-  For a label, the weight is what its profile saves over the runner-up for that same stretch, or
-  over itself with no contexts if it's the only profile. For unfamiliar input, it's how odd the
-  cheapest profile finds the fragment's last symbol, by order or by rarity, whichever is worse.
+  passes that profile's test of fit. A stretch of one piece always gets that label if it's long
+  enough and passes.
+- Stretches are only cut between pieces. Each of the two steps that make the pieces finds a cheapest
+  division, where a cut costs `switch_penalty`. In text, that's doubled unless white space comes
+  just before.
+- Each cut saves at least its penalty, both on some symbols just before it and on some just after
+  it. Those symbols needn't be whole stretches.
+- Joining short stretches to their neighbors adds no cut, moves none, and takes away or changes no
+  label. The only parts that gain a label are short stretches between two that have it.
+- A run of such stretches becomes one if it gets the label as a whole. A short stretch is only left
+  between two with the same label if the three together wouldn't get it.
+
+### Telling fragments
+
+- Each is a part of its input, stretch or cell that isn't empty and has a positive weight, and the
+  heaviest comes first.
+- In `identify` and `divide`, each symbol ends one possible fragment: the longest that the profile
+  could have counted, cut off at the start of the input or stretch. None of those with a positive
+  weight is left out for a lighter one, or while there's room.
+- There, a fragment's weight is that of its last symbol alone, added up over the places where it's
+  that symbol's fragment. For a label, it's what the profile saves over the runner-up for that input
+  or stretch. A lone profile is compared with what it would charge for the symbol with nothing
+  before it. For unfamiliar input, it's how odd the cheapest profile finds the symbol.
+- If a column has a label, none of its fragments is placed in an odd row. A column that's mixed or
+  too short has none.
+
+### Whole columns
+
 - Two columns with the same values get the same verdict and ranking, and the same cell has the same
   standing in both. So reordering rows, repeating cells or adding blank ones changes none of those.
 - A column's ranking has every profile once, in order of votes, cost and label. A column only gets
@@ -261,23 +283,31 @@ English, Russian, Japanese and Hindi. The defaults were chosen on messages from 
 - A column of one value gets the verdict that the value gets alone.
 - Each row has the verdict that `identify` gives its cell. It's blank exactly when the cell is, and
   fits exactly when that verdict is the leader's label.
-- Each of a column's telling fragments is a part of its row's cell that isn't empty and has a
-  positive weight, and the heaviest comes first. A label's are never in an odd row, and a column
-  that's mixed or too short has none.
 
-These are about calls that return. Indexes and sums are checked at run time where they aren't
+### What isn't proved
+
+The proofs are about calls that return. Indexes and sums are checked at run time where they aren't
 proved.
 
-The proofs take each symbol's cost and each profile's limits as given, and which symbols it has
-seen. They also don't say that `divide` keeps a cut that its searches found, so they'd allow one
-unknown stretch for any input that has several pieces. These are only tested:
+Nothing proves that a label is the right one. The proofs take as given each symbol's cost, each
+profile's limits, and which symbols it has seen.
 
-- against plain models: which samples count as the same, the smoothed costs, how the limits follow
-  from the samples and `tolerance`, how pieces are joined into stretches, which short stretches are
-  joined first in a run that doesn't get its label as a whole, and the fragments' counts, first
-  places and order in a tie, and that none is listed twice
-- against a plain model of a column: its votes and costs, which rows are odd rather than doubtful,
-  which verdict a column of several values gets, and which telling fragments it has
-- on examples and generated text: how text becomes symbols, which of them count as white space, that
-  the six invisible characters change nothing but positions, which stretch each of those is in, that
-  no cut parts a letter from its accent, and that the limits tell real languages and formats apart
+Nor do they say that `divide` keeps a cut between two pieces. They'd allow mixed input to come back
+as one unknown stretch, or under one label if it passes that profile's test of fit as a whole.
+
+These are only tested against plain models:
+
+- which samples count as the same, the smoothed costs, and how the limits follow from the samples
+  and `tolerance`
+- how pieces are joined into stretches, and which short stretches are joined first in a run that
+  doesn't get its label as a whole
+- the fragments' counts, first places and order in a tie, and that none is listed twice
+- a column's votes and costs, which rows are odd rather than doubtful, which verdict a column of
+  several values gets, and which telling fragments it has, with their weights
+
+These are only tested on examples and generated text:
+
+- how text becomes symbols, which of them count as white space, and that no cut parts a letter from
+  its accent
+- that the six invisible characters change nothing but positions, and which stretch each is in
+- that the limits tell real languages and formats apart
