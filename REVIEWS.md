@@ -62,3 +62,73 @@ README.md or NOTES.md allows each of these, but they could hurt a user. The wors
 `divide` isn't linear when `min_length` is huge. On 2.1 MB of alternating French and German
 sentences, it took 0.4 s at 100,000, 3.6 s at a million, and 11 to 17 s at more than the input's
 size. There, twice the input took two minutes. I know of no real use for such a setting.
+
+## 2027-01-07, second review, at e8c4a20
+
+One new bug, in which `divide` gives a wrong label. The code is as it was for the review above, and
+so are the examples' defaults. I didn't check README.md's "What's proved" again.
+
+### What I tried
+All of it was from a program that had added the package.
+
+- Rigid formats of 100 to 100,000 samples (dates, times, order and invoice numbers), with input cut
+  off at each length. Near copies among the samples, and the same samples as lines and as a document.
+- `divide` against `identify` on 64,000 short texts, at four penalties. 1,000 documents built from
+  known passages in four languages, with five separators: 96% of the bytes got the right label.
+- Chinese, Japanese and Korean profiles, with more and fewer Latin words and with different rivals.
+- Every character of Unicode 14 that has another case or a decomposed form, in several contexts.
+  Only the Turkish i's and the combining iota subscript differed.
+- Orders from 1 to 80, DNA as bytes, 100,000 different symbols, and profiles and a classifier in a
+  `const`, which gave the same answers as those made at run time.
+
+### Bug: `divide` gives a cut-off code a label that it doesn't fit, or that isn't ranked first
+Add a profile "invoice" to the demo's, with the samples "INV-100000-FR", "INV-100001-FR" and so on.
+The input is "INV-123456", which lacks its "-FR".
+
+| Samples of "invoice" | `identify`, and a column of that cell | Cost: invoice | parts | `divide` |
+|-|-|-|-|-|
+| 1,000 | unfamiliar | 36,122 | 43,486 | unfamiliar, from 0 to 10 |
+| 2,000 | unfamiliar | 39,116 | 43,486 | **invoice,** from 0 to 10 |
+| 10,000 | parts | 46,075 | 43,486 | **invoice,** from 0 to 10 |
+
+**Right:** the one stretch is unfamiliar with 2,000 samples, and isn't invoice with 10,000. It's the
+whole input, with nothing before it, so it has the input's costs and fit. Rule 3 in NOTES.md refuses
+a label to what fits poorly, and by rule 4 a label is that of the first in the ranking. README.md
+calls it proved that "a stretch only has the label of the profile that finds it cheapest, and only
+if the whole stretch passes that profile's test of fit".
+
+With 10,000 samples, even "INV-1" is invoice to `divide`, and unfamiliar to `identify`. So is
+"2027-01-07T1" under a profile of 3,000 times such as "2026-01-01T00:00:00Z". The more samples a
+format has, the more of its cut-off values `divide` takes.
+
+### The earlier bug is also at the start of a stretch
+`divide` of "Nous avons livré votre commande. Und wir danken und wir liefern und wir haben", with
+`max_fragments` at 8, lists "Und" from 34 to 37 with a count of 1, and "Und " from 34 to 38 with a
+count of 3. Both occur three times in that stretch.
+
+### For the owner to decide
+README.md or NOTES.md allows each of these, but they could hurt a user. The worst is first.
+
+1. **A Chinese or Japanese profile with some Latin words takes most text in Latin letters,** unless
+   a language in those letters has a profile too. README.md warns of leniency, but its figure is 2%.
+   With 600 program messages each of Japanese and Russian, 279 of 300 Spanish lines were japanese,
+   and only 272 of 300 Japanese ones. Lowering `tolerance` to 0.1 left 193 and 183. The demo's French
+   and German samples were japanese columns. With README.md's six languages, 8% of Finnish lines
+   were japanese. To see it in small, make one profile of "这款 iPhone 已经停产，请选择更新的型号。",
+   "请把 Samsung 手机和发票一起寄回。", "可以用 Mastercard 或支付宝付款。" and
+   "请先打开 Bluetooth 再连接耳机。". It takes 59 of the demo's 60 sentences, and "asdf sdfg hjkl".
+2. **Near copies can make a profile refuse nearly everything, even its own samples.** README.md says
+   that you can give a column just as it is, and warns only that more *new* material is refused. Add
+   "Votre commande 100000 a été expédiée." to the French samples, with 300 numbers in a row, and 29 of
+   the 30 original samples are unfamiliar. With 100 French program messages, 275 of 300 new ones
+   were french. That fell to 32 when each sample was also given with a carriage return at its end,
+   and to 34 when they were also given as one document.
+3. **Dates, phone numbers and prices pass for part numbers.** README.md only names bare numbers and
+   near misses. "01.02.2024", "555-123-4567" and "12,50 €" are all parts, and each fits in a column
+   of part numbers. A column of 336 such dates is parts, and every row fits.
+4. **A column in which every row has a label can be unfamiliar, and not mixed.** So it is with the
+   first 14 French, 3 German and 3 parts samples, since only one label has more than 25%.
+5. **A curly apostrophe is a strange symbol if the samples have straight ones.** "J'ai bien reçu
+   l'appareil, c'est parfait." is french, and with ’ for each ' it's unfamiliar.
+6. **A high order is slow to set up, and README.md gives no time for that.** For 200 KB of DNA,
+   `Classifier.new` took under 1 ms at order 4, 2 s at 12, and 15 s at 31.
