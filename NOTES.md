@@ -1,10 +1,7 @@
 # Notes
 
 ## Open questions
-- Should a short stretch be joined to its neighbors even if the result doesn't fit their profile?
-  The ticket on short numbers makes no exception, but rule 3 outranks it, so those stay apart. With
-  the demo's samples, "La commande 4471 est prête." is unfamiliar as a whole, and so it's still
-  three stretches. To join it, rule 3 would have to leave out the short parts of a stretch.
+None.
 
 ## Rules that must always hold
 1. The stretches cover my input from start to end, with no gaps and no overlaps.
