@@ -22,6 +22,8 @@ None.
 12. Joining a short stretch to its neighbors never takes a label from any part of my input, and
     never changes one.
 13. That joining only removes cuts. None is added, and none moves.
+14. At the default tolerance, a profile that's mostly non-Latin letters never labels text that has
+    none.
 
 ## Other rules
 - In text, a symbol is a character as a person sees it, however its accents are encoded. A run of
@@ -42,6 +44,9 @@ None.
 - Unknown input still gets a ranking. Input that is too short gets no telling fragments.
 - Input never gets the label of a profile that has seen none of its symbols but white space, unless
   `tolerance` is 3 or more.
+- A character is a non-Latin letter or not as it's written, with its accents composed and its case
+  kept. So the angstrom sign isn't one, nor the micro sign, though that's the same symbol as "μ".
+- A profile's bytes and numbered symbols count as symbols that aren't non-Latin letters.
 - With no profiles, all input that is long enough is unfamiliar.
 - With only one profile, a label's fragments are those whose last symbols it predicts best.
 - A telling fragment is no longer than the longest that its profile has counted.

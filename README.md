@@ -93,6 +93,19 @@ runner-up, and unfamiliar input's are those that were strangest.
 `Settings` may gain new fields that have defaults. So if you take one apart by a pattern, end the
 pattern with `..`.
 
+## Non-Latin letters
+
+A *non-Latin letter* is a letter from U+0370 up, outside U+1E00 to U+1EFF, with any marks on it. If
+such letters are more than half of the symbols that a profile has counted, white space aside, then
+text without any is *barred* from its label. So a Chinese profile doesn't take Spanish, though its
+samples have some Latin words.
+
+This goes for ordinary and exact text, in whole inputs, stretches and columns. It changes no cost
+and no ranking, and doesn't apply to bytes or numbered symbols. It has two limits:
+
+- One such letter is enough, so a Latin passage may still be part of a Chinese stretch.
+- A language with two scripts, such as Serbian, needs a profile for each.
+
 ## Short stretches
 
 A stretch that's too short is joined to its neighbors when both have the same label, so the number
@@ -161,7 +174,7 @@ alone, and a `standing`:
 |-|-|
 | `:blank` | is blank. |
 | `:fits` | gets the leader's label alone. |
-| `:odd` | gets another label alone, which costs at least `margin` less than the leader does. Or it's over the leader's limit on order or on rarity by at least `margin`, as even one that's too short can be. |
+| `:odd` | gets another label alone, which costs at least `margin` less than the leader does. Or it's over the leader's limit on order or on rarity by at least `margin`, as even one that's too short can be. Or it's long enough, and is barred from the leader's label for having no non-Latin letter. |
 | `:doubtful` | is none of those. |
 
 The column's verdict is the first of these that applies:
@@ -194,8 +207,8 @@ English, Russian, Japanese and Hindi. The defaults were chosen on messages from 
 - A profile of a few different values is lenient, however often they came. One of "shipped",
   "pending", "cancelled" and "returned" also takes "sending", and with no rival even "giraffe". If a
   field has a fixed list of values, look them up in that list instead.
-- A profile with a large alphabet is lenient. Japanese, whose samples had some Latin words, took up
-  to 2% of Finnish lines in another trial.
+- A profile with a large alphabet is lenient. If its samples have Latin words, it may take Latin
+  text that has even one non-Latin letter, or any Latin text if such letters are half of it or less.
 - One short sentence beside an unfamiliar passage may not save enough to pay for a switch, and is
   then part of the unknown stretch. More samples don't cure that: 15 to 20% of French lines between
   two Finnish passages were unknown, against 5 to 7% alone. A cut may also be a word or two out.
@@ -221,8 +234,9 @@ English, Russian, Japanese and Hindi. The defaults were chosen on messages from 
 ## What's proved
 
 Input passes a profile's *test of fit* when it's within two limits, on how strangely its symbols are
-ordered and on how rare they are, and the profile has seen one of them that isn't white space. That
-last part is waived at a `tolerance` so high that the limit on rarity allows any symbol.
+ordered and on how rare they are, the profile has seen one of them that isn't white space, and it
+isn't barred for having no non-Latin letter. Those last two parts are waived at a `tolerance` so
+high that the limit on rarity allows any symbol.
 
 ### Profiles
 

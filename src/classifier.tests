@@ -35,6 +35,14 @@ fn Classifier.plain_ranking(self, values: [Held]) -> List<ColumnCandidate> {
   candidates.sorted_by(candidate => (-candidate.votes, candidate.cost, candidate.label[..]))
 }
 
+// Only one profile is mostly non-Latin, and the words have no other such letter than these.
+fn Classifier.is_barred(self, cell: Sequence, leader: Entry) -> Bool {
+  is_waived = @settings.tolerance == 16.0
+  leader.label == "zh"
+    and not is_waived
+    and not "жш".chars.any(char => cell.symbols.has(Symbol(Int(char))))
+}
+
 fn Classifier.plain_standing(self, text: Str, ranking: [ColumnCandidate]) -> RowStanding {
   if text.is_blank() { return :blank }
   if ranking.is_empty() { return :doubtful }
@@ -44,6 +52,8 @@ fn Classifier.plain_standing(self, text: Str, ranking: [ColumnCandidate]) -> Row
     if label == leader.label { return :fits }
     if @cost(cell, label) + @settings.margin <= @cost(cell, leader.label) { return :odd }
   }
+
+  if @is_barred(cell, leader) and @identify(cell).verdict != :too_short { return :odd }
 
   costs = leader.model.costs(cell.symbols)
   if leader.norm.fits(cell.symbols, costs) { return :doubtful }
@@ -71,7 +81,8 @@ fn Classifier.plain_verdict(
   if values.size - others.size <= allowed
       and length(others) >= @settings.min_length
       and leader.norm.fits(symbols, costs)
-      and others.any(value => leader.norm.knows_any(value.cell, 0, value.cell.symbols.size)) {
+      and others.any(value => leader.norm.knows_any(value.cell, 0, value.cell.symbols.size))
+      and not others.all(value => @is_barred(value.cell, leader)) {
     return :known(leader.label)
   }
 
@@ -185,6 +196,23 @@ test "a column is judged as the plain model judges it" (cells: Cells) {
 
   classifier = classifier_of(each(0, 1, 2, 4), each(1, 4), settings)
   expect_plain_judgment(classifier, cells.map(((first, second)) => words[first] + words[second]))
+}
+
+test "so is a column beside a profile that's mostly non-Latin letters" (cells: Cells) {
+  settings = each(
+    Settings {},
+    Settings { margin: 999_000, allowed_share: 100 },
+    Settings { tolerance: 16.0 },
+  )
+
+  profiles = Map.of(
+    samples[..each(0, 1)] + [("zh", "жшжш шжжш жш ef шжш жшжж cdcd dc шж")],
+    ((label, text)) => (label, Profile.of([Sequence.of_text(text)])),
+  )
+
+  texts =
+    cells.map(((first, second)) => words[first].replace("a", "ж").replace("b", "ш") + words[second])
+  expect_plain_judgment(Classifier.new(profiles, settings), texts)
 }
 
 test "so is each column of three words, and among those are all four verdicts" {

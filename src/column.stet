@@ -154,6 +154,7 @@ fn standing_of(value: Value, leader: Size?, entries: [Entry], margin: Margin) ->
   index = leader else return :doubtful
   (entry, score) = (entries[index], value.scores[index])
   if value.verdict.label() == entry.label { return :fits }
+  if score.is_barred and value.verdict is not :too_short { return :odd }
 
   is_another_kind = value.verdict is :known(_)
     and value.vote is some(best)
@@ -194,7 +195,8 @@ fn earns_label(values: [Value], leader: Size, entries: [Entry], settings: Settin
   claim result == deserves_label(values, leader, entries[leader], settings)
 
   entry = entries[leader]
-  var odd_count: Size = 0, length = 0, misplacement = 0, rarity = 0, knows_any = false
+  var odd_count: Size = 0, length = 0, misplacement = 0, rarity = 0
+  var knows_any = false, is_barred = true
   for done, value in values {
     invariant odd_count
       == values[..done].count(each => is_odd(each, leader, entry, settings.margin))
@@ -206,6 +208,8 @@ fn earns_label(values: [Value], leader: Size, entries: [Entry], settings: Settin
       .sum(each => each.scores.get(leader)?.excess.rarity else 0)
     invariant knows_any == others_of(values[..done], leader, entry, settings.margin)
       .any(each => each.scores.get(leader)?.knows_any == true)
+    invariant is_barred == others_of(values[..done], leader, entry, settings.margin)
+      .all(each => each.scores.get(leader)?.is_barred == true)
 
     if standing_of(value, leader, entries, settings.margin) is :odd {
       odd_count += 1
@@ -217,12 +221,14 @@ fn earns_label(values: [Value], leader: Size, entries: [Entry], settings: Settin
     misplacement += score.excess.misplacement
     rarity += score.excess.rarity
     knows_any = knows_any or score.knows_any
+    is_barred = is_barred and score.is_barred
   }
 
   not is_over_share(odd_count, values.size, settings.allowed_share)
     and length >= settings.min_length
     and entry.norm.overrun(Excess { misplacement, rarity }) <= 0
     and knows_any
+    and not is_barred
 }
 
 fn is_over_share(part: Size, whole: Size, share: Percent) -> Bool { 100 * part > share * whole }
@@ -364,8 +370,8 @@ spec fn has_few_odd(rows: [Row], cells: [Sequence], share: Int) -> Bool {
   100 * firsts.count(row => rows.get(row)?.standing == :odd) <= share * firsts.size
 }
 
-// The value doesn't get the leader's label alone, and is clear of it by the margin in one of two
-// ways.
+// The value doesn't get the leader's label alone. It's clear of it by the margin in one of two
+// ways, or is long enough and barred from it.
 spec fn is_odd(value: Value, leader: Int, entry: Entry, margin: Int) -> Bool {
   score = value.scores.get(leader) else return false
   if value.verdict is :known(label) {
@@ -378,6 +384,7 @@ spec fn is_odd(value: Value, leader: Int, entry: Entry, margin: Int) -> Bool {
   }
 
   entry.norm.is_over_by(score.excess.misplacement, score.excess.rarity, max(margin, 1))
+    or (score.is_barred and value.verdict is not :too_short)
 }
 
 spec fn others_of(values: [Value], leader: Int, entry: Entry, margin: Int) -> [Value] {
@@ -393,6 +400,7 @@ spec fn deserves_label(values: [Value], leader: Int, entry: Entry, settings: Set
     and others.sum(value => value.length) >= settings.min_length
     and not entry.norm.is_over_by(misplacement, rarity, 1)
     and others.any(value => value.scores.get(leader)?.knows_any == true)
+    and not others.all(value => value.scores.get(leader)?.is_barred == true)
 }
 
 // The fragments are from rows that the verdict rests on.

@@ -27,7 +27,12 @@ fn standing(verdict: Verdict, saving: Int, overrun: Int, margin: Margin) -> RowS
     length: 5,
     verdict,
     vote: if saving > 0 { 1 } else { 0 },
-    scores: [9000, 9000 - saving].map(cost => Score { cost, excess, knows_any: true }),
+    scores: [9000, 9000 - saving].map(cost => Score {
+      cost,
+      excess,
+      knows_any: true,
+      is_barred: false,
+    }),
   }
 
   standing_of(value, 0, entries(), margin)

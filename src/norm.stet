@@ -39,6 +39,7 @@ pub type Norm {
   mean_lone_cost: Int,
   misplacement: Limit,
   rarity: Limit,
+  is_mostly_non_latin: Bool,
 }
 
 // Input may score the allowance for each of its symbols, and the slack once on top of that.
@@ -72,6 +73,7 @@ pub fn Norm.new(smoothing: Smoothing, tolerance: Tolerance) -> Norm {
       sample => sample.oddness(mean_lone_cost).misplacement,
     ),
     rarity: Limit.of(samples, tolerance, sample => sample.oddness(mean_lone_cost).rarity),
+    is_mostly_non_latin: smoothing.profile.is_mostly_non_latin(),
   }
 }
 
@@ -117,13 +119,23 @@ pub fn Norm.knows_any(self, input: Sequence, start: Size, end: Size) -> Bool {
 
   claim result == @has_common_ground(input, start, end)
 
-  if @rarity.allowance >= max_score { return true }
+  if @allows_any_symbol() { return true }
   for at in start..end {
     if not input.is_space(at) and @lone_costs.has(input.symbols[at]) { return true }
   }
 
   false
 }
+
+// Whether the profile is mostly non-Latin letters, and start..end is text that has none. The limits
+// can't tell, since a few Latin words make their letters as common as those of a large alphabet.
+pub fn Norm.bars(self, input: Sequence, start: Size, end: Size) -> Bool {
+  claim result == @is_wrong_script(input, start, end)
+
+  @is_mostly_non_latin and not @allows_any_symbol() and input.lacks_non_latin(start, end)
+}
+
+fn Norm.allows_any_symbol(self) -> Bool { @rarity.allowance >= max_score }
 
 // How far a symbol is over its allowance, on the measure where it does worse.
 pub fn Norm.excess(self, symbol: Symbol, cost: Cost) -> Int {
@@ -233,6 +245,11 @@ pub spec fn Norm.has_common_ground(self, input: Sequence, start: Int, end: Int) 
     and (@rarity.allowance >= max_score or any at in start..end {
       not input.is_space(at) and @lone_costs.has(input.symbols[at])
     })
+}
+
+pub spec fn Norm.is_wrong_script(self, input: Sequence, start: Int, end: Int) -> Bool {
+  opaque
+  @is_mostly_non_latin and @rarity.allowance < max_score and input.is_latin_text(start, end)
 }
 
 // How far a symbol's misplacement is over the allowance, when it has this cost in its context.

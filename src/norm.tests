@@ -33,7 +33,14 @@ test "a profile that finds its own samples odd still has a limit" {
 test "input fits up to the limit on each measure, and no further" {
   limit = Limit { allowance: 500, slack: 1500 }
   lone_costs = Map<Symbol, Cost>.of_pairs([('a', 1000), ('y', 3500), ('z', 3501)])
-  norm = Norm { lone_costs, mean_lone_cost: 1000, misplacement: limit, rarity: limit }
+  norm = Norm {
+    lone_costs,
+    mean_lone_cost: 1000,
+    misplacement: limit,
+    rarity: limit,
+    is_mostly_non_latin: false,
+  }
+
   expect norm.fits(['a', 'a'], [2000, 500]) and not norm.fits(['a', 'a'], [2000, 501])
   expect norm.fits(['a', 'y'], [0, 0]) and not norm.fits(['a', 'z'], [0, 0])
 }
@@ -41,7 +48,14 @@ test "input fits up to the limit on each measure, and no further" {
 test "the overrun is how far input is past the limit, on the worse measure" {
   limit = Limit { allowance: 500, slack: 1500 }
   lone_costs = Map<Symbol, Cost>.of_pairs([('a', 1000), ('y', 3500)])
-  norm = Norm { lone_costs, mean_lone_cost: 1000, misplacement: limit, rarity: limit }
+  norm = Norm {
+    lone_costs,
+    mean_lone_cost: 1000,
+    misplacement: limit,
+    rarity: limit,
+    is_mostly_non_latin: false,
+  }
+
   expect norm.total_excess(['a', 'y'], [3000, 0]) == Excess { misplacement: 2000, rarity: 1500 }
   expect norm.overrun(Excess { misplacement: 2000, rarity: 1500 }) == 500
   expect norm.overrun(Excess { misplacement: -9000, rarity: 1400 }) == -100

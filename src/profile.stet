@@ -63,6 +63,15 @@ pub fn Profile.reach(self) -> Order {
   @counts.map((fragment, _) => fragment.size).max() else 1
 }
 
+// Whether non-Latin letters are more than half of the symbols that were counted, apart from a
+// text's white space.
+internal fn Profile.is_mostly_non_latin(self) -> Bool {
+  var lead = 0
+  for sample in @samples { lead += sample.non_latin_lead() }
+
+  lead > 0
+}
+
 // Counts each fragment of the sample, unless it's been learned before. No fragment runs on from one
 // sample into the next.
 pub fn Profile.learn(edit self, sample: Sequence) {

@@ -31,6 +31,7 @@ pub data Entry { label: Text, reach: Order, model: Model, norm: Norm }
 pub fn Entry.fits(self, input: Sequence) -> Bool {
   @norm.fits(input.symbols, @model.costs(input.symbols))
     and @norm.knows_any(input, 0, input.symbols.size)
+    and not @norm.bars(input, 0, input.symbols.size)
 }
 
 // What the profile saves on a symbol over its rival. With no rival, it's compared with itself
@@ -82,6 +83,7 @@ pub fn Reading.verdict(self, start: Size, end: Size) -> Verdict {
   entry = @entries[best.index]
   is_fit = entry.norm.fits(@input.symbols[start..end], @columns[best.index][start..end])
     and entry.norm.knows_any(@input, start, end)
+    and not entry.norm.bars(@input, start, end)
   if is_fit { :known(entry.label) } else { :unfamiliar }
 }
 
@@ -124,6 +126,7 @@ pub spec fn Reading.deserves(self, start: Int, end: Int, verdict: Verdict) -> Bo
   any best, entry in @entries {
     is_fit = entry.norm.is_within_limits(@input.symbols[start..end], @columns[best][start..end])
       and entry.norm.has_common_ground(@input, start, end)
+      and not entry.norm.is_wrong_script(@input, start, end)
     @is_best(best, start, end)
       and if is_fit {
         verdict is :known(label) and label == entry.label

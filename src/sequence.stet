@@ -15,10 +15,18 @@ const hash_bit: Symbol = 1 << 31
 // tokens are the same as their symbols.
 type Source = text(Text) | exact_text(Text) | bytes | tokens
 
+fn Source.is_text(self) -> Bool { self is :text(_) | :exact_text(_) }
+
 // What a profile keeps of a sequence. Two are equal if they were read in one way from one source.
-pub type Sample { source: Source, pub readonly symbols: List<Symbol> }
+pub type Sample { source: Source, pub readonly symbols: List<Symbol>, non_latin: List<Bool> }
 
 pub Sample is Equal
+
+// How many more of its symbols are non-Latin letters than aren't, apart from a text's white space.
+internal fn Sample.non_latin_lead(self) -> Int {
+  spaces = if @source.is_text() { @symbols.count(symbol => symbol == space) } else { 0 }
+  2 * @non_latin.count(is_letter => is_letter) - (@symbols.size - spaces)
+}
 
 // A sample to learn from, or an input to identify. It remembers where each symbol came from, so
 // that results are given as positions in the source.
@@ -26,6 +34,9 @@ pub type Sequence {
   pub readonly symbols: List<Symbol>,
   // Where each symbol starts in the source, and then where the source ends.
   offsets: List<Size>,
+  // Whether each symbol is a non-Latin letter, up to the last that is. The symbols can't tell,
+  // since some are hashes, and the micro sign folds to a Greek letter.
+  non_latin: List<Bool>,
   source: Source,
 }
   claim @offsets.size == @symbols.size + 1 and @offsets[0] == 0
@@ -71,12 +82,14 @@ pub fn Sequence.of_bytes(bytes: [u8]) -> Sequence {
 
 fn indexed(take symbols: List<Symbol>, take source: Source) -> Sequence {
   offsets = List<Size>.filled_by(symbols.size + 1, at => at)
-  Sequence { symbols, offsets, source }
+  Sequence { symbols, offsets, non_latin: [], source }
 }
 
-fn Sequence.is_text(self) -> Bool { @source is :text(_) | :exact_text(_) }
+fn Sequence.is_text(self) -> Bool { @source.is_text() }
 
-internal fn Sequence.sample(self) -> Sample { Sample { source: @source, symbols: @symbols } }
+internal fn Sequence.sample(self) -> Sample {
+  Sample { source: @source, symbols: @symbols, non_latin: @non_latin }
+}
 
 // The size of what the sequence was made from.
 pub fn Sequence.source_size(self) -> Size { @offsets[@symbols.size] }
@@ -109,6 +122,22 @@ pub fn Sequence.is_space(self, at: Int) -> Bool {
   require 0 <= at < @symbols.size
 
   @is_text() and @symbols[at] == space
+}
+
+// Whether it's text that has no non-Latin letter in start..end.
+internal fn Sequence.lacks_non_latin(self, start: Size, end: Size) -> Bool {
+  claim result == @is_latin_text(start, end)
+
+  for at in start..min(end, @non_latin.size) {
+    if @non_latin[at] { return false }
+  }
+
+  @is_text()
+}
+
+// The same, for claims.
+pub spec fn Sequence.is_latin_text(self, start: Int, end: Int) -> Bool {
+  @is_text() and every at in start..end { @non_latin.get(at) != true }
 }
 
 // Whether a cut just before this symbol would be a clean one. In text, that's only after a space.
@@ -174,8 +203,14 @@ fn read_text(text: Str, is_folded: Bool) -> Sequence {
   claim result.source_size() == text.size and result.is_text() and not result.symbols.is_empty()
 
   var symbols: List<Symbol> = [space], offsets: List<Size> = [0], at = 0
+  var non_latin = List<Bool>()
   for grapheme in unicode.graphemes(text) {
-    symbol = symbol_of(grapheme, is_folded)
+    (symbol, is_non_latin) = read_grapheme(grapheme, is_folded)
+    if is_non_latin {
+      non_latin.grow_to(symbols.size, false)
+      non_latin.push(true)
+    }
+
     if symbol != space or symbols.last() != space {
       symbols.push(symbol)
       offsets.push(at)
@@ -190,18 +225,29 @@ fn read_text(text: Str, is_folded: Bool) -> Sequence {
   }
 
   offsets.push(text.size)
-  Sequence { symbols, offsets, source: if is_folded { :text(text) } else { :exact_text(text) } }
+  source: Source = if is_folded { :text(text) } else { :exact_text(text) }
+  Sequence { symbols, offsets, non_latin, source }
 }
 
 // Each character that a person sees is one symbol, so no result can part a letter from its accent.
-fn symbol_of(grapheme: Str, is_folded: Bool) -> Symbol {
+// This returns that symbol, and whether it's a non-Latin letter.
+fn read_grapheme(grapheme: Str, is_folded: Bool) -> (Symbol, Bool) {
   if only_char(grapheme) is some(char) and Int(char) < 0x300 {
-    return symbol_of_char(char, is_folded)  // Normalizing changes nothing below U+0300.
+    return (symbol_of_char(char, is_folded), false)  // Normalizing changes nothing below U+0300.
   }
 
-  if grapheme == "\r\n" { return space }
+  if grapheme == "\r\n" { return (space, false) }
 
   composed = unicode.nfc(grapheme)
+  (symbol_of(composed, is_folded), composed.chars.any(is_non_latin_letter))
+}
+
+// U+1E00 to U+1EFF are Latin letters with accents, such as those of Vietnamese.
+fn is_non_latin_letter(char: Char) -> Bool {
+  Int(char) >= 0x370 and char is not '\u{1e00}'..='\u{1eff}' and unicode.is_letter(char)
+}
+
+fn symbol_of(composed: Str, is_folded: Bool) -> Symbol {
   if only_char(composed) is some(char) { return symbol_of_char(char, is_folded) }
 
   if not is_folded { return fnv.hash_32(composed) | hash_bit }

@@ -3,7 +3,7 @@
 part of reading
 
 // How some symbols do under one profile.
-pub data Score { cost: Int, excess: Excess, knows_any: Bool }
+pub data Score { cost: Int, excess: Excess, knows_any: Bool, is_barred: Bool }
 
 // The length leaves out a text's white space, and there's a score for each entry.
 pub data Summary { length: Size, scores: List<Score> }
@@ -28,6 +28,7 @@ fn Reading.score(self, index: Int, start: Size, end: Size) -> Score {
     cost: total(costs),
     excess: norm.total_excess(@input.symbols[start..end], costs),
     knows_any: norm.knows_any(@input, start, end),
+    is_barred: norm.bars(@input, start, end),
   }
 }
 
@@ -46,6 +47,7 @@ fn Score.plus(self, other: Score) -> Score {
       rarity: @excess.rarity + other.excess.rarity,
     },
     knows_any: @knows_any or other.knows_any,
+    is_barred: @is_barred and other.is_barred,
   }
 }
 
@@ -58,7 +60,7 @@ pub fn Reading.verdict_of(self, summary: Summary) -> Verdict {
 
   best = summary.scores.find_min_by(score => score.cost) else return :unfamiliar
   (entry, score) = (@entries[best], summary.scores[best])
-  is_fit = score.knows_any and entry.norm.overrun(score.excess) <= 0
+  is_fit = score.knows_any and not score.is_barred and entry.norm.overrun(score.excess) <= 0
   if is_fit { :known(entry.label) } else { :unfamiliar }
 }
 
@@ -79,6 +81,7 @@ spec fn Reading.is_score(self, score: Score, index: Int, start: Int, end: Int) -
     and score.excess.misplacement == misplacement_in(norm, symbols, costs)
     and score.excess.rarity == symbols.sum(symbol => norm.rarity_excess(symbol))
     and score.knows_any == norm.has_common_ground(@input, start, end)
+    and score.is_barred == norm.is_wrong_script(@input, start, end)
 }
 
 spec fn misplacement_in(norm: Norm, symbols: [Symbol], costs: [Cost]) -> Int {

@@ -69,6 +69,7 @@ pub fn Value.of(cell: Sequence, entries: [Entry], settings: Settings) -> Value {
       cost: total(reading.columns[index]),
       excess: entries[index].norm.total_excess(cell.symbols, reading.columns[index]),
       knows_any: entries[index].norm.knows_any(cell, 0, end),
+      is_barred: entries[index].norm.bars(cell, 0, end),
     }),
   }
 }
@@ -84,6 +85,7 @@ pub spec fn Value.is_consistent(self, entries: [Entry], min_length: Int) -> Bool
 
   (entry, score) = (entries[best], @scores[best])
   if score.knows_any
+      and not score.is_barred
       and not entry.norm.is_over_by(score.excess.misplacement, score.excess.rarity, 1) {
     @verdict is :known(label) and label == entry.label
   } else {

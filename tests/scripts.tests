@@ -163,3 +163,16 @@ test "no stretch or column gets such a profile's label without a non-Latin lette
     }
   }
 }
+
+test "short Latin cells are only doubtful, and make no Chinese column together" {
+  short: List<Text> = ["Blue", "Sam", "card"]
+  column = only_chinese().judge_column(cells_of(short))
+  expect column.verdict == :unfamiliar and column.rows.all(row => row.standing == :doubtful)
+  expect only_chinese().judge_column(cells_of(short + ["请"])).verdict == :known("chinese")
+}
+
+// README.md gives this as a limit.
+test "a Latin passage may be part of a Chinese stretch" {
+  stretches = only_chinese().divide(Sequence.of_text("{chinese[0]} {german} {chinese[1]}"))
+  expect stretches.map(stretch => stretch.verdict) == [:known("chinese")]
+}
