@@ -133,6 +133,11 @@ pub fn Classifier.divide(self, input: Sequence) -> List<Stretch> {
       and stretch.telling.size <= @settings.max_fragments
   }
 
+  // A label on all of the input is the one that the input gets as a whole.
+  claim if result is [only] and only.verdict is :known(_) {
+    @identify(input).verdict == only.verdict
+  }
+
   stretches_of(Reading.new(@entries, @settings, input))
 }
 

@@ -183,13 +183,16 @@ pub spec fn are_apart(stretches: [Stretch]) -> Bool {
 
 // The stretch is made of whole symbols, and is called too short exactly if they're too few. If it
 // has a label, that's the label of the profile that finds them cheapest, and they fit that profile.
-// Its fragments are those that speak most for its verdict.
+// Its fragments are those that speak most for its verdict. At an end of the input, the symbols
+// include any that have no width.
 pub spec fn is_judged(stretch: Stretch, reading: Reading) -> Bool {
   input = reading.input
   any end in 0..=input.symbols.size {
     any start in 0..end {
       input.offset(start) == stretch.start
         and input.offset(end) == stretch.end
+        and (start == 0) == (stretch.start == 0)
+        and (end == input.symbols.size) == (stretch.end == input.source_size())
         and (stretch.verdict is :too_short)
           == (input.length(start, end) < reading.settings.min_length)
         and (stretch.verdict is not :known(_) or reading.deserves(start, end, stretch.verdict))

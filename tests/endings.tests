@@ -29,3 +29,30 @@ test "with more samples, it's still divided as it's identified" {
   expect classifier.identify(Sequence.of_text(text)).verdict == verdict
   expect outline(classifier, text) == [(0, text.size, verdict)]
 }
+
+const classifiers = [
+  with_invoices(2000),
+  with_invoices(2000, Settings { switch_penalty: 2000 }),
+  with_invoices(200, Settings { switch_penalty: 0, min_length: 1 }),
+]
+
+const phrases: List<Text> = ["INV-123456-FR ", "KT-4471 ", "pour votre commande ", "4471 ", "Ж "]
+
+type PhraseIndex = Int where 0 <= it < 5
+type Phrases = List<PhraseIndex> where it.size <= 4
+
+test "wherever a text is cut off, white space after it only lengthens its last stretch" (
+  before: Phrases,
+) {
+  classifier = classifiers[each(0..3)]
+  for size in 1..=13 {
+    text = before.map(at => phrases[at]).join("") + "INV-123456-FR"[..size]
+    var expected = outline(classifier, text)
+    if expected is [(_, _, verdict)] and verdict is :known(_) {
+      expect (text, classifier.identify(Sequence.of_text(text)).verdict) == (text, verdict)
+    }
+
+    expected[expected.size - 1].1 += 3
+    expect (text, outline(classifier, "{text} \r\n")) == (text, expected)
+  }
+}
