@@ -24,6 +24,7 @@ None.
 13. That joining only removes cuts. None is added, and none moves.
 14. At the default tolerance, a profile that's mostly non-Latin letters never labels text that has
     none.
+15. If dividing gives one stretch and it has a label, identifying that input gives the same label.
 
 ## Other rules
 - In text, a symbol is a character as a person sees it, however its accents are encoded. A run of
@@ -62,6 +63,8 @@ None.
   where `identify` gives it a label.
 - Unknown pieces that touch become one stretch, which is unfamiliar unless it's still too short.
 - Touching pieces with one label become one stretch, which is unfamiliar unless it fits as a whole.
+- The end of a text is judged with the last piece before short stretches are joined. It moves no
+  earlier cut.
 - A stretch is judged after the symbols that come before it, so `identify` may answer otherwise for
   its text alone.
 - Each value of a column votes, even one that's too short or unfamiliar alone. So a column may get a

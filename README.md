@@ -68,6 +68,10 @@ zero-width space (U+200B), direction mark (U+200E, U+200F) or word joiner (U+206
 still those of the text as you gave it. Such a character is in the stretch of the character before
 it, or in the first stretch if it begins the text. The joiners U+200C and U+200D are kept.
 
+The end of a text, with any white space just before it, belongs to the last stretch, which is judged
+with it, even if that costs the stretch its label. So a code that's cut off there is judged as one,
+with or without a line break after it.
+
 A profile learns each different sample once, so you can give it a column just as it is. Two samples
 are the same if they were read in the same way from exactly the same text, bytes or symbols. "Merci"
 and "merci" are two samples, and so are "KT-4471" and "KT-1234". Near copies, such as one sentence

@@ -94,6 +94,11 @@ internal fn Sequence.sample(self) -> Sample {
 // The size of what the sequence was made from.
 pub fn Sequence.source_size(self) -> Size { @offsets[@symbols.size] }
 
+// The same, without any white space at the end of a text.
+internal fn Sequence.trimmed_size(self) -> Size {
+  @offsets[if @is_text() and not @symbols.is_empty() { @symbols.size - 1 } else { @symbols.size }]
+}
+
 // Where a symbol starts in the source. One past the last symbol is the end of the source.
 pub fn Sequence.offset(self, at: Int) -> Size {
   require 0 <= at <= @symbols.size

@@ -98,8 +98,11 @@ fn joined_pieces(reading: Reading, ends: [Size]) -> List<Run> {
       start <= ends[done - 1] and input.offset(start) == input.offset(ends[done - 1])
     }
 
-    // The space that's added at each end of a text has no width, so it can't be a stretch.
+    // The space that's added at the start of a text has no width, so it can't be a stretch.
     if input.offset(end) == input.offset(start) { continue }
+
+    // The end of a text is judged with what comes before it, or a cut-off code would pass.
+    if end < input.symbols.size and input.offset(end) >= input.trimmed_size() { continue }
 
     add_run(edit runs, Run { start, end, verdict: reading.verdict(start, end) }, reading)
     start = end
