@@ -50,8 +50,8 @@ tmp/demo`, and try `tmp/demo "Guten Morgen" KT-4471`.
 
 | Call | What it does |
 |-|-|
-| `Sequence.of_text(text)` | Reads text with no regard to case or to which digit is which, and skips six invisible characters. Positions in results are byte offsets. |
-| `Sequence.of_exact_text(text)` | The same, but keeps case, digits and those six. |
+| `Sequence.of_text(text)` | Reads text with no regard to case, or to which digit or apostrophe is which, and skips six invisible characters. Positions in results are byte offsets. |
+| `Sequence.of_exact_text(text)` | The same, but keeps case, digits, apostrophes and those six. |
 | `Sequence.of_bytes(bytes)`, `Sequence.of_symbols(numbers)` | Read anything else, such as numbered words or notes. Positions are indexes. |
 | `train(samples, order)` | Makes a Map from each label to its `Profile`. The order is the size of the longest fragment that's counted, 4 by default. |
 | `Profile.of(samples, order)`, `profile.learn(sample)` | Make or add to one profile. `count(symbols)` and `counts` show what it holds. |
@@ -67,6 +67,9 @@ Read the samples and the input with the same kind of `Sequence`.
 zero-width space (U+200B), direction mark (U+200E, U+200F) or word joiner (U+2060). Positions are
 still those of the text as you gave it. Such a character is in the stretch of the character before
 it, or in the first stretch if it begins the text. The joiners U+200C and U+200D are kept.
+
+It also reads the curly apostrophes U+2018, U+2019 and U+02BC as `'`. As with case, texts that
+differ in them are still different samples.
 
 The end of a text, with any white space just before it, belongs to the last stretch, which is judged
 with it, even if that costs the stretch its label. So a code that's cut off there is judged as one,

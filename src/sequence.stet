@@ -44,9 +44,9 @@ pub type Sequence {
     every early in 0..=late { @offsets[early] <= @offsets[late] }
   }
 
-// Reads text with no regard to case or to which digit is which, and as if it had no byte order
-// marks, soft hyphens, zero-width spaces, direction marks or word joiners. Positions are byte
-// offsets in the text as it was given.
+// Reads text with no regard to case, or to which digit or apostrophe is which, and as if it had no
+// byte order marks, soft hyphens, zero-width spaces, direction marks or word joiners. Positions are
+// byte offsets in the text as it was given.
 pub fn Sequence.of_text(text: Str) -> Sequence {
   claim result.source_size() == text.size and result.is_text()
 
@@ -57,8 +57,8 @@ pub fn Sequence.of_text(text: Str) -> Sequence {
   Sequence { ..sequence, offsets: offsets_in(text, sequence.offsets) }
 }
 
-// Like of_text, but tells capitals from small letters and one digit from another, and keeps the
-// invisible characters.
+// Like of_text, but tells capitals from small letters and one digit or apostrophe from another,
+// and keeps the invisible characters.
 pub fn Sequence.of_exact_text(text: Str) -> Sequence {
   claim result.source_size() == text.size and result.is_text()
 
@@ -274,6 +274,7 @@ fn fold(char: Char) -> Char {
   // This mark would fold to a whole iota, which no letter composes with.
   if char == '\u{345}' { return char }
 
+  if char is '\u{2018}' | '\u{2019}' | '\u{2bc}' { return '\'' }
   if unicode.is_digit(char) { '0' } else { unicode.fold_char(char) }
 }
 
