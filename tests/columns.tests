@@ -1,7 +1,7 @@
 import profilefit {
   Classifier, ColumnFragment, ColumnJudgment, Row, RowStanding, Sequence, Settings,
 }
-import ./samples { sample_classifier, sample_profiles }
+import ./samples { first_lines, sample_classifier, sample_profiles }
 
 const mostly_french: List<Text> = [
   "Nous avons votre colis",
@@ -94,6 +94,29 @@ test "half French and half German" {
   expect column.verdict == :mixed
   expect ranking(column) == [("german", 2, 358_075), ("french", 2, 432_190), ("parts", 0, 865_083)]
   expect standings(column) == [:odd, :fits, :odd, :fits]
+}
+
+fn some_of_each(french: Size, german: Size, parts: Size) -> List<Text> {
+  first_lines("french", french) + first_lines("german", german) + first_lines("parts", parts)
+}
+
+test "several small minorities make a column mixed, if together they're over the share" {
+  column = judged(some_of_each(14, 3, 3))
+  expect column.verdict == :mixed and column.telling == []
+  expect judged(some_of_each(15, 3, 2)).verdict == :known("french")
+}
+
+test "unless too many of its values are unfamiliar" {
+  russian: List<Text> = [
+    "Спасибо за заказ",
+    "Посылка уже в пути",
+    "Счёт лежит в коробке",
+    "Добрый день",
+    "Где мой заказ",
+  ]
+
+  expect judged(some_of_each(9, 3, 3) + russian).verdict == :mixed
+  expect judged(some_of_each(8, 3, 3) + russian + ["Всего хорошего"]).verdict == :unfamiliar
 }
 
 test "a language that has no profile" {
