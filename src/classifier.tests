@@ -91,7 +91,13 @@ fn Classifier.plain_verdict(
     if @identify(value.cell).verdict is :known(label) { given.increment(label) }
   }
 
-  if given.count((_, count) => count > allowed) >= 2 { :mixed } else { :unfamiliar }
+  if given.count((_, count) => count > allowed) >= 2 { return :mixed }
+
+  commonest = given.keys().max_by(label => given[label]) else return :unfamiliar
+  verdicts = values.map(value => @identify(value.cell).verdict)
+  unfamiliar = verdicts.count(verdict => verdict is :unfamiliar)
+  is_varied = verdicts.count(verdict => verdict is :known(label) and label != commonest) > allowed
+  if is_varied and unfamiliar <= allowed { :mixed } else { :unfamiliar }
 }
 
 fn Classifier.plain_weight(
@@ -230,4 +236,18 @@ test "so is each column of three words, and among those are all four verdicts" {
   }
 
   expect verdicts.has_all(Set.of([:known("ab"), :known("cd"), :too_short, :mixed, :unfamiliar]))
+}
+
+test "so is each mix of three known kinds, an unfamiliar one and one that's too short" {
+  classifier = classifier_of(3, 4, Settings { allowed_share: each(0, 25, 40) })
+  kinds = ["abba baba", "cddc dcd", "efe fef", "zyxzy", "ab"]
+  for code in 0..4.pow(kinds.size) {
+    // The spaces make up to three different values of each kind.
+    var texts = List<Text>()
+    for at, kind in kinds {
+      for spaces in 0..code / 4.pow(at) % 4 { texts.push(kind + " ".repeat(spaces)) }
+    }
+
+    expect_plain_judgment(classifier, texts)
+  }
 }
