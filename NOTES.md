@@ -70,6 +70,8 @@ None.
 - Each value of a column votes, even one that's too short or unfamiliar alone. So a column may get a
   label that none of its cells gets alone, and its leader needn't have the lowest cost.
 - For a column's label, rule 3 is asked of the values that aren't odd, taken together.
+- A value that's too short alone is neither labeled nor unfamiliar when a column is tested for being
+  mixed, but it's one of the values that the shares are of.
 - A cell that's exactly at one of the leader's limits isn't over it, even with a margin of 0.
 - With no profiles, a column that is long enough is unfamiliar, and has no telling fragments.
 - A column's fragments are the same if their symbols are, so they may differ in case or digits from

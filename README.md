@@ -190,7 +190,7 @@ The column's verdict is the first of these that applies:
 |-|-|
 | `:too_short` | The values together have fewer symbols than `min_length`. |
 | `:known(label)` | No more than `allowed_share` of the values are odd, and the others together are long enough and pass the leader's test of fit, as one input. The label is the leader's. |
-| `:mixed` | Two labels are each given to more than `allowed_share` of the values, judged alone. |
+| `:mixed` | Two labels are each given to more than `allowed_share` of the values, judged alone. Or more than that share have a label other than the commonest one, and no more than that share are unfamiliar. |
 | `:unfamiliar` | Otherwise. |
 
 A label's `telling` fragments come from the values that aren't odd, and favor the leader over the

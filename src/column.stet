@@ -13,8 +13,8 @@ import ./values {
   is_verdict_alone, same_samples_get_one_verdict, value_rows,
 }
 
-// A column is mixed if it gets no label, and two labels each have more than the allowed share of
-// it.
+// A column is mixed if it gets no label, and more than the allowed share of it has labels other
+// than its commonest. Unless two labels each have that much, no more than that may be unfamiliar.
 pub type ColumnVerdict = known(Text) | too_short | mixed | unfamiliar
 
 // The label, or none if the column has none for any reason.
@@ -182,12 +182,20 @@ fn verdict_of(
     return :known(entries[index].label)
   }
 
-  common_labels = entries.count(entry => {
-    given = values.count(value => value.verdict.label() == entry.label)
-    is_over_share(given, values.size, settings.allowed_share)
-  })
+  if is_mixed(values, entries, settings.allowed_share) { :mixed } else { :unfamiliar }
+}
 
-  if common_labels >= 2 { :mixed } else { :unfamiliar }
+// Two labels are each over the share. Or all but the commonest are over it together, and the
+// unfamiliar values aren't.
+fn is_mixed(values: [Value], entries: [Entry], share: Percent) -> Bool {
+  given = entries.map(entry => values.count(value => value.verdict.label() == entry.label))
+  if given.count(count => is_over_share(count, values.size, share)) >= 2 { return true }
+
+  labeled = values.count(value => value.verdict is :known(_))
+  unfamiliar = values.count(value => value.verdict is :unfamiliar)
+  commonest = given.max() else return false
+  is_over_share(labeled - commonest, values.size, share)
+    and not is_over_share(unfamiliar, values.size, share)
 }
 
 // Few enough values are odd, and the others pass the leader's test of fit as one input.
