@@ -222,6 +222,11 @@ test "a fragment is placed in its value's first row, as that row was written" {
     == ("e co", 1, 18, 22)
 }
 
+test "a fragment that starts a cell is also found in the middle of an earlier one" {
+  expect judged(["pour le colis", "la facture", "les prix", "le client"]).telling[3]
+    == ColumnFragment { row: 0, start: 4, end: 6, count: 4, weight: 8307 }
+}
+
 // README.md gives these as limits.
 test "with few samples, a close relative's column gets a label" {
   dutch: List<Text> = [

@@ -1,4 +1,4 @@
-import profilefit { Classifier, Profile, Sequence, Settings }
+import profilefit { Classifier, Fragment, Profile, Sequence, Settings }
 import ./samples { sample_classifier, sample_profiles }
 
 fn telling(classifier: Classifier, text: Str) -> List<Text> {
@@ -68,6 +68,19 @@ test "a huge order doesn't make fragments as long as the input" {
   profiles = profilefit.train([("cycle", Sequence.of_bytes("abcabc"))], order: 1_000_000)
   found = Classifier.new(profiles).identify(Sequence.of_bytes("abc".repeat(100)))
   expect found.telling.map(fragment => fragment.end - fragment.start).max() == 6
+}
+
+test "a fragment at the start of an input is counted wherever it occurs" {
+  found = sample_classifier().identify(Sequence.of_text("Wir haben, wir danken, wir liefern"))
+  expect found.telling[2] == Fragment { start: 0, end: 1, count: 3, weight: 19_351 }
+}
+
+test "so is one at the start of a stretch" {
+  text = "Nous avons livré votre commande. Und wir danken und wir liefern und wir haben"
+  german = Classifier.new(sample_profiles(), Settings { max_fragments: 8 })
+    .divide(Sequence.of_text(text))[1]
+  expect german.verdict == :known("german")
+  expect german.telling.first_where(each => (each.start, each.end) == (34, 37))?.count == 3
 }
 
 type Letter = u8 where it < 3
