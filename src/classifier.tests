@@ -114,6 +114,21 @@ fn Classifier.plain_weight(
   Int(@entry(ranking[1].label).model.costs(cell.symbols)[at]) - cost
 }
 
+// Looks for the run at each symbol of each value.
+fn plain_fragment(run: [Symbol], weight: Int, values: [Held]) -> ColumnFragment {
+  var places = List<(Size, Size, Size)>()
+  for Held { row, cell } in values {
+    for at in 0..cell.symbols.size {
+      if cell.symbols[at..].first_items(run.size) != run { continue }
+      (start, end) = (cell.offset(at), cell.offset(at + run.size))
+      if start < end { places.push((row, start, end)) }
+    }
+  }
+
+  (row, start, end) = places[0]
+  ColumnFragment { row, start, end, count: places.size, weight }
+}
+
 fn Classifier.plain_telling(
   self,
   values: [Held],
@@ -123,27 +138,26 @@ fn Classifier.plain_telling(
   if verdict is :too_short | :mixed or ranking.is_empty() { return [] }
 
   reach = @entry(ranking[0].label).reach
-  var found = Map<List<Symbol>, ColumnFragment>()
+  var weights = Map<List<Symbol>, Int>()
   for value in values {
-    // Each part of the cell is one occurrence, of the first run of symbols that spans it.
+    // Each part of the cell gives its weight to the first run of symbols that spans it.
     var runs = Map<(Size, Size), List<Symbol>>()
     for at in 0..value.cell.symbols.size {
       run = value.cell.symbols[..at + 1].last_items(reach)
       (start, end) = (value.cell.offset(at + 1 - run.size), value.cell.offset(at + 1))
       if start == end { continue }
 
-      is_new = not runs.has((start, end))
-      if is_new { runs[(start, end)] = copy run }
-      unseen = ColumnFragment { row: value.row, start, end, count: 0, weight: 0 }
-      edit fragment = found.get_or_insert(runs[(start, end)], unseen)
-      fragment.count += Int(is_new)
-      fragment.weight += @plain_weight(value.cell, at, verdict, ranking)
+      if not runs.has((start, end)) { runs[(start, end)] = copy run }
+      weights.get_or_insert(runs[(start, end)], 0) += @plain_weight(
+        value.cell, at, verdict, ranking,
+      )
     }
   }
 
-  copy found.values()
+  copy weights
+    .map((run, weight) => plain_fragment(run, weight, values))
     .filter(fragment => fragment.weight > 0)
-    .sorted_by(fragment => (-fragment.weight, fragment.row, fragment.end))
+    .sorted_by(fragment => (-fragment.weight, fragment.row, fragment.end, fragment.start))
     .first_items(@settings.max_fragments)
 }
 

@@ -4,7 +4,7 @@ test "a fragment's weights are added up, and those that speak against the verdic
     Fragment { start: 0, end: 2, count: 2, weight: 9 },
     Fragment { start: 3, end: 5, count: 1, weight: 2 },
     Fragment { start: 4, end: 6, count: 1, weight: 2 },
-    Fragment { start: 0, end: 1, count: 1, weight: 1 },
+    Fragment { start: 0, end: 1, count: 2, weight: 1 },
   ]
 }
 
@@ -44,7 +44,7 @@ test "the fragments are those of a plain search" (steps: List<(Letter, Weight)>)
     }
 
     end = start + at + 1
-    count = runs.count(other => other == run)
+    count = runs.count(other => other.last_items(run.size) == run)
     if weight > 0 {
       expected.push(Fragment { start: end - run.size, end, count, weight })
     }

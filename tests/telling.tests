@@ -108,3 +108,45 @@ test "a word that's shorter than the order is listed once" {
   classifier = Classifier.new(sample_profiles(), Settings { min_length: 3 })
   expect telling(classifier, "und") == ["und", "un", "u"]
 }
+
+// Whether some run of the symbols in start..end is first found at the fragment's place, and occurs
+// as often as the fragment says.
+fn is_true_of(fragment: Fragment, input: Sequence, start: Size, end: Size) -> Bool {
+  var places = Map<List<u32>, List<(Size, Size)>>()
+  for first in 0..input.symbols.size {
+    for after in first + 1..=input.symbols.size {
+      (from, to) = (input.offset(first), input.offset(after))
+      if start <= from < to <= end {
+        places.get_or_insert(input.symbols[first..after], []).push((from, to))
+      }
+    }
+  }
+
+  places.any((_, all) => all[0] == (fragment.start, fragment.end) and all.size == fragment.count)
+}
+
+type Letters = List<Letter> where it.size <= 16
+
+test "each fragment of a text or a stretch has its true count and first place" (letters: Letters) {
+  samples: List<(Text, Sequence)> = [
+    ("a", Sequence.of_text("aa ab aaa a aab")),
+    ("b", Sequence.of_text("bb ba bbb b bba")),
+  ]
+  classifier = Classifier.new(profilefit.train(samples, each(1, 2, 4)), Settings {
+    min_length: 1,
+    switch_penalty: 1000,
+    max_fragments: 99,
+  })
+
+  text = letters.map(letter => [" ", "a", "b"][letter]).join("")
+  input = Sequence.of_text(text)
+  for fragment in classifier.identify(input).telling {
+    expect is_true_of(fragment, input, 0, text.size)
+  }
+
+  for stretch in classifier.divide(input) {
+    for fragment in stretch.telling {
+      expect is_true_of(fragment, input, stretch.start, stretch.end)
+    }
+  }
+}
