@@ -25,6 +25,7 @@ None.
 14. At the default tolerance, a profile that's mostly non-Latin letters never labels text that has
     none.
 15. If dividing gives one stretch and it has a label, identifying that input gives the same label.
+16. Each telling fragment has its true count and its true first place.
 
 ## Other rules
 - In text, a symbol is a character as a person sees it, however its accents are encoded. A run of
@@ -51,8 +52,9 @@ None.
 - With no profiles, all input that is long enough is unfamiliar.
 - With only one profile, a label's fragments are those whose last symbols it predicts best.
 - A telling fragment is no longer than the longest that its profile has counted.
-- A fragment that occurs several times is listed once, at its first place, with a count. The
-  white space that an end of the text counts as is no fragment by itself.
+- A fragment that occurs several times is listed once, and places that overlap all count. The white
+  space that an end of the text counts as may be part of a place, but is none by itself.
+- Of fragments with the same weight, the one whose first place ends earliest is listed first.
 - Empty input has no stretches, and blank input has one that is too short.
 - A piece that pays for its switches but is too short, such as a number in a sentence whose profile
   has seen no digits, is an unknown stretch, unless it lies between two stretches with one label.
@@ -75,6 +77,7 @@ None.
 - A cell that's exactly at one of the leader's limits isn't over it, even with a margin of 0.
 - With no profiles, a column that is long enough is unfamiliar, and has no telling fragments.
 - A column's fragments are the same if their symbols are, so they may differ in case or digits from
-  row to row. Those of a repeated value are in its first row.
+  row to row. Those of a repeated value are in its first row. Two that differ only in the white
+  space that an end of the cell counts as may be listed at the same place.
 - Profiles have no file format. A program learns them when it starts, or in a `const` when it's
   built.

@@ -86,7 +86,8 @@ keeps a copy of its text too. A `Classifier` keeps no samples, though it does ho
 
 Costs, weights and penalties are in thousandths of a bit: a profile that costs 1,000 less than
 another finds the input twice as likely. A label's fragments are those that most favored it over the
-runner-up, and unfamiliar input's are those that were strangest.
+runner-up, and unfamiliar input's are those that were strangest. A fragment's `count` is the number of
+places where its symbols occur in the input or the stretch, and it's listed at the first of them.
 
 | Field of `Settings` | Default | What it sets |
 |-|-|-|

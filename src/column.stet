@@ -2,8 +2,9 @@
 
 part proofs/column
 
-import ./evidence { Fragment, Fragments, add_fragments, heaviest }
+import ./evidence { Totals, add_weights, heaviest }
 import ./norm { Excess }
+import ./places { Places, Search }
 import ./profile { Order }
 import ./reading { Entry, Verdict }
 import ./sequence { Sequence }
@@ -282,25 +283,25 @@ fn most_telling(
   claim result.size <= limit and are_telling_parts(result, cells)
   claim every fragment in result { rows.has(fragment.row) }
 
-  var fragments = Fragments(), first_rows = List<Size>()
+  var totals = Totals()
   for row in rows {
-    invariant first_rows.size == fragments.size and every at, first in first_rows {
-      rows.has(first)
-        and first < cells.size
-        and fragments.value_at(at).start < fragments.value_at(at).end <= cells[first].source_size()
-    }
-
     cell = cells[row]
     weights = weigh(cell)
-    add_fragments(edit fragments, cell, 0, cell.symbols.size, order, at => weights[at])
-    first_rows.grow_to(fragments.size, row)
+    add_weights(edit totals, cell, 0, cell.symbols.size, order, at => weights[at])
   }
 
-  placed = List.filled_by(fragments.size, at => {
-    Fragment { start, end, count, weight } = fragments.value_at(at)
-    ColumnFragment { row: first_rows[at], start, end, count, weight }
+  // A run's first place may be before any where it was weighed, so all that tie are looked for.
+  lightest = heaviest(totals.values(), limit, weight => weight).last() else return []
+  totals.retain((_, weight) => weight >= lightest)
+  var search = Search.new(totals.keys())
+  for row in rows { search.scan(row, cells[row], 0, cells[row].symbols.size) }
+
+  var placed = totals.map((run, weight) => {
+    Places { count, row, start, end } = search.found[run]
+    ColumnFragment { row, start, end, count, weight }
   })
 
+  placed.sort_by(fragment => (fragment.row, fragment.end, fragment.start))
   heaviest(placed, limit, fragment => fragment.weight)
 }
 

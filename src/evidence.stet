@@ -1,20 +1,23 @@
 // Finds the fragments of the input that did most to bring about a verdict.
 
+import ./places { Search }
 import ./profile { Order }
 import ./sequence { Sequence, Symbol }
 
 // A short run of the input. Its weight, in thousandths of a bit, is how much its last symbol spoke
-// for the verdict after the ones before it, over all the times that it occurs.
+// for the verdict after the ones before it, wherever it's the longest run that ends with that
+// symbol.
 pub data Fragment {
   // Where it first occurs, as positions in the source.
   start: Size,
   end: Size,
+  // In how many places its symbols occur, even as part of a longer run.
   count: Size,
   weight: Int,
 }
 
-// Each fragment, by its symbols.
-pub type Fragments = Map<List<Symbol>, Fragment>
+// The weight of each run of symbols.
+pub type Totals = Map<List<Symbol>, Int>
 
 // Lists the heaviest fragments of the symbols in start..end, heaviest first, and in a tie the
 // earliest first. `weight_at` says how much the symbol at an index spoke for the verdict.
@@ -38,31 +41,24 @@ pub fn most_telling(
       and are_heaviest(result, input, start, order, limit, weights)
   }
 
-  var fragments = Fragments()
-  add_fragments(edit fragments, input, start, end, order, weight_at)
-  telling = heaviest(fragments.values(), limit, fragment => fragment.weight)
-  prove every _, fragment in fragments {
-    fragment.weight <= 0 or is_kept_or_outweighed(fragment, telling, limit)
-  }
+  var totals = Totals()
+  add_weights(edit totals, input, start, end, order, weight_at)
 
-  prove every fragment in telling {
-    any _, each in fragments { each == fragment }
-  }
-
-  prove every weights: List<Int> {
-    if weights.size == end - start
-        and are_added(Fragments(), fragments, input, start, order, weights) {
-      are_heaviest(telling, input, start, order, limit, weights)
-    }
-  }
-
-  telling
+  // The totals are in the order of their first places, since a short run is at the very start.
+  chosen =
+    heaviest(List.filled_by(totals.size, at => (at, totals.value_at(at))), limit, each => each.1)
+  var search = Search.new(chosen.map(each => totals.key_at(each.0)))
+  search.scan(0, input, start, end)
+  chosen.map(((at, weight)) => {
+    places = search.found[totals.key_at(at)]
+    Fragment { start: places.start, end: places.end, count: places.count, weight }
+  })
 }
 
-// Adds the count and the weight of each fragment in start..end. One that's already there keeps its
-// place, and the new ones go at the end, in the order in which they occur.
-pub fn add_fragments(
-  edit fragments: Fragments,
+// Adds the weight of each symbol in start..end to the run that leads up to it. New runs go at the
+// end, in the order in which they're weighed.
+pub fn add_weights(
+  edit totals: Totals,
   input: Sequence,
   start: Size,
   end: Size,
@@ -71,13 +67,12 @@ pub fn add_fragments(
 ) {
   require start <= end <= input.symbols.size
 
-  claim are_placed(old fragments, fragments, input.offset(start), input.offset(end))
   claim any weights: List<Int> {
     weights.size == end - start
       and (every at in start..end {
         weigh(at, weight_at) returns _ and weights[at - start] == weigh(at, weight_at)
       })
-      and are_added(old fragments, fragments, input, start, order, weights)
+      and are_added(old totals, totals, input, start, order, weights)
   }
 
   spec var weights = List<Int>()
@@ -86,8 +81,7 @@ pub fn add_fragments(
       weigh(at, weight_at) returns _ and weights[at - start] == weigh(at, weight_at)
     }
 
-    invariant are_placed(old fragments, fragments, input.offset(start), input.offset(end))
-    invariant are_added(old fragments, fragments, input, start, order, weights)
+    invariant are_added(old totals, totals, input, start, order, weights)
 
     weight = weigh(last, weight_at)
     proof weight_grows(input, start, order, weights, weight)
@@ -99,19 +93,11 @@ pub fn add_fragments(
       and input.offset(max(start, last - order)) == input.offset(max(start, last + 1 - order))
     shown = if is_repeat { last - 1 } else { last }
     first = max(start, shown + 1 - order)
-    unseen = Fragment {
-      start: input.offset(first),
-      end: input.offset(shown + 1),
-      count: 0,
-      weight: 0,
-    }
 
     // The space that's added at each end of a text has no width, so by itself it shows nothing.
-    if unseen.start == unseen.end { continue }
+    if input.offset(first) == input.offset(shown + 1) { continue }
 
-    edit fragment = fragments.get_or_insert(input.symbols[first..shown + 1], unseen)
-    if not is_repeat { fragment.count += 1 }
-    fragment.weight += weight
+    totals.get_or_insert(input.symbols[first..shown + 1], 0) += weight
   }
 }
 
@@ -141,40 +127,23 @@ pub fn heaviest<T: Copy + Equal>(
   copy telling.first_items(limit)
 }
 
-spec fn is_kept_or_outweighed(fragment: Fragment, kept: [Fragment], limit: Int) -> Bool {
-  kept.has(fragment)
-    or (kept.size == limit and every other in kept { other.weight >= fragment.weight })
-}
-
-// The fragments that were there are where they were, and those after them are parts of start..end.
-pub spec fn are_placed(before: Fragments, after: Fragments, start: Int, end: Int) -> Bool {
-  before.size <= after.size and every at in 0..after.size {
-    fragment = after.value_at(at)
-    if at < before.size {
-      fragment.start == before.value_at(at).start and fragment.end == before.value_at(at).end
-    } else {
-      start <= fragment.start < fragment.end <= end
-    }
-  }
-}
-
 // `weights` has one for each symbol from start on. Each run has gained the weight of all the places
 // where it occurs, and one that's new is at such a place.
 spec fn are_added(
-  before: Fragments,
-  after: Fragments,
+  before: Totals,
+  after: Totals,
   input: Sequence,
   start: Int,
   order: Int,
   weights: [Int],
 ) -> Bool {
   (every key: List<Symbol> {
-    (after.get(key)?.weight else 0)
-      == (before.get(key)?.weight else 0) + weight_of(key, input, start, order, weights)
+    (after.get(key) else 0)
+      == (before.get(key) else 0) + weight_of(key, input, start, order, weights)
   })
-    and every key, fragment in after {
+    and every key, _ in after {
       before.has(key) or any at in start..start + weights.size {
-        key == run_to(at, input, start, order) and is_at(fragment, at, input, start, order)
+        not key.is_empty() and key == run_to(at, input, start, order)
       }
     }
 }
