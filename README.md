@@ -272,6 +272,8 @@ profile starts or stops finding the material odd. It then joins some of the piec
 - A stretch only has the label of the profile that finds it cheapest, and only if the whole stretch
   passes that profile's test of fit. A stretch of one piece always gets that label if it's long
   enough and passes.
+- The last stretch is judged with the end of the text, and no cut is kept just before the white space
+  there. If there's only one stretch and it has a label, `identify` gives the input that label.
 - Stretches are only cut between pieces. Each of the two steps that make the pieces finds a cheapest
   division, where a cut costs `switch_penalty`. In text, that's doubled unless white space comes
   just before.
@@ -286,6 +288,8 @@ profile starts or stops finding the material odd. It then joins some of the piec
 
 - Each is a part of its input, stretch or cell that isn't empty and has a positive weight, and the
   heaviest comes first.
+- Each has the count and the first place that its symbols have in the input, the stretch or the
+  values that it's chosen from.
 - In `identify` and `divide`, each symbol ends one possible fragment: the longest that the profile
   could have counted, cut off at the start of the input or stretch. None of those with a positive
   weight is left out for a lighter one, or while there's room.
@@ -323,13 +327,14 @@ These are only tested against plain models:
   and `tolerance`
 - how pieces are joined into stretches, and which short stretches are joined first in a run that
   doesn't get its label as a whole
-- the fragments' counts, first places and order in a tie, and that none is listed twice
+- the fragments' order in a tie, and that none is listed twice
 - a column's votes and costs, which rows are odd rather than doubtful, which verdict a column of
   several values gets, and which telling fragments it has, with their weights
 
 These are only tested on examples and generated text:
 
-- how text becomes symbols, which of them count as white space, and that no cut parts a letter from
-  its accent
+- how text becomes symbols, apostrophes included, which of them count as white space, and that no
+  cut parts a letter from its accent
+- which symbols are non-Latin letters, and which profiles are mostly such letters
 - that the six invisible characters change nothing but positions, and which stretch each is in
 - that the limits tell real languages and formats apart

@@ -103,6 +103,7 @@ pub fn Classifier.identify(self, input: Sequence) -> Identification {
     }
   }
 
+  claim Reading.new(@entries, @settings, input).deserves(0, input.symbols.size, result.verdict)
   claim are_telling(result.telling, 0, input.source_size())
   claim result.telling.size <= @settings.max_fragments
   claim Reading.new(@entries, @settings, input)
@@ -134,8 +135,12 @@ pub fn Classifier.divide(self, input: Sequence) -> List<Stretch> {
   }
 
   // A label on all of the input is the one that the input gets as a whole.
-  claim if result is [only] and only.verdict is :known(_) {
-    @identify(input).verdict == only.verdict
+  claim if @identify(input) returns whole {
+    if result is [only] and only.verdict is :known(_) { whole.verdict == only.verdict }
+  } by {
+    if result is [only] and only.verdict is :known(_) {
+      reading.deserves_one_verdict(0, input.symbols.size, only.verdict)
+    }
   }
 
   stretches_of(Reading.new(@entries, @settings, input))
@@ -153,6 +158,7 @@ pub fn Classifier.judge_column(self, cells: [Sequence]) -> ColumnJudgment {
   claim column.has_fair_label(result, cells, @settings.allowed_share)
   claim column.agrees_with_lone_value(result, cells)
   claim column.shows_parts_of(result, cells) and result.telling.size <= @settings.max_fragments
+  claim column.has_true_fragments(result, cells)
 
   column.judge(cells, @entries, @settings)
 }

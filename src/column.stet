@@ -4,10 +4,10 @@ part proofs/column
 
 import ./evidence { Totals, add_weights, heaviest }
 import ./norm { Excess }
-import ./places { Places, Search }
+import ./places { Places, are_places_in, count_in_row, places_in }
 import ./profile { Order }
 import ./reading { Entry, Verdict }
-import ./sequence { Sequence }
+import ./sequence { Sequence, Symbol }
 import ./settings { Margin, Percent, Settings }
 import ./values {
   Layout, Value, are_values, has_values_of, same_cells_give_same_values, value_samples,
@@ -66,6 +66,7 @@ pub fn judge(cells: [Sequence], entries: [Entry], settings: Settings) -> ColumnJ
   claim has_fair_label(result, cells, settings.allowed_share)
   claim agrees_with_lone_value(result, cells)
   claim shows_parts_of(result, cells) and result.telling.size <= settings.max_fragments
+  claim has_true_fragments(result, cells)
 
   layout = Layout.of(cells)
   values = layout.first_rows.map(row => Value.of(cells[row], entries, settings))
@@ -118,6 +119,10 @@ pub fn judge(cells: [Sequence], entries: [Entry], settings: Settings) -> ColumnJ
   witnesses = layout.first_rows.filter(row => is_witness(rows[row].standing, verdict))
   telling = telling_of(cells, witnesses, verdict, tallies, entries, settings.max_fragments)
   column = ColumnJudgment { verdict, ranking, rows, telling }
+  proof if column.verdict is not :too_short | :mixed {
+    witnesses_are_witness_rows(layout.first_rows, column, cells)
+  }
+
   prove follows_from(column, cells, values, entries, settings)
   column
 }
@@ -260,7 +265,7 @@ fn telling_of(
   limit: Size,
 ) -> List<ColumnFragment> {
   claim result.size <= limit and are_telling_parts(result, cells)
-  claim every fragment in result { rows.has(fragment.row) }
+  claim every fragment in result { rows.has(fragment.row) and is_true_in(fragment, cells, rows) }
 
   leader = entries[tallies.first()?.index else return []]
   rival: read Entry? = if tallies.get(1) is some(second) { entries[second.index] } else { none }
@@ -281,10 +286,14 @@ fn most_telling(
   weigh: pure fn(Sequence) -> List<Int>,
 ) -> List<ColumnFragment> {
   claim result.size <= limit and are_telling_parts(result, cells)
-  claim every fragment in result { rows.has(fragment.row) }
+  claim every fragment in result { rows.has(fragment.row) and is_true_in(fragment, cells, rows) }
 
   var totals = Totals()
-  for row in rows {
+  for done, row in rows {
+    invariant every run, _ in totals {
+      rows[..done].sum(each => count_in_row(run, cells, each)) > 0
+    }
+
     cell = cells[row]
     weights = weigh(cell)
     add_weights(edit totals, cell, 0, cell.symbols.size, order, at => weights[at])
@@ -293,13 +302,18 @@ fn most_telling(
   // A run's first place may be before any where it was weighed, so all that tie are looked for.
   lightest = heaviest(totals.values(), limit, weight => weight).last() else return []
   totals.retain((_, weight) => weight >= lightest)
-  var search = Search.new(totals.keys())
-  for row in rows { search.scan(row, cells[row], 0, cells[row].symbols.size) }
-
+  found = places_in(totals.keys(), cells, rows)
   var placed = totals.map((run, weight) => {
-    Places { count, row, start, end } = search.found[run]
+    Places { count, row, start, end } = found[run]
     ColumnFragment { row, start, end, count, weight }
   })
+
+  prove every fragment in placed {
+    is_true_in(fragment, cells, rows)
+      and rows.has(fragment.row)
+      and fragment.row < cells.size
+      and fragment.start < fragment.end <= cells[fragment.row].source_size()
+  }
 
   placed.sort_by(fragment => (fragment.row, fragment.end, fragment.start))
   heaviest(placed, limit, fragment => fragment.weight)
@@ -417,6 +431,25 @@ pub spec fn shows_parts_of(column: ColumnJudgment, cells: [Sequence]) -> Bool {
   are_telling_parts(column.telling, cells) and every fragment in column.telling {
     column.verdict is :unfamiliar
       or (column.verdict is :known(_) and column.rows.get(fragment.row)?.standing != :odd)
+  }
+}
+
+// Each fragment has its true count and first place among the values that aren't odd, or among all
+// of them if the column is unfamiliar.
+pub spec fn has_true_fragments(column: ColumnJudgment, cells: [Sequence]) -> Bool {
+  every fragment in column.telling { is_true_in(fragment, cells, witness_rows(column, cells)) }
+}
+
+spec fn witness_rows(column: ColumnJudgment, cells: [Sequence]) -> [Int] {
+  value_rows(cells, cells.size)
+    .filter(row => column.verdict is :unfamiliar or column.rows.get(row)?.standing != :odd)
+}
+
+spec fn is_true_in(fragment: ColumnFragment, cells: [Sequence], rows: [Int]) -> Bool {
+  opaque
+  ColumnFragment { row, start, end, count, .. } = fragment
+  count > 0 and any run: List<Symbol> {
+    are_places_in(Places { count, row, start, end }, run, cells, rows)
   }
 }
 

@@ -1,6 +1,6 @@
 // Finds the fragments of the input that did most to bring about a verdict.
 
-import ./places { Search }
+import ./places { Search, count_in, is_first_place, occurs_at }
 import ./profile { Order }
 import ./sequence { Sequence, Symbol }
 
@@ -45,14 +45,39 @@ pub fn most_telling(
   add_weights(edit totals, input, start, end, order, weight_at)
 
   // The totals are in the order of their first places, since a short run is at the very start.
-  chosen =
-    heaviest(List.filled_by(totals.size, at => (at, totals.value_at(at))), limit, each => each.1)
+  numbered = List.filled_by(totals.size, at => (at, totals.value_at(at)))
+  chosen = heaviest(numbered, limit, each => each.1)
   var search = Search.new(chosen.map(each => totals.key_at(each.0)))
   search.scan(0, input, start, end)
-  chosen.map(((at, weight)) => {
+  telling = chosen.map(((at, weight)) => {
     places = search.found[totals.key_at(at)]
     Fragment { start: places.start, end: places.end, count: places.count, weight }
   })
+
+  prove every index, fragment in telling {
+    shows(fragment, totals.key_at(chosen[index].0), input, start, end)
+  }
+
+  prove every run, weight in totals {
+    weight <= 0
+      or (telling.size == limit and every fragment in telling { fragment.weight >= weight })
+      or any fragment in telling { shows(fragment, run, input, start, end) }
+  } by {
+    if totals.position(run) is some(at) {
+      prove numbered[at] == (at, weight)
+      if chosen.find((at, weight)) is some(index) {
+        prove shows(telling[index], run, input, start, end)
+      }
+    }
+  }
+
+  prove every weights: List<Int> {
+    if weights.size == end - start and are_added(Totals(), totals, input, start, order, weights) {
+      are_heaviest(telling, input, start, order, limit, weights)
+    }
+  }
+
+  telling
 }
 
 // Adds the weight of each symbol in start..end to the run that leads up to it. New runs go at the
@@ -67,6 +92,10 @@ pub fn add_weights(
 ) {
   require start <= end <= input.symbols.size
 
+  claim every run, _ in totals {
+    (old totals).has(run) or count_in(run, input, start, end) > 0
+  }
+
   claim any weights: List<Int> {
     weights.size == end - start
       and (every at in start..end {
@@ -79,6 +108,10 @@ pub fn add_weights(
   for last in start..end {
     invariant weights.size == last - start and every at in start..last {
       weigh(at, weight_at) returns _ and weights[at - start] == weigh(at, weight_at)
+    }
+
+    invariant every run, _ in totals {
+      (old totals).has(run) or any at in start..end { occurs_at(at, run, input, end) }
     }
 
     invariant are_added(old totals, totals, input, start, order, weights)
@@ -173,7 +206,7 @@ pub spec fn are_heaviest(
   end = start + weights.size
   (every fragment in fragments {
     any last in start..end {
-      is_at(fragment, last, input, start, order)
+      shows(fragment, run_to(last, input, start, order), input, start, end)
         and fragment.weight
           == weight_of(run_to(last, input, start, order), input, start, order, weights)
     }
@@ -183,11 +216,7 @@ pub spec fn are_heaviest(
       weight = weight_of(run, input, start, order, weights)
       weight <= 0
         or (fragments.size == limit and every fragment in fragments { fragment.weight >= weight })
-        or any fragment in fragments {
-          any at in start..end {
-            run_to(at, input, start, order) == run and is_at(fragment, at, input, start, order)
-          }
-        }
+        or any fragment in fragments { shows(fragment, run, input, start, end) }
     }
 }
 
@@ -209,13 +238,10 @@ spec fn run_to(at: Int, input: Sequence, start: Int, order: Int) -> [Symbol] {
   }
 }
 
-// The fragment is the part of the source that leads up to this symbol.
-spec fn is_at(fragment: Fragment, at: Int, input: Sequence, start: Int, order: Int) -> Bool {
-  last = last_shown(at, input, start, order)
-  first = max(start, last + 1 - order)
-  0 <= first <= last < input.symbols.size
-    and fragment.start == input.offset(first)
-    and fragment.end == input.offset(last + 1)
+// The fragment is at the run's first place in start..end, and its count is that of all its places.
+spec fn shows(fragment: Fragment, run: [Symbol], input: Sequence, start: Int, end: Int) -> Bool {
+  is_first_place(fragment.start, fragment.end, run, input, start, end)
+    and fragment.count == count_in(run, input, start, end)
 }
 
 // A symbol's weight goes to the fragment before, if its own would be the same part of the source.

@@ -159,6 +159,9 @@ pub spec fn Sequence.is_mid_word(self, at: Int) -> Bool {
   @is_text() and 0 < at < @symbols.size and @symbols[at - 1] != space
 }
 
+// The last symbol of a text stands for its end, and any white space just before that.
+pub spec fn Sequence.is_text_end(self, at: Int) -> Bool { @is_text() and at == @symbols.size - 1 }
+
 // The joiners U+200C and U+200D aren't here, since they change how their neighbors look.
 fn is_invisible(char: Char) -> Bool {
   char is '\u{feff}' | '\u{ad}' | '\u{200b}' | '\u{200e}' | '\u{200f}' | '\u{2060}'

@@ -95,7 +95,8 @@ fn joined_pieces(reading: Reading, ends: [Size]) -> List<Run> {
     invariant if done == 0 {
       start == 0
     } else {
-      start <= ends[done - 1] and input.offset(start) == input.offset(ends[done - 1])
+      start <= ends[done - 1]
+        and (ends[done - 1] < input.symbols.size or input.offset(start) == input.source_size())
     }
 
     // The space that's added at the start of a text has no width, so it can't be a stretch.
@@ -144,11 +145,14 @@ spec fn runs_reach(runs: [Run], reading: Reading, offset: Int) -> Bool {
     }
 }
 
-// The run has some width, and is called too short exactly if it is.
+// The run has some width, and is called too short exactly if it is. It leaves out no symbols at an
+// end of the input that couldn't be a run.
 spec fn is_measured(run: Run, reading: Reading) -> Bool {
   input = reading.input
   run.start < run.end <= input.symbols.size
     and input.offset(run.start) < input.offset(run.end)
+    and (run.start == 0 or input.offset(run.start) > 0)
+    and (run.end == input.symbols.size or input.offset(run.end) < input.trimmed_size())
     and (run.verdict is :too_short)
       == (input.length(run.start, run.end) < reading.settings.min_length)
 }
@@ -162,10 +166,15 @@ spec fn has_earned_label(run: Run, reading: Reading) -> Bool {
 spec fn is_of_pieces(run: Run, reading: Reading, ends: [Size]) -> Bool {
   ends.has(run.end)
     and if run.is_joined {
-      ends.any(end => run.start < end < run.end)
+      has_inner_cut(run.start, run.end, reading, ends)
     } else {
       reading.deserves(run.start, run.end, run.verdict)
     }
+}
+
+// A cut before the white space at the end of a text doesn't count, since it's never kept.
+spec fn has_inner_cut(start: Int, end: Int, reading: Reading, ends: [Size]) -> Bool {
+  ends.any(cut => start < cut < end and not reading.input.is_text_end(cut))
 }
 
 // The stretches lead from 0 to size with no gap and no overlap, and none is empty.
@@ -187,7 +196,7 @@ pub spec fn are_apart(stretches: [Stretch]) -> Bool {
 // The stretch is made of whole symbols, and is called too short exactly if they're too few. If it
 // has a label, that's the label of the profile that finds them cheapest, and they fit that profile.
 // Its fragments are those that speak most for its verdict. At an end of the input, the symbols
-// include any that have no width.
+// include any that have no width, and no stretch stops just short of the end of a text.
 pub spec fn is_judged(stretch: Stretch, reading: Reading) -> Bool {
   input = reading.input
   any end in 0..=input.symbols.size {
@@ -196,6 +205,7 @@ pub spec fn is_judged(stretch: Stretch, reading: Reading) -> Bool {
         and input.offset(end) == stretch.end
         and (start == 0) == (stretch.start == 0)
         and (end == input.symbols.size) == (stretch.end == input.source_size())
+        and not input.is_text_end(end)
         and (stretch.verdict is :too_short)
           == (input.length(start, end) < reading.settings.min_length)
         and (stretch.verdict is not :known(_) or reading.deserves(start, end, stretch.verdict))
@@ -221,7 +231,8 @@ pub spec fn is_cut_from(stretch: Stretch, reading: Reading, ends: [Size]) -> Boo
       input.offset(start) == stretch.start
         and input.offset(end) == stretch.end
         and ends.has(end)
-        and (ends.any(cut => start < cut < end) or reading.deserves(start, end, stretch.verdict))
+        and (has_inner_cut(start, end, reading, ends)
+          or reading.deserves(start, end, stretch.verdict))
     }
   }
 }

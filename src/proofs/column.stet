@@ -100,3 +100,18 @@ proof fn one_value_keeps_its_verdict(
     is_same_verdict(verdict, values[0].verdict)
   }
 }
+
+proof fn witnesses_are_witness_rows(first_rows: [Size], column: ColumnJudgment, cells: [Sequence]) {
+  require first_rows == value_rows(cells, cells.size) and column.rows.size == cells.size
+  require column.verdict is not :too_short | :mixed
+  require every row in first_rows { row < cells.size }
+
+  claim first_rows.filter(row => is_witness(column.rows[row].standing, column.verdict))
+    == witness_rows(column, cells)
+
+  filter_same(
+    first_rows,
+    row => is_witness(column.rows[row].standing, column.verdict),
+    row => column.verdict is :unfamiliar or column.rows.get(row)?.standing != :odd,
+  )
+}
