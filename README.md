@@ -261,6 +261,9 @@ high that the limit on rarity allows any symbol.
   the first. Each label's costs and limits are made from its own profile.
 - Input or a stretch is called too short exactly when it has fewer symbols than `min_length`.
 - `identify` gives any other input a label exactly when it passes the first profile's test of fit.
+- At a `tolerance` up to 2.5, a profile that's mostly non-Latin letters gives its label to no text or
+  stretch of text that has none. Telling which letters and profiles those are is only tested, and so
+  is this rule for a column's own verdict.
 
 ### Stretches
 

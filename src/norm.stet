@@ -57,6 +57,14 @@ data HeldOut { cost: Cost, lone_cost: Cost, is_seen: Bool, count: Int }
 pub fn Norm.new(smoothing: Smoothing, tolerance: Tolerance) -> Norm {
   require not smoothing.profile.counts.is_empty()
 
+  // However odd the samples are, no tolerance near the default waives the rule on non-Latin
+  // letters.
+  claim if tolerance <= 2.5 and smoothing.profile.is_mostly_non_latin() {
+    every input: Sequence, start: Int, end: Int {
+      result.is_wrong_script(input, start, end) == input.is_latin_text(start, end)
+    }
+  }
+
   var lone_costs = Map<Symbol, Cost>()
   for fragment, _ in smoothing.profile.counts {
     if fragment is [symbol] { lone_costs[symbol] = cost_of(smoothing.chance(fragment)) }
@@ -188,6 +196,8 @@ fn Oddness.of(cost: Int, lone_cost: Int, mean_lone_cost: Int) -> Oddness {
 fn Oddness.unseen() -> Oddness { Oddness { misplacement: expected_help, rarity: max_score } }
 
 fn Limit.of(samples: [HeldOut], tolerance: Tolerance, score: fn(HeldOut) -> Int) -> Limit {
+  claim if tolerance <= 2.5 { result.allowance < max_score }
+
   mean = average(samples, score)
   variance = average(samples, sample => (score(sample) - mean).pow(2))
   spread = variance.isqrt().clamp(min_spread, max_spread)
