@@ -110,10 +110,6 @@ pub fn judge(cells: [Sequence], entries: [Entry], settings: Settings) -> ColumnJ
 
   prove every index in 0..entries.size {
     ranking.any(candidate => candidate.label == entries[index].label)
-  } by {
-    if tallies.find_where(tally => tally.index == index) is some(at) {
-      prove ranking[at].label == entries[index].label
-    }
   }
 
   witnesses = layout.first_rows.filter(row => is_witness(rows[row].standing, verdict))

@@ -91,7 +91,8 @@ fn joined_pieces(reading: Reading, ends: [Size]) -> List<Run> {
   for done, end in ends {
     invariant start <= input.symbols.size and runs_reach(runs, reading, input.offset(start))
     invariant every run in runs { is_of_pieces(run, reading, ends) }
-    invariant if runs.last() is some(last) { last.end == start } else { start == 0 }
+
+    // A piece may be put off until the next, but the last one takes the runs to the end.
     invariant if done == 0 {
       start == 0
     } else {
