@@ -1,6 +1,6 @@
-// Judges two columns of a million short cells, whose answers are known.
+// Judges columns of a million short cells, whose answers are known.
 
-import profilefit { Classifier, ColumnJudgment, Sequence }
+import profilefit { Classifier, ColumnJudgment, Sequence, Settings }
 import random
 
 const files = embed "../demo/samples/"
@@ -13,7 +13,7 @@ Wrong is Shown {
   fn text(self) -> Text { @what }
 }
 
-fn trained_classifier() -> Classifier {
+fn trained_classifier(settings: Settings = Settings {}) -> Classifier {
   var samples = List<(Text, Sequence)>()
   for (name, bytes) in files {
     text = bytes.utf8_lossy()
@@ -22,7 +22,7 @@ fn trained_classifier() -> Classifier {
     }
   }
 
-  Classifier.new(profilefit.train(samples))
+  Classifier.new(profilefit.train(samples), settings)
 }
 
 fn timed(classifier: Classifier, name: Str, cells: [Sequence]) -> ColumnJudgment {
@@ -58,20 +58,22 @@ fn judge_part_numbers(classifier: Classifier) {
 }
 
 // Hardly a fragment is repeated here, which is the most work for the telling fragments.
-fn judge_noise(classifier: Classifier) {
+// Each one that's listed is searched for, which mustn't take a pass of its own.
+fn judge_noise(max_fragments: Size) {
+  classifier = trained_classifier(Settings { max_fragments })
   var rng = random.new(1)
   cells = List.filled_by(row_count, _ => {
     Sequence.of_symbols(List.filled_by(6, _ => u32(1000 + rng.below(1000))))
   })
 
   column = timed(classifier, "cells of noise", cells)
-  if column.verdict is not :unfamiliar or column.telling.size != 5 {
-    fail Wrong { what: "the noise was {column.verdict}, by {column.telling}" }
+  if column.verdict is not :unfamiliar or column.telling.size != max_fragments {
+    fail Wrong { what: "the noise was {column.verdict}, by {column.telling.size} fragments" }
   }
 }
 
 fn main() {
-  classifier = trained_classifier()
-  judge_part_numbers(classifier)
-  judge_noise(classifier)
+  judge_part_numbers(trained_classifier())
+  judge_noise(5)
+  judge_noise(100_000)
 }
