@@ -86,8 +86,8 @@ keeps a copy of its text too. A `Classifier` keeps no samples, though it does ho
 
 Costs, weights and penalties are in thousandths of a bit: a profile that costs 1,000 less than
 another finds the input twice as likely. A label's fragments are those that most favored it over the
-runner-up, and unfamiliar input's are those that were strangest. A fragment's `count` is the number of
-places where its symbols occur in the input or the stretch, and it's listed at the first of them.
+runner-up, and unfamiliar input's are those that were strangest. A fragment's `count` is the number
+of places where its symbols occur in the input or the stretch, and it's listed at the first of them.
 
 | Field of `Settings` | Default | What it sets |
 |-|-|-|
@@ -209,6 +209,9 @@ English, Russian, Japanese and Hindi. The defaults were chosen on messages from 
 | 50 lines | 87 to 97% | 1 to 12% | up to 4% | 96% | 99% | 60% |
 | 600 lines | 87 to 94% | 5 to 13% | under 1% | 99% | 99% | 97% |
 
+- The table leaves out the rule on non-Latin letters, which only turns labels into unknown. With it
+  and 600 lines each of Japanese and Russian, Japanese took none of 300 Spanish lines, and 268 of
+  300 Japanese ones.
 - A close relative of a known language needs many samples to be noticed, as Dutch does here.
 - Short fragments can't show what's missing. A bare number fits a profile of part numbers that are
   mostly digits, so if both can occur, give numbers a profile too.
@@ -261,9 +264,9 @@ high that the limit on rarity allows any symbol.
   the first. Each label's costs and limits are made from its own profile.
 - Input or a stretch is called too short exactly when it has fewer symbols than `min_length`.
 - `identify` gives any other input a label exactly when it passes the first profile's test of fit.
-- At a `tolerance` up to 2.5, a profile that's mostly non-Latin letters gives its label to no text or
-  stretch of text that has none. Telling which letters and profiles those are is only tested, and so
-  is this rule for a column's own verdict.
+- At a `tolerance` up to 2.5, a profile that's mostly non-Latin letters gives its label to no text
+  or stretch of text that has none. Telling which letters and profiles those are is only tested, and
+  so is this rule for a column's own verdict.
 
 ### Stretches
 
@@ -275,8 +278,8 @@ profile starts or stops finding the material odd. It then joins some of the piec
 - A stretch only has the label of the profile that finds it cheapest, and only if the whole stretch
   passes that profile's test of fit. A stretch of one piece always gets that label if it's long
   enough and passes.
-- The last stretch is judged with the end of the text, and no cut is kept just before the white space
-  there. If there's only one stretch and it has a label, `identify` gives the input that label.
+- The last stretch is judged with the end of the text, and no cut is kept just before the white
+  space there. If there's only one stretch and it has a label, `identify` gives the input that label.
 - Stretches are only cut between pieces. Each of the two steps that make the pieces finds a cheapest
   division, where a cut costs `switch_penalty`. In text, that's doubled unless white space comes
   just before.
