@@ -2,6 +2,7 @@
 
 import profilefit { Classifier, Sequence }
 import random
+import ./support/wrong { Wrong }
 
 const french: [u8] = embed "../demo/samples/french.txt"
 const german: [u8] = embed "../demo/samples/german.txt"
@@ -11,12 +12,6 @@ const size = 2_000_000
 
 // A passage has this many words, drawn from one language's samples.
 const passage_words = 200
-
-type Wrong { what: Text }
-
-Wrong is Shown {
-  fn text(self) -> Text { @what }
-}
 
 fn passage(words: [Str], count: Int, edit rng: random.Rng) -> Text {
   var text = ""

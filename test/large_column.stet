@@ -2,28 +2,10 @@
 
 import profilefit { Classifier, ColumnJudgment, Sequence, Settings }
 import random
-
-const files = embed "../demo/samples/"
+import ./support/samples { sample_classifier }
+import ./support/wrong { Wrong }
 
 const row_count = 1_000_000
-
-type Wrong { what: Text }
-
-Wrong is Shown {
-  fn text(self) -> Text { @what }
-}
-
-fn trained_classifier(settings: Settings = Settings {}) -> Classifier {
-  var samples = List<(Text, Sequence)>()
-  for (name, bytes) in files {
-    text = bytes.utf8_lossy()
-    for line in text.lines() {
-      samples.push((name.trim_suffix(".txt"), Sequence.of_text(line)))
-    }
-  }
-
-  Classifier.new(profilefit.train(samples), settings)
-}
 
 fn timed(classifier: Classifier, name: Str, cells: [Sequence]) -> ColumnJudgment {
   started = Clock.monotonic()
@@ -60,7 +42,7 @@ fn judge_part_numbers(classifier: Classifier) {
 // Hardly a fragment is repeated here, which is the most work for the telling fragments.
 // Each one that's listed is searched for, which mustn't take a pass of its own.
 fn judge_noise(max_fragments: Size) {
-  classifier = trained_classifier(Settings { max_fragments })
+  classifier = sample_classifier(Settings { max_fragments })
   var rng = random.new(1)
   cells = List.filled_by(row_count, _ => {
     Sequence.of_symbols(List.filled_by(6, _ => u32(1000 + rng.below(1000))))
@@ -73,7 +55,7 @@ fn judge_noise(max_fragments: Size) {
 }
 
 fn main() {
-  judge_part_numbers(trained_classifier())
+  judge_part_numbers(sample_classifier())
   judge_noise(5)
   judge_noise(100_000)
 }

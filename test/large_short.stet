@@ -1,8 +1,8 @@
 // Divides two large inputs, each of which is one run with tens of thousands of short numbers.
 
 import profilefit { Classifier, Sequence, Stretch }
-
-const sample_files = embed "../demo/samples/"
+import ./support/samples { sample_classifier }
+import ./support/wrong { Wrong }
 
 const sentence = "Nous avons reçu votre commande 4471 et la facture est dans le colis. "
 const sentence_count = 30_000
@@ -10,12 +10,6 @@ const sentence_count = 30_000
 // These are too thick with numbers to fit, so a run that ends with enough of them doesn't.
 const item = "4471 commande "
 const item_count = 60_000
-
-type Wrong { what: Text }
-
-Wrong is Shown {
-  fn text(self) -> Text { @what }
-}
 
 fn timed_stretches(classifier: Classifier, text: Str) -> List<Stretch> {
   input = Sequence.of_text(text)
@@ -26,15 +20,7 @@ fn timed_stretches(classifier: Classifier, text: Str) -> List<Stretch> {
 }
 
 fn main() {
-  var samples = List<(Text, Sequence)>()
-  for (name, bytes) in sample_files {
-    text = bytes.utf8_lossy()
-    for line in text.lines() {
-      samples.push((name.trim_suffix(".txt"), Sequence.of_text(line)))
-    }
-  }
-
-  classifier = Classifier.new(profilefit.train(samples))
+  classifier = sample_classifier()
   sentences = sentence.repeat(sentence_count)
   whole = timed_stretches(classifier, sentences)
   if whole.size != 1 or whole[0].verdict != :known("french") {

@@ -1,5 +1,6 @@
 import profilefit { Classifier, Sequence }
-import ./samples { profile_of, sample_classifier, sample_lines }
+import /test/support/samples { sample_classifier, sample_lines }
+import ./helpers { profile_of }
 
 const straight = "J'ai bien reçu l'appareil, c'est parfait."
 const curly = "J’ai bien reçu l’appareil, c’est parfait."

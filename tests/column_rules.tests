@@ -2,7 +2,8 @@
 
 import profilefit { Classifier, ColumnJudgment, Sequence, Settings }
 import random
-import ./samples { invisibles, sample_profiles }
+import /test/support/samples { sample_profiles }
+import ./helpers { invisibles }
 
 const texts: List<Text> = [
   "Nous avons votre colis",

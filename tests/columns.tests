@@ -1,7 +1,7 @@
 import profilefit {
   Classifier, ColumnFragment, ColumnJudgment, Row, RowStanding, Sequence, Settings,
 }
-import ./samples { first_lines, sample_classifier, sample_profiles }
+import /test/support/samples { first_lines, sample_classifier }
 
 const mostly_french: List<Text> = [
   "Nous avons votre colis",
@@ -14,8 +14,7 @@ const mostly_french: List<Text> = [
 ]
 
 fn judged(texts: [Text], settings: Settings = Settings {}) -> ColumnJudgment {
-  Classifier.new(sample_profiles(), settings)
-    .judge_column(texts.map(text => Sequence.of_text(text)))
+  sample_classifier(settings).judge_column(texts.map(text => Sequence.of_text(text)))
 }
 
 fn ranking(column: ColumnJudgment) -> List<(Text, Int, Int)> {

@@ -1,7 +1,8 @@
 // The end of a text is judged with the last stretch.
 
 import profilefit { Classifier, Sequence, Settings, Verdict }
-import ./samples { profile_of, sample_profiles }
+import /test/support/samples { sample_profiles }
+import ./helpers { profile_of }
 
 fn with_invoices(count: Size, settings: Settings = Settings {}) -> Classifier {
   var profiles = sample_profiles()

@@ -1,9 +1,8 @@
 import profilefit {
   Classifier, EmptyProfile, Fragment, Identification, Sequence, Settings, Stretch,
 }
-import ./samples {
-  invisibles, profile_of, sample_classifier, sample_lines, sample_profiles, without_invisibles,
-}
+import /test/support/samples { sample_classifier, sample_lines, sample_profiles }
+import ./helpers { invisibles, profile_of, without_invisibles }
 
 test "a byte order mark doesn't make a date unfamiliar" {
   var profiles = sample_profiles()
@@ -134,7 +133,7 @@ test "invisible characters move an answer's positions, and change nothing else" 
 
 // At the first's settings, a single symbol can be a stretch.
 const classifiers = [
-  Classifier.new(sample_profiles(), Settings { switch_penalty: 0, min_length: 1 }),
+  sample_classifier(Settings { switch_penalty: 0, min_length: 1 }),
   sample_classifier(),
 ]
 

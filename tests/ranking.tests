@@ -1,6 +1,7 @@
 import profilefit { Classifier, EmptyProfile, Profile, Sequence }
 import unicode
-import ./samples { sample_classifier, sample_profiles, without_invisibles }
+import /test/support/samples { sample_classifier, sample_profiles }
+import ./helpers { without_invisibles }
 
 fn ranked(classifier: Classifier, text: Str) -> List<Text> {
   classifier.identify(Sequence.of_text(text)).ranking.map(candidate => candidate.label)

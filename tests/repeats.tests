@@ -1,9 +1,6 @@
 import profilefit { Classifier, Profile, Sequence, Verdict }
-import ./samples { profile_of, sample_lines, sample_profiles }
-
-fn french_lines() -> List<Text> {
-  sample_lines().filter(sample => sample.0 == "french").map(sample => sample.1)
-}
+import /test/support/samples { first_lines, sample_profiles }
+import ./helpers { profile_of }
 
 // The verdict among the shared profiles and this one.
 fn verdict_with(label: Str, profile: Profile, text: Str) -> Verdict {
@@ -13,7 +10,7 @@ fn verdict_with(label: Str, profile: Profile, text: Str) -> Verdict {
 }
 
 test "a profile whose lines all came twice still takes its own language" {
-  lines = french_lines()
+  lines = first_lines("french", 30)
   twice = profile_of(lines + lines)
   expect verdict_with("french", twice, "Nous vous enverrons la facture demain matin.")
     == :known("french")
@@ -31,7 +28,7 @@ test "a column of a few values takes the rare ones too" {
 }
 
 test "a sample that two merged profiles share counts once" {
-  lines = french_lines()
+  lines = first_lines("french", 30)
   (early, late, all) = (profile_of(lines[..20]), profile_of(lines[10..30]), profile_of(lines[..30]))
   var merged = early.merged(late)
   expect merged == all and late.merged(early) == all

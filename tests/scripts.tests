@@ -1,7 +1,8 @@
 // A profile that's mostly non-Latin letters, and text that has none.
 
 import profilefit { Classifier, Profile, Row, Sequence, Settings, Verdict }
-import ./samples { first_lines, profile_of }
+import /test/support/samples { first_lines }
+import ./helpers { profile_of }
 
 const chinese: List<Text> = [
   "这款 iPhone 已经停产，请选择更新的型号。",

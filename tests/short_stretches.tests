@@ -1,7 +1,7 @@
 // A stretch that's too short, between two with the same label.
 
 import profilefit { Classifier, Sequence, Settings, Stretch }
-import ./samples { sample_classifier, sample_profiles }
+import /test/support/samples { sample_classifier }
 
 const classifier = sample_classifier()
 
@@ -55,7 +55,7 @@ test "a stretch with a label of its own stays, unless the minimum length makes i
     + "La facture est dans le colis."
   expect divided(text) == "french 0..37, parts 37..43, french 43..116"
 
-  stricter = Classifier.new(sample_profiles(), Settings { min_length: 6 })
+  stricter = sample_classifier(Settings { min_length: 6 })
   expect outline(stricter.divide(Sequence.of_text(text))) == "french 0..116"
 }
 

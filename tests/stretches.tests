@@ -1,6 +1,7 @@
 import profilefit { Classifier, Sequence, Settings }
 import unicode
-import ./samples { sample_classifier, sample_profiles, without_invisibles }
+import /test/support/samples { sample_classifier, sample_profiles }
+import ./helpers { without_invisibles }
 
 // Writes each stretch as [verdict:text].
 fn marked(classifier: Classifier, text: Str) -> Text {
@@ -13,7 +14,7 @@ fn marked(classifier: Classifier, text: Str) -> Text {
 }
 
 fn with_penalty(switch_penalty: profilefit.Penalty) -> Classifier {
-  Classifier.new(sample_profiles(), Settings { switch_penalty })
+  sample_classifier(Settings { switch_penalty })
 }
 
 const french = "Le chat dort sous la table de la cuisine. "

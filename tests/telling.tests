@@ -1,5 +1,5 @@
 import profilefit { Classifier, Fragment, Profile, Sequence, Settings }
-import ./samples { sample_classifier, sample_profiles }
+import /test/support/samples { sample_classifier }
 
 fn telling(classifier: Classifier, text: Str) -> List<Text> {
   found = classifier.identify(Sequence.of_text(text))
@@ -38,8 +38,7 @@ test "unfamiliar input's fragments are those that were strangest" {
 test "there are none if nothing was decided, or none were asked for" {
   expect telling(sample_classifier(), "oui") == []
   expect telling(Classifier.new(Map()), "merci beaucoup") == []
-  expect telling(Classifier.new(sample_profiles(), Settings { max_fragments: 0 }), "merci beaucoup")
-    == []
+  expect telling(sample_classifier(Settings { max_fragments: 0 }), "merci beaucoup") == []
 }
 
 test "a stretch's fragments set it apart from its own runner-up, whatever else the input has" {
@@ -77,8 +76,7 @@ test "a fragment at the start of an input is counted wherever it occurs" {
 
 test "so is one at the start of a stretch" {
   text = "Nous avons livré votre commande. Und wir danken und wir liefern und wir haben"
-  german = Classifier.new(sample_profiles(), Settings { max_fragments: 8 })
-    .divide(Sequence.of_text(text))[1]
+  german = sample_classifier(Settings { max_fragments: 8 }).divide(Sequence.of_text(text))[1]
   expect german.verdict == :known("german")
   expect german.telling.first_where(each => (each.start, each.end) == (34, 37))?.count == 3
 }
@@ -105,7 +103,7 @@ test "an order beyond the longest sample changes no answer" (
 }
 
 test "a word that's shorter than the order is listed once" {
-  classifier = Classifier.new(sample_profiles(), Settings { min_length: 3 })
+  classifier = sample_classifier(Settings { min_length: 3 })
   expect telling(classifier, "und") == ["und", "un", "u"]
 }
 

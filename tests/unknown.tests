@@ -1,5 +1,5 @@
 import profilefit { Classifier, Profile, Sequence, Settings, Verdict }
-import ./samples { sample_classifier, sample_profiles }
+import /test/support/samples { sample_classifier, sample_profiles }
 
 fn verdict(classifier: Classifier, text: Str) -> Verdict {
   classifier.identify(Sequence.of_text(text)).verdict
@@ -40,8 +40,7 @@ test "input is too short below the minimum, however much white space it has" {
   classifier = sample_classifier()
   expect verdict(classifier, each("", " \n\t    ", "nous", "  n o u s  ", "éééé")) == :too_short
   expect verdict(classifier, "votre") == :known("french")
-  expect verdict(Classifier.new(sample_profiles(), Settings { min_length: 4 }), "nous")
-    == :known("french")
+  expect verdict(sample_classifier(Settings { min_length: 4 }), "nous") == :known("french")
 }
 
 test "with no profiles, everything is unfamiliar" {
@@ -50,7 +49,7 @@ test "with no profiles, everything is unfamiliar" {
 }
 
 test "at the highest tolerance, everything fits" {
-  classifier = Classifier.new(sample_profiles(), Settings { tolerance: 16.0 })
+  classifier = sample_classifier(Settings { tolerance: 16.0 })
   expect verdict(classifier, "Кошка спит под столом") is :known(_)
 }
 
@@ -87,7 +86,7 @@ test "a profile of a high order may have one surprise after a long, rigid run" {
 }
 
 test "one character that no sample has gets no label, even if one is enough" {
-  classifier = Classifier.new(sample_profiles(), Settings { min_length: 1 })
+  classifier = sample_classifier(Settings { min_length: 1 })
   expect verdict(classifier, each("Ж", "猫", "🎁")) == :unfamiliar
 }
 

@@ -1,0 +1,16 @@
+// The helpers that the tests in this folder share. The demo's profiles are in test/support/.
+
+import profilefit { Profile, Sequence }
+
+pub fn profile_of(texts: [Text]) -> Profile {
+  Profile.of(texts.map(text => Sequence.of_text(text)))
+}
+
+// The six characters that Sequence.of_text skips.
+pub const invisibles: List<Char> = [
+  '\u{feff}', '\u{ad}', '\u{200b}', '\u{200e}', '\u{200f}', '\u{2060}',
+]
+
+pub fn without_invisibles(text: Str) -> Text {
+  text.chars.filter(char => not invisibles.has(char)).map(char => "{char}").join("")
+}
