@@ -1,6 +1,6 @@
 import profilefit { Classifier, Sequence }
 import /test/support/samples { sample_classifier, sample_lines }
-import ./helpers { profile_of }
+import ./helpers { judged, profile_of }
 
 const straight = "J'ai bien reçu l'appareil, c'est parfait."
 const curly = "J’ai bien reçu l’appareil, c’est parfait."
@@ -63,6 +63,6 @@ test "no other character is, and in exact text none is" {
 test "texts that differ in their apostrophes are different samples, and different values" {
   texts = apostrophes.map(apostrophe => "l{apostrophe}appareil")
   expect profile_of(texts).count(['l', '\'']) == 4
-  column = sample_classifier().judge_column(texts.map(text => Sequence.of_text(text)))
+  column = judged(sample_classifier(), texts)
   expect column.ranking[0].votes == 4
 }

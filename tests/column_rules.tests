@@ -3,7 +3,7 @@
 import profilefit { Classifier, ColumnJudgment, Sequence, Settings }
 import random
 import /test/support/samples { sample_profiles }
-import ./helpers { invisibles }
+import ./helpers { invisibles, judged }
 
 const texts: List<Text> = [
   "Nous avons votre colis",
@@ -35,10 +35,6 @@ fn trained_classifiers() -> List<Classifier> {
     }),
     Classifier.new(Map()),
   ]
-}
-
-fn judged(classifier: Classifier, cells: [Text]) -> ColumnJudgment {
-  classifier.judge_column(cells.map(cell => Sequence.of_text(cell)))
 }
 
 test "reordering, repeating and adding blanks change no verdict, ranking or standing" (

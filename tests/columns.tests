@@ -2,6 +2,7 @@ import profilefit {
   Classifier, ColumnFragment, ColumnJudgment, Row, RowStanding, Sequence, Settings,
 }
 import /test/support/samples { first_lines, sample_classifier }
+import ./helpers { judged }
 
 const mostly_french: List<Text> = [
   "Nous avons votre colis",
@@ -13,10 +14,6 @@ const mostly_french: List<Text> = [
   "Le moteur est froid",
 ]
 
-fn judged(texts: [Text], settings: Settings = Settings {}) -> ColumnJudgment {
-  sample_classifier(settings).judge_column(texts.map(text => Sequence.of_text(text)))
-}
-
 fn ranking(column: ColumnJudgment) -> List<(Text, Int, Int)> {
   column.ranking.map(candidate => (candidate.label, Int(candidate.votes), candidate.cost))
 }
@@ -25,12 +22,12 @@ fn standings(column: ColumnJudgment) -> List<RowStanding> { column.rows.map(row 
 
 // The first telling fragment's text, row, start and end.
 fn first_telling(texts: [Text]) -> (Text, Int, Int, Int) {
-  first = judged(texts).telling[0]
+  first = judged(sample_classifier(), texts).telling[0]
   (texts[first.row][first.start..first.end], first.row, first.start, first.end)
 }
 
 test "a French column with a German row" {
-  column = judged(mostly_french)
+  column = judged(sample_classifier(), mostly_french)
   expect column.verdict == :known("french") and column.verdict.label() == "french"
   expect ranking(column)
     == [("french", 5, 378_170), ("german", 1, 538_888), ("parts", 0, 1_021_581)]
@@ -41,22 +38,23 @@ test "a French column with a German row" {
 }
 
 test "with a wide margin, the German row is only doubtful" {
-  column = judged(mostly_french, Settings { margin: each(200_000, Int.max_value()) })
+  column =
+    judged(sample_classifier(Settings { margin: each(200_000, Int.max_value()) }), mostly_french)
   expect column.verdict == :known("french")
   expect standings(column) == [:fits, :fits, :blank, :doubtful, :fits, :doubtful, :fits]
 }
 
 test "with a small allowed share, the German row makes the column mixed" {
-  column = judged(mostly_french, Settings { allowed_share: 10 })
+  column = judged(sample_classifier(Settings { allowed_share: 10 }), mostly_french)
   expect column.verdict == :mixed and column.verdict.label() is none
-  expect column.ranking == judged(mostly_french).ranking
-  expect column.rows == judged(mostly_french).rows
+  expect column.ranking == judged(sample_classifier(), mostly_french).ranking
+  expect column.rows == judged(sample_classifier(), mostly_french).rows
   expect column.telling == []
 }
 
 test "words that are each too short add up to a language" {
   texts: List<Text> = ["und", "der", "mit", "KT-4471", "ist", "wir", "das"]
-  column = judged(texts)
+  column = judged(sample_classifier(), texts)
   expect column.verdict == :known("german")
   expect ranking(column) == [("german", 6, 180_334), ("parts", 1, 208_721), ("french", 0, 245_310)]
   expect first_telling(texts) == ("wi", 5, 0, 2)
@@ -71,19 +69,26 @@ test "words that are each too short add up to a language" {
 }
 
 test "one odd value in four is just allowed" {
-  column = judged(["KT-4471", "AB-1234", "ZX-9021-B", "Merci pour votre commande"])
+  column =
+    judged(sample_classifier(), ["KT-4471", "AB-1234", "ZX-9021-B", "Merci pour votre commande"])
   expect column.verdict == :known("parts")
   expect standings(column) == [:fits, :fits, :fits, :odd]
 }
 
 test "repeated cells are one value, so they don't outweigh an odd one" {
-  column = judged(["KT-4471", "KT-4471", "KT-4471", "AB-1234", "Merci pour votre commande"])
+  column = judged(sample_classifier(), [
+    "KT-4471",
+    "KT-4471",
+    "KT-4471",
+    "AB-1234",
+    "Merci pour votre commande",
+  ])
   expect column.verdict == :mixed
   expect ranking(column) == [("parts", 2, 247_221), ("french", 1, 286_297), ("german", 0, 366_073)]
 }
 
 test "half French and half German" {
-  column = judged([
+  column = judged(sample_classifier(), [
     "Nous avons votre colis",
     "Wir haben die Rechnung erhalten",
     "Merci pour votre commande",
@@ -100,9 +105,9 @@ fn some_of_each(french: Size, german: Size, parts: Size) -> List<Text> {
 }
 
 test "several small minorities make a column mixed, if together they're over the share" {
-  column = judged(some_of_each(14, 3, 3))
+  column = judged(sample_classifier(), some_of_each(14, 3, 3))
   expect column.verdict == :mixed and column.telling == []
-  expect judged(some_of_each(15, 3, 2)).verdict == :known("french")
+  expect judged(sample_classifier(), some_of_each(15, 3, 2)).verdict == :known("french")
 }
 
 test "unless too many of its values are unfamiliar" {
@@ -114,13 +119,14 @@ test "unless too many of its values are unfamiliar" {
     "Где мой заказ",
   ]
 
-  expect judged(some_of_each(9, 3, 3) + russian).verdict == :mixed
-  expect judged(some_of_each(8, 3, 3) + russian + ["Всего хорошего"]).verdict == :unfamiliar
+  expect judged(sample_classifier(), some_of_each(9, 3, 3) + russian).verdict == :mixed
+  expect judged(sample_classifier(), some_of_each(8, 3, 3) + russian + ["Всего хорошего"]).verdict
+    == :unfamiliar
 }
 
 test "a language that has no profile" {
   texts: List<Text> = ["Спасибо за заказ", "Посылка уже в пути", "Счёт оплачен"]
-  column = judged(texts)
+  column = judged(sample_classifier(), texts)
   expect column.verdict == :unfamiliar
   expect column.ranking[0].label == "parts" and column.ranking[0].votes == 3
   expect standings(column) == [:odd, :odd, :odd]
@@ -128,7 +134,7 @@ test "a language that has no profile" {
 }
 
 test "one short word, however often it comes" {
-  column = judged(["ja", " ", "ja", "ja"])
+  column = judged(sample_classifier(), ["ja", " ", "ja", "ja"])
   expect column.verdict == :too_short
   expect ranking(column) == [("french", 1, 14_299), ("parts", 0, 14_694), ("german", 0, 17_413)]
   expect standings(column) == [:doubtful, :blank, :doubtful, :doubtful]
@@ -136,14 +142,14 @@ test "one short word, however often it comes" {
 }
 
 test "a column with no rows" {
-  column = judged([])
+  column = judged(sample_classifier(), [])
   expect column.verdict == :too_short
   expect ranking(column) == [("french", 0, 0), ("german", 0, 0), ("parts", 0, 0)]
   expect column.rows == []
 }
 
 test "three rows of one sentence" {
-  column = judged(List.filled(3, "Nous avons votre colis"))
+  column = judged(sample_classifier(), List.filled(3, "Nous avons votre colis"))
   expect column.verdict == :known("french")
   expect ranking(column) == [("french", 1, 43_191), ("german", 0, 113_004), ("parts", 0, 202_633)]
   expect standings(column) == [:fits, :fits, :fits]
@@ -181,37 +187,39 @@ test "cells are one value just when they'd be one sample" {
 }
 
 test "a cell that's too short is odd if it's far over the leader's limits" {
-  expect judged(mostly_french + ["猫が寝る"]).rows[7] == Row { verdict: :too_short, standing: :odd }
+  expect judged(sample_classifier(), mostly_french + ["猫が寝る"]).rows[7]
+    == Row { verdict: :too_short, standing: :odd }
 }
 
 test "with no profiles, each cell that isn't blank is doubtful" {
-  cells = ["Nous avons votre colis", " ", "ja"].map(text => Sequence.of_text(text))
-  column = Classifier.new(Map()).judge_column(cells)
+  column = judged(Classifier.new(Map()), ["Nous avons votre colis", " ", "ja"])
   expect column.verdict == :unfamiliar and column.ranking == [] and column.telling == []
   expect standings(column) == [:doubtful, :blank, :doubtful]
 }
 
 test "the values that aren't odd have to be long enough by themselves" {
   texts: List<Text> = ["le", "la", "Wir haben die Rechnung erhalten"]
-  expect judged(texts, Settings { allowed_share: 50 }).verdict == :unfamiliar
-  expect judged(texts + ["les"], Settings { allowed_share: 50 }).verdict == :known("french")
+  classifier = sample_classifier(Settings { allowed_share: 50 })
+  expect judged(classifier, texts).verdict == :unfamiliar
+  expect judged(classifier, texts + ["les"]).verdict == :known("french")
 }
 
 test "strange values that are each only doubtful don't pass together" {
-  column = judged(["Ж", "猫", "Я", "犬", "Ю", "鳥"])
+  column = judged(sample_classifier(), ["Ж", "猫", "Я", "犬", "Ю", "鳥"])
   expect standings(column) == List.filled(6, RowStanding.doubtful)
   expect column.verdict == :unfamiliar
 }
 
 test "a column gets no label from a profile that has seen none of its letters" {
-  expect judged([each("Ж", "猫", "🎁")], Settings { min_length: 1 }).verdict == :unfamiliar
+  expect judged(sample_classifier(Settings { min_length: 1 }), [each("Ж", "猫", "🎁")]).verdict
+    == :unfamiliar
 }
 
 test "a label's fragments aren't counted or placed in an odd row" {
   texts: List<Text> = ["Wir haben die Rechnung für die Schule comme erhalten"]
     + mostly_french[..3]
     + mostly_french[4..]
-  column = judged(texts)
+  column = judged(sample_classifier(), texts)
   expect column.verdict == :known("french") and column.rows[0].standing == :odd
   expect first_telling(texts) == ("e co", 1, 15, 19) and column.telling[0].count == 3
 }
@@ -222,8 +230,9 @@ test "a fragment is placed in its value's first row, as that row was written" {
 }
 
 test "a fragment that starts a cell is also found in the middle of an earlier one" {
-  expect judged(["pour le colis", "la facture", "les prix", "le client"]).telling[3]
-    == ColumnFragment { row: 0, start: 4, end: 6, count: 4, weight: 8307 }
+  expect judged(sample_classifier(), [
+    "pour le colis", "la facture", "les prix", "le client",
+  ]).telling[3] == ColumnFragment { row: 0, start: 4, end: 6, count: 4, weight: 8307 }
 }
 
 // README.md gives these as limits.
@@ -234,13 +243,14 @@ test "with few samples, a close relative's column gets a label" {
     "De rekening is betaald",
     "Bedankt voor uw bericht",
   ]
-  expect judged(dutch).verdict == :known("german")
+  expect judged(sample_classifier(), dutch).verdict == :known("german")
 }
 
 test "a near miss in a format is only doubtful, or even fits" {
   texts: List<Text> = ["KT-4471", "AB-1234", "ZX-9021-B", "QX-90210-B", "KT-44", "KT4471"]
-  expect standings(judged(texts)) == [:fits, :fits, :fits, :fits, :doubtful, :fits]
+  expect standings(judged(sample_classifier(), texts))
+    == [:fits, :fits, :fits, :fits, :doubtful, :fits]
 
-  many = judged(texts + ["KT 4471", "4471-KT", "KT-44O1", "KT_4471"])
+  many = judged(sample_classifier(), texts + ["KT 4471", "4471-KT", "KT-44O1", "KT_4471"])
   expect many.verdict == :unfamiliar and not standings(many).has(:odd)
 }

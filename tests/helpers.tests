@@ -1,9 +1,17 @@
 // The helpers that the tests in this folder share. The demo's profiles are in test/support/.
 
-import profilefit { Profile, Sequence }
+import profilefit { Classifier, ColumnJudgment, Profile, Sequence, Verdict }
 
 pub fn profile_of(texts: [Text]) -> Profile {
   Profile.of(texts.map(text => Sequence.of_text(text)))
+}
+
+pub fn verdict(classifier: Classifier, text: Str) -> Verdict {
+  classifier.identify(Sequence.of_text(text)).verdict
+}
+
+pub fn judged(classifier: Classifier, cells: [Text]) -> ColumnJudgment {
+  classifier.judge_column(cells.map(cell => Sequence.of_text(cell)))
 }
 
 // The six characters that Sequence.of_text skips.

@@ -1,12 +1,12 @@
 import profilefit { Classifier, Profile, Sequence, Verdict }
 import /test/support/samples { first_lines, sample_profiles }
-import ./helpers { profile_of }
+import ./helpers { profile_of, verdict }
 
 // The verdict among the shared profiles and this one.
 fn verdict_with(label: Str, profile: Profile, text: Str) -> Verdict {
   var profiles = sample_profiles()
   profiles[label] = profile
-  Classifier.new(profiles).identify(Sequence.of_text(text)).verdict
+  verdict(Classifier.new(profiles), text)
 }
 
 test "a profile whose lines all came twice still takes its own language" {

@@ -2,7 +2,7 @@
 
 import profilefit { Classifier, Profile, Row, Sequence, Settings, Verdict }
 import /test/support/samples { first_lines }
-import ./helpers { profile_of }
+import ./helpers { judged, profile_of, verdict }
 
 const chinese: List<Text> = [
   "这款 iPhone 已经停产，请选择更新的型号。",
@@ -16,12 +16,6 @@ const german = "Wir haben Ihre Bestellung erhalten."
 fn only_chinese(settings: Settings = Settings {}) -> Classifier {
   Classifier.new(Map.of_pairs([("chinese", profile_of(chinese))]), settings)
 }
-
-fn verdict(classifier: Classifier, text: Str) -> Verdict {
-  classifier.identify(Sequence.of_text(text)).verdict
-}
-
-fn cells_of(texts: [Text]) -> List<Sequence> { texts.map(text => Sequence.of_text(text)) }
 
 test "a Chinese profile with some Latin words doesn't take Latin text" {
   expect verdict(only_chinese(), each(german, "asdf sdfg hjkl", "Bluetooth")) == :unfamiliar
@@ -40,14 +34,14 @@ test "at the highest tolerance, it's still taken" {
 }
 
 test "a Latin row is odd in a Chinese column" {
-  column = only_chinese().judge_column(cells_of(chinese + [german]))
+  column = judged(only_chinese(), chinese + [german])
   expect column.verdict == :known("chinese")
   expect column.rows[..4].all(row => row.standing == :fits)
   expect column.rows[4] == Row { verdict: :unfamiliar, standing: :odd }
 }
 
 test "a French column isn't Chinese" {
-  column = only_chinese().judge_column(cells_of(first_lines("french", 30)))
+  column = judged(only_chinese(), first_lines("french", 30))
   expect column.verdict == :unfamiliar
   expect column.rows.all(row => row.standing == :odd)
 }
@@ -167,9 +161,9 @@ test "no stretch or column gets such a profile's label without a non-Latin lette
 
 test "short Latin cells are only doubtful, and make no Chinese column together" {
   short: List<Text> = ["Blue", "Sam", "card"]
-  column = only_chinese().judge_column(cells_of(short))
+  column = judged(only_chinese(), short)
   expect column.verdict == :unfamiliar and column.rows.all(row => row.standing == :doubtful)
-  expect only_chinese().judge_column(cells_of(short + ["请"])).verdict == :known("chinese")
+  expect judged(only_chinese(), short + ["请"]).verdict == :known("chinese")
 }
 
 // README.md gives this as a limit.

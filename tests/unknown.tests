@@ -1,9 +1,6 @@
 import profilefit { Classifier, Profile, Sequence, Settings, Verdict }
 import /test/support/samples { sample_classifier, sample_profiles }
-
-fn verdict(classifier: Classifier, text: Str) -> Verdict {
-  classifier.identify(Sequence.of_text(text)).verdict
-}
+import ./helpers { verdict }
 
 test "new input of a known kind gets its label" {
   classifier = sample_classifier()
@@ -117,10 +114,10 @@ test "whatever has a label has a letter that its profile has seen" (
   )
 
   text = spelled(letters)
-  var judged = classifier.divide(Sequence.of_text(text))
+  var answers = classifier.divide(Sequence.of_text(text))
     .map(stretch => (stretch.start, stretch.end, stretch.verdict))
-  judged.push((0, text.size, verdict(classifier, text)))
-  for (start, end, answer) in judged {
+  answers.push((0, text.size, verdict(classifier, text)))
+  for (start, end, answer) in answers {
     label = answer.label() else continue
     expect text[start..end].bytes.any(letter => letter != ' ' and samples[label].has(letter))
   }
