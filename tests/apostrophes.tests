@@ -1,6 +1,6 @@
 import profilefit { Classifier, Sequence }
 import /test/support/samples { sample_classifier, sample_lines }
-import ./helpers { judged, profile_of }
+import ./helpers { divided, judged, profile_of }
 
 const straight = "J'ai bien reçu l'appareil, c'est parfait."
 const curly = "J’ai bien reçu l’appareil, c’est parfait."
@@ -10,9 +10,7 @@ test "curly apostrophes don't make French unfamiliar" {
   found = classifier.identify(Sequence.of_text(curly))
   expect found.verdict == :known("french")
   expect found.ranking == classifier.identify(Sequence.of_text(straight)).ranking
-  expect classifier.divide(Sequence.of_text(curly))
-      .map(stretch => (stretch.start, stretch.end, stretch.verdict))
-    == [(0, 48, :known("french"))]
+  expect divided(classifier, curly) == [(0, 48, :known("french"))]
 }
 
 test "exact text still tells them apart" {

@@ -2,7 +2,7 @@
 
 import profilefit { Classifier, Sequence, Settings, Verdict }
 import /test/support/samples { sample_profiles }
-import ./helpers { profile_of }
+import ./helpers { divided, profile_of }
 
 fn with_invoices(count: Size, settings: Settings = Settings {}) -> Classifier {
   var profiles = sample_profiles()
@@ -10,25 +10,20 @@ fn with_invoices(count: Size, settings: Settings = Settings {}) -> Classifier {
   Classifier.new(profiles, settings)
 }
 
-fn outline(classifier: Classifier, text: Str) -> List<(Size, Size, Verdict)> {
-  classifier.divide(Sequence.of_text(text))
-    .map(stretch => (stretch.start, stretch.end, stretch.verdict))
-}
-
 test "a cut-off code is unfamiliar, whatever comes before or after it" {
   classifier = with_invoices(2000)
-  expect outline(classifier, "INV-123456") == [(0, 10, :unfamiliar)]
-  expect outline(classifier, "INV-123456\n") == [(0, 11, :unfamiliar)]
-  expect outline(classifier, "Nous avons bien reçu votre commande. INV-123456")
+  expect divided(classifier, "INV-123456") == [(0, 10, :unfamiliar)]
+  expect divided(classifier, "INV-123456\n") == [(0, 11, :unfamiliar)]
+  expect divided(classifier, "Nous avons bien reçu votre commande. INV-123456")
     == [(0, 38, :known("french")), (38, 48, :unfamiliar)]
-  expect outline(classifier, "INV-123456-FR") == [(0, 13, :known("invoice"))]
+  expect divided(classifier, "INV-123456-FR") == [(0, 13, :known("invoice"))]
 }
 
 test "with more samples, it's still divided as it's identified" {
   classifier = with_invoices(10_000)
   (text, verdict) = each(("INV-123456", Verdict.known("parts")), ("INV-1", Verdict.unfamiliar))
   expect classifier.identify(Sequence.of_text(text)).verdict == verdict
-  expect outline(classifier, text) == [(0, text.size, verdict)]
+  expect divided(classifier, text) == [(0, text.size, verdict)]
 }
 
 const classifiers = [
@@ -48,12 +43,12 @@ test "wherever a text is cut off, white space after it only lengthens its last s
   classifier = classifiers[each(0..3)]
   for size in 1..=13 {
     text = before.map(at => phrases[at]).join("") + "INV-123456-FR"[..size]
-    var expected = outline(classifier, text)
+    var expected = divided(classifier, text)
     if expected is [(_, _, verdict)] and verdict is :known(_) {
       expect (text, classifier.identify(Sequence.of_text(text)).verdict) == (text, verdict)
     }
 
     expected[expected.size - 1].1 += 3
-    expect (text, outline(classifier, "{text} \r\n")) == (text, expected)
+    expect (text, divided(classifier, "{text} \r\n")) == (text, expected)
   }
 }

@@ -1,6 +1,6 @@
 // The helpers that the tests in this folder share. The demo's profiles are in test/support/.
 
-import profilefit { Classifier, ColumnJudgment, Profile, Sequence, Verdict }
+import profilefit { Classifier, ColumnJudgment, Profile, Sequence, Stretch, Verdict }
 
 pub fn profile_of(texts: [Text]) -> Profile {
   Profile.of(texts.map(text => Sequence.of_text(text)))
@@ -8,6 +8,17 @@ pub fn profile_of(texts: [Text]) -> Profile {
 
 pub fn verdict(classifier: Classifier, text: Str) -> Verdict {
   classifier.identify(Sequence.of_text(text)).verdict
+}
+
+// The start, the end and the verdict of each stretch.
+pub type Outline = List<(Size, Size, Verdict)>
+
+pub fn outline(stretches: [Stretch]) -> Outline {
+  stretches.map(stretch => (stretch.start, stretch.end, stretch.verdict))
+}
+
+pub fn divided(classifier: Classifier, text: Str) -> Outline {
+  outline(classifier.divide(Sequence.of_text(text)))
 }
 
 pub fn judged(classifier: Classifier, cells: [Text]) -> ColumnJudgment {

@@ -2,7 +2,7 @@ import profilefit {
   Classifier, EmptyProfile, Fragment, Identification, Sequence, Settings, Stretch,
 }
 import /test/support/samples { sample_classifier, sample_lines, sample_profiles }
-import ./helpers { invisibles, profile_of, without_invisibles }
+import ./helpers { divided, invisibles, profile_of, without_invisibles }
 
 test "a byte order mark doesn't make a date unfamiliar" {
   var profiles = sample_profiles()
@@ -37,8 +37,7 @@ test "soft hyphens don't make German unfamiliar" {
 
 test "an invisible character is in the stretch of the one before it, or in the first" {
   text = "\u{feff}Nous avons livré votre commande. \u{200b}Wir haben die Rech\u{ad}nung erhalten."
-  stretches = sample_classifier().divide(Sequence.of_text(text))
-  expect stretches.map(stretch => (stretch.start, stretch.end, stretch.verdict))
+  expect divided(sample_classifier(), text)
     == [(0, 40, :known("french")), (40, 74, :known("german"))]
 }
 

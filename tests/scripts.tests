@@ -2,7 +2,7 @@
 
 import profilefit { Classifier, Profile, Row, Sequence, Settings, Verdict }
 import /test/support/samples { first_lines }
-import ./helpers { judged, profile_of, verdict }
+import ./helpers { divided, judged, profile_of, verdict }
 
 const chinese: List<Text> = [
   "这款 iPhone 已经停产，请选择更新的型号。",
@@ -25,8 +25,7 @@ test "a Chinese profile with some Latin words doesn't take Latin text" {
 test "that text keeps its cost, and is one unfamiliar stretch" {
   input = Sequence.of_text(german)
   expect only_chinese().identify(input).ranking[0].cost == 238_004
-  expect only_chinese().divide(input).map(stretch => (stretch.start, stretch.end, stretch.verdict))
-    == [(0, 35, :unfamiliar)]
+  expect divided(only_chinese(), german) == [(0, 35, :unfamiliar)]
 }
 
 test "at the highest tolerance, it's still taken" {

@@ -1,16 +1,17 @@
-import profilefit { Classifier, Sequence, Settings }
+import profilefit { Classifier, Sequence, Settings, Verdict }
 import unicode
 import /test/support/samples { sample_classifier, sample_profiles }
-import ./helpers { without_invisibles }
+import ./helpers { Outline, divided, outline, without_invisibles }
 
-// Writes each stretch as [verdict:text].
-fn marked(classifier: Classifier, text: Str) -> Text {
-  classifier.divide(Sequence.of_text(text))
-    .map(stretch => {
-      name = stretch.verdict.label() else "{stretch.verdict}"
-      "[{name}:{text[stretch.start..stretch.end]}]"
-    })
-    .join("")
+// Expects the text that these passages make to be divided into just them, with these verdicts.
+fn expect_divided_into(classifier: Classifier, passages: [(Verdict, Text)]) {
+  var text = "", expected: Outline = []
+  for (verdict, passage) in passages {
+    expected.push((text.size, text.size + passage.size, verdict))
+    text.add(passage)
+  }
+
+  expect (text, divided(classifier, text)) == (text, expected)
 }
 
 fn with_penalty(switch_penalty: profilefit.Penalty) -> Classifier {
@@ -21,14 +22,21 @@ const french = "Le chat dort sous la table de la cuisine. "
 const german = "Die Katze schläft unter dem Tisch. "
 
 test "mixed input is divided where its language or format changes" {
-  expect marked(sample_classifier(), "{french}{german}KT-4471-B ZX-209 {french}")
-    == "[french:{french}][german:{german}][parts:KT-4471-B ZX-209 ][french:{french}]"
+  expect_divided_into(sample_classifier(), [
+    (:known("french"), french),
+    (:known("german"), german),
+    (:known("parts"), "KT-4471-B ZX-209 "),
+    (:known("french"), french),
+  ])
 }
 
 test "unfamiliar material gets a stretch of its own" {
   stranger = each("Кошка спит под столом. ", "qwxz vbkj plmq zzxw kkjh ")
-  expect marked(sample_classifier(), "{french}{stranger}{french}")
-    == "[french:{french}][unfamiliar:{stranger}][french:{french}]"
+  expect_divided_into(sample_classifier(), [
+    (:known("french"), french),
+    (:unfamiliar, stranger),
+    (:known("french"), french),
+  ])
 }
 
 test "a foreign passage gets no label, however long it is and wherever it stands" {
@@ -40,13 +48,12 @@ test "a foreign passage gets no label, however long it is and wherever it stands
 
   // German is the cheapest profile for this last word, which can't pay for a switch of its own.
   stray = if after != "" and stranger.ends_with("kkjh ") { "kkjh " } else { "" }
-  expected = [
-    "[french:{before}]",
-    "[unfamiliar:{stranger.trim_suffix(stray)}]",
-    "[german:{stray}{after}]",
+  passages: List<(Verdict, Text)> = [
+    (:known("french"), before),
+    (:unfamiliar, stranger.trim_suffix(stray)),
+    (:known("german"), stray + after),
   ]
-  expect marked(sample_classifier(), "{before}{stranger}{after}")
-    == expected.filter(part => not part.ends_with(":]")).join("")
+  expect_divided_into(sample_classifier(), passages.filter(passage => passage.1 != ""))
 }
 
 test "pieces that each just fit get no label if together they don't" {
@@ -55,24 +62,26 @@ test "pieces that each just fit get no label if together they don't" {
   classifier = Classifier.new(profiles, Settings { switch_penalty: 0, min_length: 1 })
   text = "casa vida ".repeat(each(1, 20))
   expect classifier.identify(Sequence.of_text(text)).verdict == :unfamiliar
-  expect marked(classifier, text) == "[unfamiliar:{text}]"
+  expect_divided_into(classifier, [(:unfamiliar, text)])
 
   // Such a stretch then joins its unknown neighbors.
-  expect marked(classifier, "ЖЖЖ{text}") == "[unfamiliar:ЖЖЖ{text}]"
+  expect_divided_into(classifier, [(:unfamiliar, "ЖЖЖ{text}")])
 }
 
 test "a borrowed word doesn't pay for two switches, unless they're cheap" {
   text = "Nous avons mangé un bon Schnitzel avec des pommes de terre"
-  expect marked(sample_classifier(), text) == "[french:{text}]"
-  expect marked(with_penalty(4000), text).contains("[german:Schnitzel ]")
+  expect_divided_into(sample_classifier(), [(:known("french"), text)])
+  expect divided(with_penalty(4000), text).any(
+    ((start, end, verdict)) => verdict == :known("german") and text[start..end] == "Schnitzel "
+  )
 }
 
 test "empty input has no stretches, and blank or short input has one" {
   classifier = sample_classifier()
-  expect marked(classifier, "") == ""
-  expect marked(classifier, " \n ") == "[too_short: \n ]"
-  expect marked(classifier, "oui") == "[too_short:oui]"
-  expect marked(Classifier.new(Map()), french) == "[unfamiliar:{french}]"
+  expect divided(classifier, "") == []
+  expect_divided_into(classifier, [(:too_short, " \n ")])
+  expect_divided_into(classifier, [(:too_short, "oui")])
+  expect_divided_into(Classifier.new(Map()), [(:unfamiliar, french)])
 }
 
 test "a sequence that isn't text is divided by its indexes" {
@@ -83,9 +92,7 @@ test "a sequence that isn't text is divided by its indexes" {
     ("falling", Sequence.of_symbols(falling)),
   ]))
   stretches = classifier.divide(Sequence.of_symbols(rising + falling))
-  expect stretches.map(
-    stretch => "{stretch.start}..{stretch.end} {stretch.verdict.label() else "?"}"
-  ) == ["0..40 rising", "40..80 falling"]
+  expect outline(stretches) == [(0, 40, :known("rising")), (40, 80, :known("falling"))]
 }
 
 // Random text is nearly all unfamiliar, so the input is built from words of each kind too.
@@ -167,8 +174,12 @@ test "unfamiliar material is cut out at spaces, wherever its profile's part of t
   before = "{german}{"ja ".repeat(each(0..4))}{german.repeat(3)}"
   stranger = "Кошка спит под столом. "
   after = german.repeat(3)
-  expect marked(sample_classifier(), "{french}{before}{stranger}{after}")
-    == "[french:{french}][german:{before}][unfamiliar:{stranger}][german:{after}]"
+  expect_divided_into(sample_classifier(), [
+    (:known("french"), french),
+    (:known("german"), before),
+    (:unfamiliar, stranger),
+    (:known("german"), after),
+  ])
 }
 
 test "each stretch has the fragments that tell of its own label" {

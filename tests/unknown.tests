@@ -1,6 +1,6 @@
 import profilefit { Classifier, Profile, Sequence, Settings, Verdict }
 import /test/support/samples { sample_classifier, sample_profiles }
-import ./helpers { verdict }
+import ./helpers { divided, verdict }
 
 test "new input of a known kind gets its label" {
   classifier = sample_classifier()
@@ -114,8 +114,7 @@ test "whatever has a label has a letter that its profile has seen" (
   )
 
   text = spelled(letters)
-  var answers = classifier.divide(Sequence.of_text(text))
-    .map(stretch => (stretch.start, stretch.end, stretch.verdict))
+  var answers = divided(classifier, text)
   answers.push((0, text.size, verdict(classifier, text)))
   for (start, end, answer) in answers {
     label = answer.label() else continue
