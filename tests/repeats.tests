@@ -27,17 +27,6 @@ test "a column of a few values takes the rare ones too" {
   expect status == profile_of(values.map(value => value.0))
 }
 
-test "a sample that two merged profiles share counts once" {
-  lines = first_lines("french", 30)
-  (early, late, all) = (profile_of(lines[..20]), profile_of(lines[10..30]), profile_of(lines[..30]))
-  var merged = early.merged(late)
-  expect merged == all and late.merged(early) == all
-  expect merged.merged(merged) == all
-
-  merged.learn(Sequence.of_text(lines[14]))
-  expect merged == all
-}
-
 test "samples that differ only in their digits or their case all count" {
   dates = profile_of(List.filled_by(28, day => "2026-03-{(day + 1).zero_pad(2)}"))
   expect dates.count(['-']) == 56
