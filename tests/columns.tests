@@ -235,6 +235,13 @@ test "a fragment that starts a cell is also found in the middle of an earlier on
   ]).telling[3] == ColumnFragment { row: 0, start: 4, end: 6, count: 4, weight: 8307 }
 }
 
+test "two fragments that differ only in the space at a cell's end are listed at one place" {
+  column = judged(sample_classifier(), ["und", "und wir"])
+  expect column.verdict == :known("german")
+  expect column.telling[1] == ColumnFragment { row: 0, start: 0, end: 3, count: 2, weight: 15_073 }
+  expect column.telling[4] == ColumnFragment { row: 0, start: 0, end: 3, count: 2, weight: 2265 }
+}
+
 // README.md gives these as limits.
 test "with few samples, a close relative's column gets a label" {
   dutch: List<Text> = [
@@ -253,4 +260,31 @@ test "a near miss in a format is only doubtful, or even fits" {
 
   many = judged(sample_classifier(), texts + ["KT 4471", "4471-KT", "KT-44O1", "KT_4471"])
   expect many.verdict == :unfamiliar and not standings(many).has(:odd)
+}
+
+test "short values outvote a long one, though its profile costs less" {
+  column = judged(sample_classifier(), ["und", "der", "mit", "Merci pour votre commande"])
+  expect column.verdict == :known("german")
+  expect ranking(column) == [("german", 3, 156_490), ("french", 1, 100_097), ("parts", 0, 281_201)]
+  expect standings(column) == [:doubtful, :doubtful, :doubtful, :odd]
+}
+
+test "a column may get a label though every row is doubtful" {
+  column = judged(sample_classifier(), ["FR", "DE", "ES", "IT", "NL", "BE", "AT", "CH"])
+  expect column.verdict == :known("german")
+  expect column.rows == List.filled(8, Row { verdict: :too_short, standing: :doubtful })
+}
+
+test "a column's label may be wrong for most of its rows, since repeats count once" {
+  texts = first_lines("french", 3) + List.filled(100, "Wir haben die Rechnung erhalten")
+  column = judged(sample_classifier(), texts)
+  expect column.verdict == :known("french")
+  expect standings(column) == List.filled(3, RowStanding.fits) + List.filled(100, RowStanding.odd)
+}
+
+test "a date, a phone number and a price pass for part numbers" {
+  texts: List<Text> = ["KT-4471", "AB-1234", "01.02.2024", "555-123-4567", "12,50 €"]
+  column = judged(sample_classifier(), texts)
+  expect column.verdict == :known("parts")
+  expect standings(column) == List.filled(5, RowStanding.fits)
 }

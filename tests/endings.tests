@@ -1,14 +1,7 @@
 // The end of a text is judged with the last stretch.
 
-import profilefit { Classifier, Sequence, Settings, Verdict }
-import /test/support/samples { sample_profiles }
-import ./helpers { divided, profile_of }
-
-fn with_invoices(count: Size, settings: Settings = Settings {}) -> Classifier {
-  var profiles = sample_profiles()
-  profiles["invoice"] = profile_of(List.filled_by(count, at => "INV-{100_000 + at}-FR"))
-  Classifier.new(profiles, settings)
-}
+import profilefit { Sequence, Settings, Verdict }
+import ./helpers { divided, with_invoices }
 
 test "a cut-off code is unfamiliar, whatever comes before or after it" {
   classifier = with_invoices(2000)

@@ -1,9 +1,17 @@
 // The helpers that the tests in this folder share. The demo's profiles are in test/support/.
 
-import profilefit { Classifier, ColumnJudgment, Profile, Sequence, Stretch, Verdict }
+import profilefit { Classifier, ColumnJudgment, Profile, Sequence, Settings, Stretch, Verdict }
+import /test/support/samples { sample_profiles }
 
 pub fn profile_of(texts: [Text]) -> Profile {
   Profile.of(texts.map(text => Sequence.of_text(text)))
+}
+
+// The demo's profiles, and a rigid one of invoice numbers.
+pub fn with_invoices(count: Size, settings: Settings = Settings {}) -> Classifier {
+  var profiles = sample_profiles()
+  profiles["invoice"] = profile_of(List.filled_by(count, at => "INV-{100_000 + at}-FR"))
+  Classifier.new(profiles, settings)
 }
 
 pub fn verdict(classifier: Classifier, text: Str) -> Verdict {

@@ -110,3 +110,16 @@ test "training counts each different sample once for each of its labels" (
     expect profile.counts == plain_counts(Set.of(own))
   }
 }
+
+// README.md gives this as a limit.
+test "many near copies make a profile refuse its own samples" {
+  lines = first_lines("french", 30)
+  copies = List.filled_by(300, at => "Votre commande {100_000 + at} a été expédiée.")
+  var profiles = sample_profiles()
+  profiles["french"] = profile_of(lines + copies)
+  classifier = Classifier.new(profiles)
+  for at, line in lines {
+    expect (at, verdict(classifier, line))
+      == (at, if at == 20 { :known("french") } else { :unfamiliar })
+  }
+}

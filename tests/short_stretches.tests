@@ -1,8 +1,8 @@
 // A stretch that's too short, between two with the same label.
 
 import profilefit { Classifier, Sequence, Settings }
-import /test/support/samples { sample_classifier }
-import ./helpers { Outline, divided, outline }
+import /test/support/samples { sample_classifier, sample_profiles }
+import ./helpers { Outline, divided, outline, verdict }
 
 const classifier = sample_classifier()
 
@@ -118,4 +118,17 @@ test "a run that doesn't fit as a whole is still joined where it does" {
     (93, 98, :too_short),
     (98, 106, :known("french")),
   ]
+}
+
+// README.md gives these as limits.
+test "with no profile that takes it, a short number makes half a sentence unfamiliar" {
+  languages = Classifier.new(sample_profiles().filter((label, _) => label != "parts"))
+  expect divided(languages, french) == [(0, 37, :unfamiliar), (37, 69, :known("french"))]
+  expect verdict(languages, french) == :known("french")
+}
+
+test "with a high minimum length, it makes all of the sentence unfamiliar" {
+  stricter = sample_classifier(Settings { min_length: 30 })
+  expect divided(stricter, french) == [(0, 69, :unfamiliar)]
+  expect verdict(stricter, french) == :known("french")
 }

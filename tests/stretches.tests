@@ -1,13 +1,13 @@
 import profilefit { Classifier, Sequence, Settings, Verdict }
 import unicode
 import /test/support/samples { sample_classifier, sample_profiles }
-import ./helpers { Outline, divided, outline, without_invisibles }
+import ./helpers { Outline, divided, outline, verdict, without_invisibles }
 
 // Expects the text that these passages make to be divided into just them, with these verdicts.
 fn expect_divided_into(classifier: Classifier, passages: [(Verdict, Text)]) {
   var text = "", expected: Outline = []
-  for (verdict, passage) in passages {
-    expected.push((text.size, text.size + passage.size, verdict))
+  for (answer, passage) in passages {
+    expected.push((text.size, text.size + passage.size, answer))
     text.add(passage)
   }
 
@@ -71,9 +71,8 @@ test "pieces that each just fit get no label if together they don't" {
 test "a borrowed word doesn't pay for two switches, unless they're cheap" {
   text = "Nous avons mangé un bon Schnitzel avec des pommes de terre"
   expect_divided_into(sample_classifier(), [(:known("french"), text)])
-  expect divided(with_penalty(4000), text).any(
-    ((start, end, verdict)) => verdict == :known("german") and text[start..end] == "Schnitzel "
-  )
+  expect divided(with_penalty(4000), text)
+    .any(((start, end, answer)) => answer == :known("german") and text[start..end] == "Schnitzel ")
 }
 
 test "empty input has no stretches, and blank or short input has one" {
@@ -187,4 +186,11 @@ test "each stretch has the fragments that tell of its own label" {
   stretches = sample_classifier().divide(Sequence.of_text(text))
   expect stretches.map(stretch => "{text[stretch.telling[0].start..stretch.telling[0].end]}")
     == [" la ", "ie K"]
+}
+
+test "a stretch is judged after what comes before it, and not as it would be alone" {
+  classifier = sample_classifier()
+  expect divided(classifier, "Nous avons livré votre commande. jetzt")
+    == [(0, 34, :known("french")), (34, 39, :unfamiliar)]
+  expect verdict(classifier, "jetzt") == :known("german")
 }
