@@ -94,12 +94,15 @@ pub fn Classifier.identify(self, input: Sequence) -> Identification {
 
   // Input only gets the label of a profile that it fits, and is only refused if the best doesn't.
   claim if result.verdict is :known(label) {
-    any entry in @entries { entry.label == label and entry.fits(input) }
+    any entry in @entries {
+      entry.label == label and entry.fits(input, entry.model.costs(input.symbols))
+    }
   }
 
   claim if result.verdict is :unfamiliar and not @entries.is_empty() {
     any entry in @entries {
-      entry.label == result.ranking[0].label and not entry.fits(input)
+      entry.label == result.ranking[0].label
+        and not entry.fits(input, entry.model.costs(input.symbols))
     }
   }
 

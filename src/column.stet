@@ -3,7 +3,7 @@
 part proofs/column
 
 import ./evidence { Totals, add_weights, heaviest }
-import ./norm { Excess }
+import ./norm { Score }
 import ./places { Places, are_places_in, count_in_row, places_in }
 import ./profile { Order }
 import ./reading { Entry, Verdict }
@@ -205,20 +205,20 @@ fn earns_label(values: [Value], leader: Size, entries: [Entry], settings: Settin
   claim result == deserves_label(values, leader, entries[leader], settings)
 
   entry = entries[leader]
-  var odd_count: Size = 0, length = 0, misplacement = 0, rarity = 0
-  var knows_any = false, is_barred = true
+  var odd_count: Size = 0, length = 0, others = Score.empty()
   for done, value in values {
     invariant odd_count
       == values[..done].count(each => is_odd(each, leader, entry, settings.margin))
     invariant length
       == others_of(values[..done], leader, entry, settings.margin).sum(each => each.length)
-    invariant misplacement == others_of(values[..done], leader, entry, settings.margin)
-      .sum(each => each.scores.get(leader)?.excess.misplacement else 0)
-    invariant rarity == others_of(values[..done], leader, entry, settings.margin)
+    invariant others.excess.misplacement
+      == others_of(values[..done], leader, entry, settings.margin)
+        .sum(each => each.scores.get(leader)?.excess.misplacement else 0)
+    invariant others.excess.rarity == others_of(values[..done], leader, entry, settings.margin)
       .sum(each => each.scores.get(leader)?.excess.rarity else 0)
-    invariant knows_any == others_of(values[..done], leader, entry, settings.margin)
+    invariant others.knows_any == others_of(values[..done], leader, entry, settings.margin)
       .any(each => each.scores.get(leader)?.knows_any == true)
-    invariant is_barred == others_of(values[..done], leader, entry, settings.margin)
+    invariant others.is_barred == others_of(values[..done], leader, entry, settings.margin)
       .all(each => each.scores.get(leader)?.is_barred == true)
 
     if standing_of(value, leader, entries, settings.margin) is :odd {
@@ -226,19 +226,13 @@ fn earns_label(values: [Value], leader: Size, entries: [Entry], settings: Settin
       continue
     }
 
-    score = value.scores[leader]
     length += value.length
-    misplacement += score.excess.misplacement
-    rarity += score.excess.rarity
-    knows_any = knows_any or score.knows_any
-    is_barred = is_barred and score.is_barred
+    others = others.plus(value.scores[leader])
   }
 
   not is_over_share(odd_count, values.size, settings.allowed_share)
     and length >= settings.min_length
-    and entry.norm.overrun(Excess { misplacement, rarity }) <= 0
-    and knows_any
-    and not is_barred
+    and entry.norm.accepts(others)
 }
 
 fn is_over_share(part: Size, whole: Size, share: Percent) -> Bool { 100 * part > share * whole }

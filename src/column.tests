@@ -3,10 +3,9 @@
 
 import ./classifier { Classifier }
 import ./model { Model }
-import ./norm { Norm }
+import ./norm { Excess, Norm }
 import ./profile { Profile }
-import ./reading { Score }
-import ./smoothing { Smoothing }
+import ./smoothing { Cost, Smoothing }
 
 // A classifier keeps its entries to itself, so the model makes its own from the same profiles.
 data PlainModel { classifier: Classifier, entries: Map<Text, Entry> }
@@ -67,6 +66,15 @@ fn PlainModel.is_barred(self, cell: Sequence, leader: Entry) -> Bool {
     and not "жш".chars.any(char => cell.symbols.has(Symbol(Int(char))))
 }
 
+fn overrun_of(leader: Entry, symbols: [Symbol], costs: [Cost]) -> Int {
+  score = leader.norm.score(Sequence.of_symbols(symbols), 0, symbols.size, costs)
+  leader.norm.overrun(score.excess)
+}
+
+fn knows_any(leader: Entry, cell: Sequence) -> Bool {
+  leader.norm.score(cell, 0, cell.symbols.size, leader.model.costs(cell.symbols)).knows_any
+}
+
 fn PlainModel.standing(self, text: Str, ranking: [ColumnCandidate]) -> RowStanding {
   if text.is_blank() { return :blank }
   if ranking.is_empty() { return :doubtful }
@@ -79,9 +87,8 @@ fn PlainModel.standing(self, text: Str, ranking: [ColumnCandidate]) -> RowStandi
 
   if @is_barred(cell, leader) and @classifier.identify(cell).verdict != :too_short { return :odd }
 
-  costs = leader.model.costs(cell.symbols)
-  if leader.norm.fits(cell.symbols, costs) { return :doubtful }
-  overrun = leader.norm.overrun(leader.norm.total_excess(cell.symbols, costs))
+  overrun = overrun_of(leader, cell.symbols, leader.model.costs(cell.symbols))
+  if overrun <= 0 { return :doubtful }
   if overrun >= @classifier.settings.margin { :odd } else { :doubtful }
 }
 
@@ -104,8 +111,8 @@ fn PlainModel.verdict(
   costs = others.flat_map(value => leader.model.costs(value.cell.symbols))
   if values.size - others.size <= allowed
       and length(others) >= @classifier.settings.min_length
-      and leader.norm.fits(symbols, costs)
-      and others.any(value => leader.norm.knows_any(value.cell, 0, value.cell.symbols.size))
+      and overrun_of(leader, symbols, costs) <= 0
+      and others.any(value => knows_any(leader, value.cell))
       and not others.all(value => @is_barred(value.cell, leader)) {
     return :known(leader.label)
   }

@@ -8,6 +8,8 @@
 //
 // The constants were chosen by trials on translated program messages, and on made-up codes.
 
+part score
+
 import ./profile { Profile }
 import ./sequence { Sequence, Symbol }
 import ./smoothing { Cost, Smoothing, bit, cost_of }
@@ -85,59 +87,14 @@ pub fn Norm.new(smoothing: Smoothing, tolerance: Tolerance) -> Norm {
   }
 }
 
-// Whether these symbols are no odder than new material of the profile's own kind is likely to be.
-pub fn Norm.fits(self, symbols: [Symbol], costs: [Cost]) -> Bool {
-  require costs.size == symbols.size
-
-  claim result == @is_within_limits(symbols, costs)
-
-  @overrun(@total_excess(symbols, costs)) <= 0
-}
-
-pub fn Norm.total_excess(self, symbols: [Symbol], costs: [Cost]) -> Excess {
-  require costs.size == symbols.size
-
-  claim result.misplacement
-    == range_list(0, symbols.size).sum(at => @misplacement_excess(symbols[at], costs[at]))
-  claim result.rarity == symbols.sum(symbol => @rarity_excess(symbol))
-
-  var misplacement = 0, rarity = 0
-  for at, symbol in symbols {
-    invariant misplacement == range_list(0, at).sum(i => @misplacement_excess(symbols[i], costs[i]))
-    invariant rarity == symbols[..at].sum(each => @rarity_excess(each))
-
-    oddness = @oddness(symbol, costs[at])
-    misplacement += oddness.misplacement - @misplacement.allowance
-    rarity += oddness.rarity - @rarity.allowance
-  }
-
-  Excess { misplacement, rarity }
-}
-
 // How far an input with this excess is over the limit, on the measure where it does worse.
 pub fn Norm.overrun(self, excess: Excess) -> Int {
   max(excess.misplacement - @misplacement.slack, excess.rarity - @rarity.slack)
 }
 
-// Whether the profile has seen any of the symbols in start..end, other than white space. The limits
-// can't tell, since the spaces around a strange letter or two make up for them. A tolerance that
-// allows for any symbol allows for these too.
-pub fn Norm.knows_any(self, input: Sequence, start: Size, end: Size) -> Bool {
-  require start <= end <= input.symbols.size
-
-  claim result == @has_common_ground(input, start, end)
-
-  if @allows_any_symbol() { return true }
-  for at in start..end {
-    if not input.is_space(at) and @lone_costs.has(input.symbols[at]) { return true }
-  }
-
-  false
-}
-
 // Whether the profile is mostly non-Latin letters, and start..end is text that has none. The limits
 // can't tell, since a few Latin words make their letters as common as those of a large alphabet.
-pub fn Norm.bars(self, input: Sequence, start: Size, end: Size) -> Bool {
+fn Norm.bars(self, input: Sequence, start: Size, end: Size) -> Bool {
   claim result == @is_wrong_script(input, start, end)
 
   @is_mostly_non_latin and not @allows_any_symbol() and input.lacks_non_latin(start, end)
@@ -149,7 +106,7 @@ fn Norm.allows_any_symbol(self) -> Bool { @rarity.allowance >= max_score }
 pub fn Norm.excess(self, symbol: Symbol, cost: Cost) -> Int {
   claim result == max(@misplacement_excess(symbol, cost), @rarity_excess(symbol))
 
-  oddness = @oddness(symbol, cost)
+  oddness = @oddness(@lone_costs.get(symbol), cost)
   max(oddness.misplacement - @misplacement.allowance, oddness.rarity - @rarity.allowance)
 }
 
@@ -167,7 +124,7 @@ pub fn Norm.explanations(self, symbols: [Symbol], costs: [Cost]) -> [List<Cost>;
 
   var familiar = List<Cost>(), misplaced = List<Cost>(), rare = List<Cost>()
   for at, symbol in symbols {
-    oddness = @oddness(symbol, costs[at])
+    oddness = @oddness(@lone_costs.get(symbol), costs[at])
     familiar.push(Cost(oddness.misplacement + oddness.rarity))
     misplaced.push(Cost(@misplacement.allowance + oddness.rarity))
     rare.push(Cost(oddness.misplacement + @rarity.allowance))
@@ -176,9 +133,9 @@ pub fn Norm.explanations(self, symbols: [Symbol], costs: [Cost]) -> [List<Cost>;
   [familiar, misplaced, rare]
 }
 
-fn Norm.oddness(self, symbol: Symbol, cost: Cost) -> Oddness {
-  lone_cost = @lone_costs.get(symbol) else return Oddness.unseen()
-  Oddness.of(cost, lone_cost, @mean_lone_cost)
+// A symbol has no lone cost if it was never seen.
+fn Norm.oddness(self, lone_cost: Cost?, cost: Cost) -> Oddness {
+  Oddness.of(cost, lone_cost else return Oddness.unseen(), @mean_lone_cost)
 }
 
 fn HeldOut.oddness(self, mean_lone_cost: Int) -> Oddness {

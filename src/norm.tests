@@ -30,6 +30,12 @@ test "a profile that finds its own samples odd still has a limit" {
   expect Norm.new(Smoothing.new(profile), 1.0).rarity == Limit { allowance: 2500, slack: 1500 }
 }
 
+fn Norm.score_of(self, symbols: [Symbol], costs: [Cost]) -> Score {
+  @score(Sequence.of_symbols(symbols), 0, symbols.size, costs)
+}
+
+fn Norm.fits(self, symbols: [Symbol], costs: [Cost]) -> Bool { @accepts(@score_of(symbols, costs)) }
+
 test "input fits up to the limit on each measure, and no further" {
   limit = Limit { allowance: 500, slack: 1500 }
   lone_costs = Map<Symbol, Cost>.of_pairs([('a', 1000), ('y', 3500), ('z', 3501)])
@@ -56,9 +62,27 @@ test "the overrun is how far input is past the limit, on the worse measure" {
     is_mostly_non_latin: false,
   }
 
-  expect norm.total_excess(['a', 'y'], [3000, 0]) == Excess { misplacement: 2000, rarity: 1500 }
+  expect norm.score_of(['a', 'y'], [3000, 0]).excess == Excess { misplacement: 2000, rarity: 1500 }
   expect norm.overrun(Excess { misplacement: 2000, rarity: 1500 }) == 500
   expect norm.overrun(Excess { misplacement: -9000, rarity: 1400 }) == -100
+}
+
+// The profile's limit on rarity has a slack of 1,500.
+fn is_accepted(rarity: Int, knows_any: Bool, is_barred: Bool) -> Bool {
+  profile = Profile.of([Sequence.of_bytes("abc")])
+  score = Score { cost: 0, excess: Excess { misplacement: 0, rarity }, knows_any, is_barred }
+  Norm.new(Smoothing.new(profile), 1.0).accepts(score)
+}
+
+test is_accepted {
+  1500, true, false  => true
+  1501, true, false  => false
+  1500, false, false => false
+  1500, true, true   => false
+}
+
+test "the empty score adds nothing to a sum" (score: Score) {
+  expect Score.empty().plus(score) == score
 }
 
 // Scores each symbol of the samples by itself, as (misplacement, rarity), and gives the mean cost

@@ -4,9 +4,9 @@ part cuts, summary, proofs/cuts, proofs/summary
 
 import ./evidence { Fragment, are_heaviest, are_telling, most_telling }
 import ./model { Model }
-import ./norm { Excess, Norm }
+import ./norm { Norm, Score }
 import ./profile { Order }
-import ./ranking { Standing, rank, total }
+import ./ranking { Standing, rank }
 import ./route { Leg, cheapest_route, is_cheapest, pays }
 import ./sequence { Sequence, Symbol }
 import ./settings { Settings }
@@ -27,11 +27,9 @@ pub fn Verdict.label(self) -> Str? {
 // telling fragment is longer.
 pub data Entry { label: Text, reach: Order, model: Model, norm: Norm }
 
-// Whether the profile puts up with the input as a whole. This is for the claims on `identify`.
-pub fn Entry.fits(self, input: Sequence) -> Bool {
-  @norm.fits(input.symbols, @model.costs(input.symbols))
-    and @norm.knows_any(input, 0, input.symbols.size)
-    and not @norm.bars(input, 0, input.symbols.size)
+// The verdict on symbols that are long enough, and that rank this entry first.
+fn Entry.verdict(self, score: Score) -> Verdict {
+  if @norm.accepts(score) { :known(@label) } else { :unfamiliar }
 }
 
 // What the profile saves on a symbol over its rival. With no rival, it's compared with itself
@@ -80,11 +78,7 @@ pub fn Reading.verdict(self, start: Size, end: Size) -> Verdict {
 
   // Only the best is asked. A vaguer profile might put up with the input, but it isn't the answer.
   best = @standings(start, end).first() else return :unfamiliar
-  entry = @entries[best.index]
-  is_fit = entry.norm.fits(@input.symbols[start..end], @columns[best.index][start..end])
-    and entry.norm.knows_any(@input, start, end)
-    and not entry.norm.bars(@input, start, end)
-  if is_fit { :known(entry.label) } else { :unfamiliar }
+  @entries[best.index].verdict(@score(best.index, start, end))
 }
 
 // Lists the fragments in start..end that did most for the verdict on it.
@@ -113,6 +107,14 @@ pub fn Reading.telling(self, start: Size, end: Size, verdict: Verdict) -> List<F
 
   prove @are_best_support(telling, start, end, verdict, best, rival)
   telling
+}
+
+// Whether the profile puts up with the input as a whole, whose symbols have these costs. This is
+// for the claims on `identify`, so it doesn't call Norm.accepts, which they check.
+pub spec fn Entry.fits(self, input: Sequence, costs: [Cost]) -> Bool {
+  @norm.is_within_limits(input.symbols, costs)
+    and @norm.has_common_ground(input, 0, input.symbols.size)
+    and not @norm.is_wrong_script(input, 0, input.symbols.size)
 }
 
 // The symbols in start..end get a label exactly if there are enough of them and they fit their best

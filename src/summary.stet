@@ -2,9 +2,6 @@
 
 part of reading
 
-// How some symbols do under one profile.
-pub data Score { cost: Int, excess: Excess, knows_any: Bool, is_barred: Bool }
-
 // The length leaves out a text's white space, and there's a score for each entry.
 pub data Summary { length: Size, scores: List<Score> }
 
@@ -22,14 +19,7 @@ pub fn Reading.summary(self, start: Size, end: Size) -> Summary {
 fn Reading.score(self, index: Int, start: Size, end: Size) -> Score {
   claim @is_score(result, index, start, end)
 
-  norm = @entries[index].norm
-  costs = @columns[index][start..end]
-  Score {
-    cost: total(costs),
-    excess: norm.total_excess(@input.symbols[start..end], costs),
-    knows_any: norm.knows_any(@input, start, end),
-    is_barred: norm.bars(@input, start, end),
-  }
+  @entries[index].norm.score(@input, start, end, @columns[index][start..end])
 }
 
 pub fn Summary.plus(self, other: Summary) -> Summary {
@@ -39,18 +29,10 @@ pub fn Summary.plus(self, other: Summary) -> Summary {
   }
 }
 
-fn Score.plus(self, other: Score) -> Score {
-  Score {
-    cost: @cost + other.cost,
-    excess: Excess {
-      misplacement: @excess.misplacement + other.excess.misplacement,
-      rarity: @excess.rarity + other.excess.rarity,
-    },
-    knows_any: @knows_any or other.knows_any,
-    is_barred: @is_barred and other.is_barred,
-  }
-}
+// The entry that finds the symbols cheapest, and in a tie the earliest.
+pub fn Summary.best(self) -> Size? { @scores.find_min_by(score => score.cost) }
 
+// What `verdict` would say of the symbols that were summed up.
 pub fn Reading.verdict_of(self, summary: Summary) -> Verdict {
   claim every start: Int, end: Int {
     if @is_summary(summary, start, end) { @deserves(start, end, result) }
@@ -58,10 +40,8 @@ pub fn Reading.verdict_of(self, summary: Summary) -> Verdict {
 
   if summary.length < @settings.min_length { return :too_short }
 
-  best = summary.scores.find_min_by(score => score.cost) else return :unfamiliar
-  (entry, score) = (@entries[best], summary.scores[best])
-  is_fit = score.knows_any and not score.is_barred and entry.norm.overrun(score.excess) <= 0
-  if is_fit { :known(entry.label) } else { :unfamiliar }
+  best = summary.best() else return :unfamiliar
+  @entries[best].verdict(summary.scores[best])
 }
 
 pub spec fn Reading.is_summary(self, summary: Summary, start: Int, end: Int) -> Bool {

@@ -2,8 +2,8 @@
 
 part proofs/values
 
-import ./ranking { total }
-import ./reading { Entry, Reading, Score, Verdict }
+import ./norm { Score }
+import ./reading { Entry, Reading, Verdict }
 import ./sequence { Sample, Sequence }
 import ./settings { Settings }
 
@@ -60,18 +60,9 @@ pub fn Value.of(cell: Sequence, entries: [Entry], settings: Settings) -> Value {
   claim result.is_consistent(entries, settings.min_length)
 
   reading = Reading.new(entries, settings, cell)
-  end = cell.symbols.size
-  Value {
-    length: cell.length(0, end),
-    verdict: reading.verdict(0, end),
-    vote: reading.standings(0, end).first()?.index,
-    scores: List.filled_by(entries.size, index => Score {
-      cost: total(reading.columns[index]),
-      excess: entries[index].norm.total_excess(cell.symbols, reading.columns[index]),
-      knows_any: entries[index].norm.knows_any(cell, 0, end),
-      is_barred: entries[index].norm.bars(cell, 0, end),
-    }),
-  }
+  summary = reading.summary(0, cell.symbols.size)
+  (verdict, vote) = (reading.verdict_of(summary), summary.best())
+  Value { length: summary.length, verdict, vote, scores: take summary.scores }
 }
 
 // The value's verdict is the one that its length and its score under its best entry call for.
