@@ -5,7 +5,6 @@ part proofs/column
 import ./evidence { Totals, add_weights, heaviest }
 import ./norm { Score }
 import ./places { Places, are_places_in, count_in_row, places_in }
-import ./profile { Order }
 import ./reading { Entry, Verdict }
 import ./sequence { Sequence, Symbol }
 import ./settings { Margin, Percent, Settings }
@@ -258,38 +257,43 @@ fn telling_of(
   claim every fragment in result { rows.has(fragment.row) and is_true_in(fragment, cells, rows) }
 
   leader = entries[tallies.first()?.index else return []]
-  rival: read Entry? = if tallies.get(1) is some(second) { entries[second.index] } else { none }
-  most_telling(cells, rows, leader.reach, limit, cell => if verdict is :unfamiliar {
-    oddities(cell, leader)
+  is_unfamiliar = verdict is :unfamiliar
+  rival: read Entry? = if not is_unfamiliar and tallies.get(1) is some(second) {
+    entries[second.index]
   } else {
-    savings(cell, leader, rival)
-  })
-}
-
-// Lists the heaviest fragments of the cells in these rows, heaviest first, and in a tie the
-// earliest first. `weigh` says how much each of a cell's symbols spoke for the verdict.
-fn most_telling(
-  cells: [Sequence],
-  rows: [Size],
-  order: Order,
-  limit: Size,
-  weigh: pure fn(Sequence) -> List<Int>,
-) -> List<ColumnFragment> {
-  claim result.size <= limit and are_telling_parts(result, cells)
-  claim every fragment in result { rows.has(fragment.row) and is_true_in(fragment, cells, rows) }
+    none
+  }
 
   var totals = Totals()
   for done, row in rows {
-    invariant every run, _ in totals {
-      rows[..done].sum(each => count_in_row(run, cells, each)) > 0
-    }
+    invariant all_occur_in(totals, cells, rows[..done])
 
     cell = cells[row]
-    weights = weigh(cell)
-    add_weights(edit totals, cell, 0, cell.symbols.size, order, at => weights[at])
+    costs = leader.model.costs(cell.symbols)
+    rival_costs = rival.map(entry => entry.model.costs(cell.symbols))
+    add_weights(edit totals, cell, 0, cell.symbols.size, leader.reach, at => {
+      leader.weight(cell.symbols[at], costs[at], rival_costs.map(all => all[at]), is_unfamiliar)
+    })
   }
 
-  // A run's first place may be before any where it was weighed, so all that tie are looked for.
+  place_heaviest(totals, cells, rows, limit)
+}
+
+// Finds where the heaviest runs occur in these rows. They're listed heaviest first, and in a tie
+// the earliest first.
+fn place_heaviest(
+  take totals: Totals,
+  cells: [Sequence],
+  rows: [Size],
+  limit: Size,
+) -> List<ColumnFragment> {
+  proved require all_occur_in(totals, cells, rows)
+
+  claim result.size <= limit and are_telling_parts(result, cells)
+  claim every fragment in result { rows.has(fragment.row) and is_true_in(fragment, cells, rows) }
+
+  // Unlike in a single input, a run's first place may be before any where it was weighed. So the
+  // totals' order can't settle a tie, and all the runs that tie are looked for.
   lightest = heaviest(totals.values(), limit, weight => weight).last() else return []
   totals.retain((_, weight) => weight >= lightest)
   found = places_in(totals.keys(), cells, rows)
@@ -307,22 +311,6 @@ fn most_telling(
 
   placed.sort_by(fragment => (fragment.row, fragment.end, fragment.start))
   heaviest(placed, limit, fragment => fragment.weight)
-}
-
-// How strange the leader finds each symbol.
-fn oddities(cell: Sequence, leader: Entry) -> List<Int> {
-  costs = leader.model.costs(cell.symbols)
-  List.filled_by(costs.size, at => leader.norm.excess(cell.symbols[at], costs[at]))
-}
-
-// What the leader saves on each symbol over its rival.
-fn savings(cell: Sequence, leader: Entry, rival: read Entry?) -> List<Int> {
-  costs = leader.model.costs(cell.symbols)
-  rival_costs = rival.map(entry => entry.model.costs(cell.symbols))
-  List.filled_by(
-    costs.size,
-    at => leader.saving(cell.symbols[at], costs[at], rival_costs.map(all => all[at])),
-  )
 }
 
 pub spec fn are_in_label_order(entries: [Entry]) -> Bool {
@@ -428,6 +416,10 @@ pub spec fn shows_parts_of(column: ColumnJudgment, cells: [Sequence]) -> Bool {
 // of them if the column is unfamiliar.
 pub spec fn has_true_fragments(column: ColumnJudgment, cells: [Sequence]) -> Bool {
   every fragment in column.telling { is_true_in(fragment, cells, witness_rows(column, cells)) }
+}
+
+spec fn all_occur_in(totals: Totals, cells: [Sequence], rows: [Int]) -> Bool {
+  every run, _ in totals { rows.sum(row => count_in_row(run, cells, row)) > 0 }
 }
 
 spec fn witness_rows(column: ColumnJudgment, cells: [Sequence]) -> [Int] {

@@ -160,8 +160,8 @@ pub fn heaviest<T: Copy + Equal>(
   copy telling.first_items(limit)
 }
 
-// `weights` has one for each symbol from start on. Each run has gained the weight of all the places
-// where it occurs, and one that's new is at such a place.
+// `weights` has one for each symbol from start on. Each run has gained the weight of the symbols
+// whose own run it is, which is the longest that ends with them. One that's new is some symbol's.
 spec fn are_added(
   before: Totals,
   after: Totals,
@@ -191,9 +191,9 @@ pub spec fn are_telling(fragments: [Fragment], start: Int, end: Int) -> Bool {
     }
 }
 
-// `weights` has one for each symbol from start on. Each fragment has the weight of all the places
-// where its symbols occur, and a run that has weight is only left out if the list is full of others
-// that are at least as heavy.
+// `weights` has one for each symbol from start on. Each fragment has the weight of the symbols
+// whose own run it is, and the count of all the places where it occurs. A run that has weight is
+// only left out if the list is full of others that are at least as heavy.
 pub spec fn are_heaviest(
   fragments: [Fragment],
   input: Sequence,
@@ -220,14 +220,15 @@ pub spec fn are_heaviest(
     }
 }
 
-// Adds up the weights of the symbols at which this run ends.
+// Adds up the weights of the symbols whose own run this is.
 spec fn weight_of(run: [Symbol], input: Sequence, start: Int, order: Int, weights: [Int]) -> Int {
   if run.is_empty() { return 0 }
   range_list(0, weights.size)
     .sum(at => if run_to(start + at, input, start, order) == run { weights[at] } else { 0 })
 }
 
-// The symbols that lead up to this one. It's empty if they have no width in the source.
+// A symbol's own run: the symbols that lead up to it. It's empty if they have no width in the
+// source.
 spec fn run_to(at: Int, input: Sequence, start: Int, order: Int) -> [Symbol] {
   last = last_shown(at, input, start, order)
   first = max(start, last + 1 - order)

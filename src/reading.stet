@@ -32,9 +32,17 @@ fn Entry.verdict(self, score: Score) -> Verdict {
   if @norm.accepts(score) { :known(@label) } else { :unfamiliar }
 }
 
-// What the profile saves on a symbol over its rival. With no rival, it's compared with itself
-// without its contexts.
-pub fn Entry.saving(self, symbol: Symbol, cost: Cost, rival_cost: Cost?) -> Int {
+// How much a symbol with this cost speaks for a verdict. For unfamiliar input, that's how odd the
+// profile finds it. For a label, it's what the profile saves over its rival, or with no rival, over
+// itself without its contexts.
+pub fn Entry.weight(
+  self,
+  symbol: Symbol,
+  cost: Cost,
+  rival_cost: Cost?,
+  is_unfamiliar: Bool,
+) -> Int {
+  if is_unfamiliar { return @norm.excess(symbol, cost) }
   Int(rival_cost else @model.lone_cost(symbol)) - cost
 }
 
@@ -100,9 +108,8 @@ pub fn Reading.telling(self, start: Size, end: Size, verdict: Verdict) -> List<F
   prove @entries.size == 1 or @is_runner_up(rival, best, start, end)
 
   telling = most_telling(@input, start, end, entry.reach, @settings.max_fragments, at => {
-    symbol = @input.symbols[at]
-    if verdict is :unfamiliar { return entry.norm.excess(symbol, costs[at]) }
-    entry.saving(symbol, costs[at], if rival == best { none } else { @columns[rival][at] })
+    rival_cost: Cost? = if rival == best { none } else { @columns[rival][at] }
+    entry.weight(@input.symbols[at], costs[at], rival_cost, verdict is :unfamiliar)
   })
 
   prove @are_best_support(telling, start, end, verdict, best, rival)
