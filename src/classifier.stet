@@ -115,8 +115,8 @@ pub fn Classifier.identify(self, input: Sequence) -> Identification {
   reading = Reading.new(@entries, @settings, input)
   end = input.symbols.size
   verdict = reading.verdict(0, end)
-  ranking = reading.standings(0, end)
-    .map(standing => Candidate { label: @entries[standing.index].label, cost: standing.cost })
+  ranking = reading.ranking(0, end)
+    .map(ranked => Candidate { label: @entries[ranked.index].label, cost: ranked.cost })
 
   Identification { verdict, ranking, telling: reading.telling(0, end, verdict) }
 }

@@ -14,7 +14,7 @@ pub fn Reading.piece_ends(self) -> List<Size> {
   // The ends are those of the pieces of each leg of a cheapest route among the profiles.
   claim if not @entries.is_empty() and not @input.symbols.is_empty() {
     any legs: List<Leg> {
-      is_cheapest(legs, @columns, @penalties()) and every at in 0..=@input.symbols.size {
+      is_cheapest(legs, @costs, @penalties()) and every at in 0..=@input.symbols.size {
         result.has(at) == legs.any(leg => @piece_ends_in(leg, @penalties()).has(at))
       }
     }
@@ -23,7 +23,7 @@ pub fn Reading.piece_ends(self) -> List<Size> {
   if @entries.is_empty() or @input.symbols.is_empty() { return [@input.symbols.size] }
 
   penalties = @penalties()
-  legs = cheapest_route(@columns, penalties)
+  legs = cheapest_route(@costs, penalties)
   var ends = List<Size>()
   for done, leg in legs {
     invariant if done == 0 { ends.is_empty() } else { rise_to(ends, legs[done - 1].end) }
@@ -64,7 +64,7 @@ fn Reading.piece_ends_in(self, leg: Leg, penalties: [Size]) -> List<Size> {
       pieces,
       @entries[leg.choice].norm.explanations(
         @input.symbols[leg.start..leg.end],
-        @columns[leg.choice][leg.start..leg.end],
+        @costs[leg.choice][leg.start..leg.end],
       ),
       penalties[leg.start..leg.end],
     )
@@ -74,7 +74,7 @@ fn Reading.piece_ends_in(self, leg: Leg, penalties: [Size]) -> List<Size> {
 
   Leg { start, end, choice } = leg
   explanations =
-    @entries[choice].norm.explanations(@input.symbols[start..end], @columns[choice][start..end])
+    @entries[choice].norm.explanations(@input.symbols[start..end], @costs[choice][start..end])
   pieces = cheapest_route(explanations, penalties[start..end])
   prove every index in 1..pieces.size { @pays_for_another_fit(start + pieces[index].start) } by {
     @fit_pays(choice, start, end, explanations, pieces[index - 1], pieces[index])
@@ -91,8 +91,8 @@ pub spec fn Reading.is_paid_for(self, at: Int) -> Bool {
 // One profile is the cheaper just before the cut, and another just after it.
 spec fn Reading.pays_for_another_profile(self, at: Int) -> Bool {
   opaque
-  any before in @columns {
-    any after in @columns {
+  any before in @costs {
+    any after in @costs {
       any start in 0..at {
         any end in at + 1..=@input.symbols.size {
           pays(before, after, start, at, end, @penalty_at(at))
@@ -131,7 +131,7 @@ spec fn Reading.saving_at(self, index: Int, explanation: Int, at: Int) -> Int {
   if not (0 <= index < @entries.size and 0 <= at < @input.symbols.size) { return 0 }
   norm = @entries[index].norm
   match explanation {
-    1 => norm.misplacement_excess(@input.symbols[at], @columns[index][at])
+    1 => norm.misplacement_excess(@input.symbols[at], @costs[index][at])
     2 => norm.rarity_excess(@input.symbols[at])
     else => 0
   }

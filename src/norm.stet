@@ -63,7 +63,7 @@ pub fn Norm.new(smoothing: Smoothing, tolerance: Tolerance) -> Norm {
   // letters.
   claim if tolerance <= 2.5 and smoothing.profile.is_mostly_non_latin() {
     every input: Sequence, start: Int, end: Int {
-      result.is_wrong_script(input, start, end) == input.is_latin_text(start, end)
+      result.is_wrong_script(input, start, end) == input.is_text_without_non_latin(start, end)
     }
   }
 
@@ -116,7 +116,7 @@ pub fn Norm.excess(self, symbol: Symbol, cost: Cost) -> Int {
 pub fn Norm.explanations(self, symbols: [Symbol], costs: [Cost]) -> [List<Cost>; 3] {
   require costs.size == symbols.size
 
-  claim every column in result { column.size == symbols.size }
+  claim every list in result { list.size == symbols.size }
   claim every at, symbol in symbols {
     result[0][at] - result[1][at] == @misplacement_excess(symbol, costs[at])
       and result[0][at] - result[2][at] == @rarity_excess(symbol)
@@ -216,7 +216,9 @@ pub spec fn Norm.has_common_ground(self, input: Sequence, start: Int, end: Int) 
 
 pub spec fn Norm.is_wrong_script(self, input: Sequence, start: Int, end: Int) -> Bool {
   opaque
-  @is_mostly_non_latin and @rarity.allowance < max_score and input.is_latin_text(start, end)
+  @is_mostly_non_latin
+    and @rarity.allowance < max_score
+    and input.is_text_without_non_latin(start, end)
 }
 
 // How far a symbol's misplacement is over the allowance, when it has this cost in its context.

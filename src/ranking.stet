@@ -3,17 +3,17 @@
 import ./smoothing { Cost }
 
 // A profile, by its index, and what the symbols cost under it.
-pub data Standing { index: Size, cost: Int }
+pub data Ranked { index: Size, cost: Int }
 
-// Each column has one profile's cost for each symbol. This ranks them by the symbols in start..end.
-// In a tie, the earlier column comes first.
-pub fn rank(columns: [List<Cost>], start: Size, end: Size) -> List<Standing> {
-  require start <= end and columns.all(column => end <= column.size)
+// `costs[index][at]` is one profile's cost for one symbol. This ranks the profiles by the symbols
+// in start..end. In a tie, the earlier profile comes first.
+pub fn rank(costs: [List<Cost>], start: Size, end: Size) -> List<Ranked> {
+  require start <= end and costs.all(list => end <= list.size)
 
-  claim result.size == columns.size
-  claim every index in 0..columns.size { result.any(standing => standing.index == index) }
-  claim every standing in result {
-    standing.index < columns.size and standing.cost == columns[standing.index][start..end].sum()
+  claim result.size == costs.size
+  claim every index in 0..costs.size { result.any(ranked => ranked.index == index) }
+  claim every ranked in result {
+    ranked.index < costs.size and ranked.cost == costs[ranked.index][start..end].sum()
   }
 
   claim every late in 0..result.size {
@@ -23,13 +23,11 @@ pub fn rank(columns: [List<Cost>], start: Size, end: Size) -> List<Standing> {
     }
   }
 
-  var standings = List.filled_by(columns.size, index => Standing {
-    index,
-    cost: total(columns[index][start..end]),
-  })
+  var ranking =
+    List.filled_by(costs.size, index => Ranked { index, cost: total(costs[index][start..end]) })
 
-  standings.sort_with((a, b) => a.cost < b.cost)
-  standings
+  ranking.sort_with((a, b) => a.cost < b.cost)
+  ranking
 }
 
 pub fn total(costs: [Cost]) -> Int {

@@ -1,7 +1,6 @@
 test "only the symbols in the range count, and a tie keeps its order" {
-  columns: List<List<Cost>> = [[0, 5, 5, 0], [9, 1, 2, 9], [0, 9, 1, 0]]
-  expect rank(columns, 1, 3).map(standing => (standing.index, standing.cost))
-    == [(1, 3), (0, 10), (2, 10)]
+  costs: List<List<Cost>> = [[0, 5, 5, 0], [9, 1, 2, 9], [0, 9, 1, 0]]
+  expect rank(costs, 1, 3).map(ranked => (ranked.index, ranked.cost)) == [(1, 3), (0, 10), (2, 10)]
 }
 
 test "a total may be more than one cost can hold" {

@@ -6,7 +6,7 @@ import ./evidence { Fragment, are_heaviest, are_telling, most_telling }
 import ./model { Model }
 import ./norm { Norm, Score }
 import ./profile { Order }
-import ./ranking { Standing, rank }
+import ./ranking { Ranked, rank }
 import ./route { Leg, cheapest_route, is_cheapest, pays }
 import ./sequence { Sequence, Symbol }
 import ./settings { Settings }
@@ -51,11 +51,11 @@ pub type Reading {
   pub readonly settings: Settings,
   pub readonly input: read Sequence,
   // For each entry, the cost of each symbol.
-  pub readonly columns: List<List<Cost>>,
+  pub readonly costs: List<List<Cost>>,
 }
-  claim @columns.size == @entries.size
-  claim every column in @columns { column.size == @input.symbols.size }
-  claim every index, entry in @entries { @columns[index] == entry.model.costs(@input.symbols) }
+  claim @costs.size == @entries.size
+  claim every list in @costs { list.size == @input.symbols.size }
+  claim every index, entry in @entries { @costs[index] == entry.model.costs(@input.symbols) }
 
 pub fn Reading.new(entries: [Entry], settings: Settings, input: Sequence) -> Reading {
   claim identical(result.entries, entries)
@@ -66,14 +66,12 @@ pub fn Reading.new(entries: [Entry], settings: Settings, input: Sequence) -> Rea
     entries,
     settings,
     input,
-    columns: entries.map(entry => entry.model.costs(input.symbols)),
+    costs: entries.map(entry => entry.model.costs(input.symbols)),
   }
 }
 
 // Ranks the entries by the symbols in start..end.
-pub fn Reading.standings(self, start: Size, end: Size) -> List<Standing> {
-  rank(@columns, start, end)
-}
+pub fn Reading.ranking(self, start: Size, end: Size) -> List<Ranked> { rank(@costs, start, end) }
 
 pub fn Reading.is_too_short(self, start: Size, end: Size) -> Bool {
   @input.length(start, end) < @settings.min_length
@@ -85,7 +83,7 @@ pub fn Reading.verdict(self, start: Size, end: Size) -> Verdict {
   if @is_too_short(start, end) { return :too_short }
 
   // Only the best is asked. A vaguer profile might put up with the input, but it isn't the answer.
-  best = @standings(start, end).first() else return :unfamiliar
+  best = @ranking(start, end).first() else return :unfamiliar
   @entries[best.index].verdict(@score(best.index, start, end))
 }
 
@@ -97,19 +95,19 @@ pub fn Reading.telling(self, start: Size, end: Size, verdict: Verdict) -> List<F
   claim are_telling(result, @input.offset(start), @input.offset(end))
   claim @speak_for(result, start, end, verdict)
 
-  standings = @standings(start, end)
-  if verdict is :too_short or standings.is_empty() { return [] }
+  ranking = @ranking(start, end)
+  if verdict is :too_short or ranking.is_empty() { return [] }
 
-  best = standings[0].index
-  rival = (standings.get(1) else standings[0]).index
+  best = ranking[0].index
+  rival = (ranking.get(1) else ranking[0]).index
   entry = @entries[best]
-  costs = @columns[best]
+  best_costs = @costs[best]
   prove @is_best(best, start, end)
   prove @entries.size == 1 or @is_runner_up(rival, best, start, end)
 
   telling = most_telling(@input, start, end, entry.reach, @settings.max_fragments, at => {
-    rival_cost: Cost? = if rival == best { none } else { @columns[rival][at] }
-    entry.weight(@input.symbols[at], costs[at], rival_cost, verdict is :unfamiliar)
+    rival_cost: Cost? = if rival == best { none } else { @costs[rival][at] }
+    entry.weight(@input.symbols[at], best_costs[at], rival_cost, verdict is :unfamiliar)
   })
 
   prove @are_best_support(telling, start, end, verdict, best, rival)
@@ -133,7 +131,7 @@ pub spec fn Reading.deserves(self, start: Int, end: Int, verdict: Verdict) -> Bo
   if @entries.is_empty() { return verdict is :unfamiliar }
 
   any best, entry in @entries {
-    is_fit = entry.norm.is_within_limits(@input.symbols[start..end], @columns[best][start..end])
+    is_fit = entry.norm.is_within_limits(@input.symbols[start..end], @costs[best][start..end])
       and entry.norm.has_common_ground(@input, start, end)
       and not entry.norm.is_wrong_script(@input, start, end)
     @is_best(best, start, end)
@@ -150,7 +148,7 @@ spec fn Reading.is_best(self, best: Int, start: Int, end: Int) -> Bool {
   0 <= best < @entries.size
     and 0 <= start <= end <= @input.symbols.size
     and every other in 0..@entries.size {
-      gap = @columns[other][start..end].sum() - @columns[best][start..end].sum()
+      gap = @costs[other][start..end].sum() - @costs[best][start..end].sum()
       if other < best { gap > 0 } else { gap >= 0 }
     }
 }
@@ -205,7 +203,7 @@ spec fn Reading.is_runner_up(self, rival: Int, best: Int, start: Int, end: Int) 
     and rival != best
     and 0 <= start <= end <= @input.symbols.size
     and every other in 0..@entries.size {
-      other == best or @columns[rival][start..end].sum() <= @columns[other][start..end].sum()
+      other == best or @costs[rival][start..end].sum() <= @costs[other][start..end].sum()
     }
 }
 
@@ -219,12 +217,12 @@ spec fn Reading.support(self, verdict: Verdict, best: Int, rival: Int, at: Int) 
     return 0
   }
 
-  (entry, symbol, cost) = (@entries[best], @input.symbols[at], @columns[best][at])
+  (entry, symbol, cost) = (@entries[best], @input.symbols[at], @costs[best][at])
   if verdict is :unfamiliar {
     max(entry.norm.misplacement_excess(symbol, cost), entry.norm.rarity_excess(symbol))
   } else if rival == best {
     entry.model.cost_with_no_context(symbol) - cost
   } else {
-    @columns[rival][at] - cost
+    @costs[rival][at] - cost
   }
 }

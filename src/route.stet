@@ -12,60 +12,60 @@ pub data Leg { start: Size, end: Size, choice: Size }
 // A route up to some point: where its last leg starts, that leg's choice, and the whole price.
 data Ending { start: Size, choice: Size, price: Int }
 
-// Each column has one choice's cost for each symbol. `penalties[at]` is charged for a switch just
-// before the symbol at that index.
-pub fn cheapest_route(columns: [List<Cost>], penalties: [Size]) -> List<Leg> {
-  require not columns.is_empty() and columns.all(column => column.size == penalties.size)
+// `costs[choice][at]` is one choice's cost for one symbol. `penalties[at]` is charged for a switch
+// just before the symbol at that index.
+pub fn cheapest_route(costs: [List<Cost>], penalties: [Size]) -> List<Leg> {
+  require not costs.is_empty() and costs.all(list => list.size == penalties.size)
 
-  claim is_cheapest(result, columns, penalties)
+  claim is_cheapest(result, costs, penalties)
   claim every at in 1..result.size {
-    is_worth_switching(result[at - 1], result[at], columns, penalties)
+    is_worth_switching(result[at - 1], result[at], costs, penalties)
   }
 
-  endings = best_endings(columns, penalties)
-  legs = trace_back(endings, columns, penalties)
+  endings = best_endings(costs, penalties)
+  legs = trace_back(endings, costs, penalties)
   prove every other: List<Leg> {
-    if is_route(other, columns.size, 0, penalties.size) {
-      endings[penalties.size].price <= price(other, columns, penalties)
+    if is_route(other, costs.size, 0, penalties.size) {
+      endings[penalties.size].price <= price(other, costs, penalties)
     }
   } by {
-    no_route_is_cheaper(other, penalties.size, endings, columns, penalties)
+    no_route_is_cheaper(other, penalties.size, endings, costs, penalties)
   }
 
   prove every at in 1..legs.size {
-    is_worth_switching(legs[at - 1], legs[at], columns, penalties)
+    is_worth_switching(legs[at - 1], legs[at], costs, penalties)
   } by {
-    each_switch_pays(legs, at, columns, penalties)
+    each_switch_pays(legs, at, costs, penalties)
   }
 
   legs
 }
 
 // For each number of symbols, how the cheapest route through that many ends.
-fn best_endings(columns: [List<Cost>], penalties: [Size]) -> List<Ending> {
-  proved require not columns.is_empty() and columns.all(column => column.size == penalties.size)
+fn best_endings(costs: [List<Cost>], penalties: [Size]) -> List<Ending> {
+  proved require not costs.is_empty() and costs.all(list => list.size == penalties.size)
 
   claim result.size == penalties.size + 1
-  claim are_reached(result, columns, penalties) and are_unbeaten(result, columns, penalties)
+  claim are_reached(result, costs, penalties) and are_unbeaten(result, costs, penalties)
 
   // Each runner is the cheapest route so far that ends in its choice.
-  var runners = List.filled_by(columns.size, choice => Ending { start: 0, choice, price: 0 })
+  var runners = List.filled_by(costs.size, choice => Ending { start: 0, choice, price: 0 })
   var endings: List<Ending> = [runners[0]]
   for at, penalty in penalties {
     // Some route has each ending's price, and no leg can improve on one.
-    invariant are_reached(endings, columns, penalties) and are_unbeaten(endings, columns, penalties)
+    invariant are_reached(endings, costs, penalties) and are_unbeaten(endings, costs, penalties)
 
     // This is the heart of the proof: no route that ends in a runner's choice can beat that runner.
     invariant every choice, runner in runners {
-      is_best_runner(runner, choice, at, endings, columns, penalties)
+      is_best_runner(runner, choice, at, endings, costs, penalties)
     }
 
     spec before = runners
-    advance(edit runners, columns, at, endings[at].price + penalty)
+    advance(edit runners, costs, at, endings[at].price + penalty)
     prove every choice, runner in runners {
-      is_best_runner(runner, choice, at + 1, endings, columns, penalties)
+      is_best_runner(runner, choice, at + 1, endings, costs, penalties)
     } by {
-      runner_stays_best(before[choice], runner, choice, at, endings, columns, penalties)
+      runner_stays_best(before[choice], runner, choice, at, endings, costs, penalties)
     }
 
     endings.push(runners.min_by(runner => runner.price) else panic("there is a choice"))
@@ -75,11 +75,11 @@ fn best_endings(columns: [List<Cost>], penalties: [Size]) -> List<Ending> {
 }
 
 // Takes each runner past one symbol. It first starts afresh from the leader, if that's cheaper.
-fn advance(edit runners: [Ending], columns: [List<Cost>], at: Size, switch_price: Int) {
-  proved require runners.size == columns.size and columns.all(column => at < column.size)
+fn advance(edit runners: [Ending], costs: [List<Cost>], at: Size, switch_price: Int) {
+  proved require runners.size == costs.size and costs.all(list => at < list.size)
 
   claim every choice, runner in runners {
-    is_advanced((old runners)[choice], runner, at, switch_price, columns[choice][at])
+    is_advanced((old runners)[choice], runner, at, switch_price, costs[choice][at])
   }
 
   for choice, edit runner in runners {
@@ -88,20 +88,20 @@ fn advance(edit runners: [Ending], columns: [List<Cost>], at: Size, switch_price
       runner.price = switch_price
     }
 
-    runner.price += columns[choice][at]
+    runner.price += costs[choice][at]
   }
 }
 
-fn trace_back(endings: [Ending], columns: [List<Cost>], penalties: [Size]) -> List<Leg> {
-  proved require endings.size == penalties.size + 1 and are_reached(endings, columns, penalties)
+fn trace_back(endings: [Ending], costs: [List<Cost>], penalties: [Size]) -> List<Leg> {
+  proved require endings.size == penalties.size + 1 and are_reached(endings, costs, penalties)
 
-  claim is_route(result, columns.size, 0, penalties.size)
-  claim price(result, columns, penalties) == endings[penalties.size].price
+  claim is_route(result, costs.size, 0, penalties.size)
+  claim price(result, costs, penalties) == endings[penalties.size].price
 
   var legs = List<Leg>(), end = penalties.size
   while end > 0 {
-    invariant is_route(legs.reversed(), columns.size, end, penalties.size)
-    invariant price(legs, columns, penalties) == endings[penalties.size].price - endings[end].price
+    invariant is_route(legs.reversed(), costs.size, end, penalties.size)
+    invariant price(legs, costs, penalties) == endings[penalties.size].price - endings[end].price
     decreases end
 
     ending = endings[end]
@@ -114,10 +114,10 @@ fn trace_back(endings: [Ending], columns: [List<Cost>], penalties: [Size]) -> Li
 }
 
 // The legs are a route through all the symbols, and no other has a lower price.
-pub spec fn is_cheapest(legs: [Leg], columns: [List<Cost>], penalties: [Size]) -> Bool {
-  is_route(legs, columns.size, 0, penalties.size) and every other: List<Leg> {
-    if is_route(other, columns.size, 0, penalties.size) {
-      price(legs, columns, penalties) <= price(other, columns, penalties)
+pub spec fn is_cheapest(legs: [Leg], costs: [List<Cost>], penalties: [Size]) -> Bool {
+  is_route(legs, costs.size, 0, penalties.size) and every other: List<Leg> {
+    if is_route(other, costs.size, 0, penalties.size) {
+      price(legs, costs, penalties) <= price(other, costs, penalties)
     }
   }
 }
@@ -126,16 +126,16 @@ pub spec fn is_cheapest(legs: [Leg], columns: [List<Cost>], penalties: [Size]) -
 pub spec fn is_worth_switching(
   left: Leg,
   right: Leg,
-  columns: [List<Cost>],
+  costs: [List<Cost>],
   penalties: [Size],
 ) -> Bool {
-  left.choice < columns.size
-    and right.choice < columns.size
+  left.choice < costs.size
+    and right.choice < costs.size
     and left.end == right.start
     and right.start < penalties.size
     and pays(
-      columns[left.choice],
-      columns[right.choice],
+      costs[left.choice],
+      costs[right.choice],
       left.start,
       right.start,
       right.end,
@@ -168,22 +168,22 @@ pub spec fn is_route(legs: [Leg], choices: Int, start: Int, end: Int) -> Bool {
 }
 
 // What the symbols cost under their legs' choices, and a penalty for each leg but the first.
-pub spec fn price(legs: [Leg], columns: [List<Cost>], penalties: [Size]) -> Int {
-  legs.sum(leg => leg_price(leg.start, leg.end, leg.choice, columns, penalties))
+pub spec fn price(legs: [Leg], costs: [List<Cost>], penalties: [Size]) -> Int {
+  legs.sum(leg => leg_price(leg.start, leg.end, leg.choice, costs, penalties))
 }
 
 spec fn leg_price(
   start: Int,
   end: Int,
   choice: Int,
-  columns: [List<Cost>],
+  costs: [List<Cost>],
   penalties: [Size],
 ) -> Int {
   opaque
-  if not (0 <= choice < columns.size
-      and 0 <= start < end <= min(penalties.size, columns[choice].size)) {
+  if not (0 <= choice < costs.size
+      and 0 <= start < end <= min(penalties.size, costs[choice].size)) {
     return 0
   }
 
-  columns[choice][start..end].sum() + if start == 0 { 0 } else { penalties[start] }
+  costs[choice][start..end].sum() + if start == 0 { 0 } else { penalties[start] }
 }

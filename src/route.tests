@@ -1,12 +1,12 @@
-fn route(columns: [List<Cost>], penalty: Size) -> List<(Int, Int, Int)> {
-  legs = cheapest_route(columns, List.filled(columns[0].size, penalty))
+fn route(costs: [List<Cost>], penalty: Size) -> List<(Int, Int, Int)> {
+  legs = cheapest_route(costs, List.filled(costs[0].size, penalty))
   legs.map(leg => (Int(leg.start), Int(leg.end), Int(leg.choice)))
 }
 
 test "a detour is taken only if it saves more than its two penalties" {
-  columns: List<List<Cost>> = [[0, 0, 5, 5, 0, 0], [9, 9, 0, 0, 9, 9]]
-  expect route(columns, 4) == [(0, 2, 0), (2, 4, 1), (4, 6, 0)]
-  expect route(columns, 5) == [(0, 6, 0)]
+  costs: List<List<Cost>> = [[0, 0, 5, 5, 0, 0], [9, 9, 0, 0, 9, 9]]
+  expect route(costs, 4) == [(0, 2, 0), (2, 4, 1), (4, 6, 0)]
+  expect route(costs, 5) == [(0, 6, 0)]
 }
 
 test "no symbols need no legs" { expect route([[]], 1) == [] }
@@ -26,8 +26,8 @@ fn plain_price(steps: [Step], choices: [Int]) -> Int {
 }
 
 test "no way to choose for each symbol is cheaper" (steps: Steps) {
-  columns = List.filled_by(3, choice => steps.map(step => Cost(step.costs[choice])))
-  legs = cheapest_route(columns, steps.map(step => Size(step.penalty)))
+  costs = List.filled_by(3, choice => steps.map(step => Cost(step.costs[choice])))
+  legs = cheapest_route(costs, steps.map(step => Size(step.penalty)))
   found =
     plain_price(steps, legs.flat_map(leg => List.filled(leg.end - leg.start, Int(leg.choice))))
   for way in 0..3.pow(steps.size) {

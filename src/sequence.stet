@@ -131,7 +131,7 @@ pub fn Sequence.is_space(self, at: Int) -> Bool {
 
 // Whether it's text that has no non-Latin letter in start..end.
 internal fn Sequence.lacks_non_latin(self, start: Size, end: Size) -> Bool {
-  claim result == @is_latin_text(start, end)
+  claim result == @is_text_without_non_latin(start, end)
 
   for at in start..min(end, @non_latin.size) {
     if @non_latin[at] { return false }
@@ -140,8 +140,8 @@ internal fn Sequence.lacks_non_latin(self, start: Size, end: Size) -> Bool {
   @is_text()
 }
 
-// The same, for claims.
-pub spec fn Sequence.is_latin_text(self, start: Int, end: Int) -> Bool {
+// The same, for claims. Text of nothing but digits or emoji has no such letter either.
+pub spec fn Sequence.is_text_without_non_latin(self, start: Int, end: Int) -> Bool {
   @is_text() and every at in start..end { @non_latin.get(at) != true }
 }
 

@@ -19,7 +19,7 @@ pub fn Reading.summary(self, start: Size, end: Size) -> Summary {
 fn Reading.score(self, index: Int, start: Size, end: Size) -> Score {
   claim @is_score(result, index, start, end)
 
-  @entries[index].norm.score(@input, start, end, @columns[index][start..end])
+  @entries[index].norm.score(@input, start, end, @costs[index][start..end])
 }
 
 pub fn Summary.plus(self, other: Summary) -> Summary {
@@ -56,7 +56,7 @@ spec fn Reading.is_score(self, score: Score, index: Int, start: Int, end: Int) -
   if not (0 <= index < @entries.size and 0 <= start <= end <= @input.symbols.size) { return false }
 
   norm = @entries[index].norm
-  (symbols, costs) = (@input.symbols[start..end], @columns[index][start..end])
+  (symbols, costs) = (@input.symbols[start..end], @costs[index][start..end])
   score.cost == costs.sum()
     and score.excess.misplacement == misplacement_in(norm, symbols, costs)
     and score.excess.rarity == symbols.sum(symbol => norm.rarity_excess(symbol))

@@ -13,7 +13,7 @@ proof fn Reading.fit_pays(
 ) {
   require 0 <= index < @entries.size and 0 <= start <= end <= @input.symbols.size
   require explanations.size == 3 and left.choice < 3 and right.choice < 3
-  require every column in explanations { column.size == end - start }
+  require every list in explanations { list.size == end - start }
   require every way in 0..3 {
     every at in 0..end - start {
       explanations[0][at] - explanations[way][at] == @saving_at(index, way, start + at)

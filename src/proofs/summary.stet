@@ -34,7 +34,7 @@ proof fn Reading.scores_add_up(
 
   claim if left.plus(right) returns both { @is_score(both, index, start, end) }
 
-  misplacement_adds_up(@entries[index].norm, @input.symbols, @columns[index], start, middle, end)
+  misplacement_adds_up(@entries[index].norm, @input.symbols, @costs[index], start, middle, end)
 }
 
 proof fn misplacement_adds_up(
