@@ -58,8 +58,8 @@ None.
 - Empty input has no stretches, and blank input has one that is too short.
 - A piece that pays for its switches but is too short, such as a number in a sentence whose profile
   has seen no digits, is an unknown stretch, unless it lies between two stretches with one label.
-  Then the three are one stretch, and so is a whole run of them, if that gets the label as a whole.
-- In a run that doesn't get its label as a whole, short stretches are joined from the left, until
+  Then the three are one stretch, and so is a whole chain of them, if that gets the label as a whole.
+- In a chain that doesn't get its label as a whole, short stretches are joined from the left, until
   none is left that would get the label together with its two neighbors.
 - Short pieces that touch get no label together, so `divide` may call all of an input unfamiliar
   where `identify` gives it a label.

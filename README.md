@@ -118,11 +118,11 @@ and no ranking, and doesn't apply to bytes or numbered symbols. It has two limit
 
 A stretch that's too short is joined to its neighbors when both have the same label, so the number
 doesn't break up "Nous avons reçu votre commande 4471 et la facture est dans le colis." Where
-several follow one another, the whole run becomes one stretch, and its telling fragments are chosen
+several follow one another, the whole chain becomes one stretch, and its telling fragments are chosen
 over all of it. This goes for every kind of sequence, and "too short" follows `min_length`.
 
 **Like any stretch, the joined one has to get its label as a whole,** short parts included: that
-profile has to find it cheapest, and it has to pass the test of fit. If a run doesn't, it's joined
+profile has to find it cheapest, and it has to pass the test of fit. If a chain doesn't, it's joined
 from the left wherever three stretches do. The rest stay apart, and keep their labels. The demo's
 French samples have no digits, so with them "La commande 4471 est prête." is unfamiliar as a whole,
 and is still three stretches. If your input has numbers in its sentences, give samples that do too.
@@ -287,7 +287,7 @@ profile starts or stops finding the material odd. It then joins some of the piec
   it. Those symbols needn't be whole stretches.
 - Joining short stretches to their neighbors adds no cut, moves none, and takes away or changes no
   label. The only parts that gain a label are short stretches between two that have it.
-- A run of such stretches becomes one if it gets the label as a whole. A short stretch is only left
+- A chain of such stretches becomes one if it gets the label as a whole. A short stretch is only left
   between two with the same label if the three together wouldn't get it.
 
 ### Telling fragments
@@ -331,7 +331,7 @@ These are only tested against plain models:
 
 - which samples count as the same, the smoothed costs, and how the limits follow from the samples
   and `tolerance`
-- how pieces are joined into stretches, and which short stretches are joined first in a run that
+- how pieces are joined into stretches, and which short stretches are joined first in a chain that
   doesn't get its label as a whole
 - the fragments' order in a tie, and that none is listed twice
 - a column's votes and costs, which rows are odd rather than doubtful, which verdict a column of

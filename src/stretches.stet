@@ -8,13 +8,13 @@ import ./reading { Reading, Summary, Verdict, rise_to }
 // The part of the source in start..end.
 pub data Stretch { start: Size, end: Size, verdict: Verdict, telling: List<Fragment> }
 
-// The same, by the indexes of its symbols. A joined run has more than one piece.
-data Run { start: Size, end: Size, verdict: Verdict, is_joined: Bool = false }
+// A stretch to be, by the indexes of its symbols. A joined draft has more than one piece.
+data Draft { start: Size, end: Size, verdict: Verdict, is_joined: Bool = false }
 
 pub fn stretches_of(reading: Reading) -> List<Stretch> {
   claim covers(result, reading.input.source_size()) and are_apart(result)
   claim every stretch in result { is_judged(stretch, reading) }
-  claim joins_short_runs(result, reading)
+  claim joins_short_drafts(result, reading)
   claim every stretch in result {
     has_paid_end(stretch, reading) and is_cut_from(stretch, reading, reading.piece_ends())
   }
@@ -25,74 +25,78 @@ pub fn stretches_of(reading: Reading) -> List<Stretch> {
   }
 
   ends = reading.piece_ends()
-  runs = bridged(runs_of(reading, ends), reading)
-  prove every run in runs {
-    has_earned_label(run, reading) and is_of_pieces(run, reading, ends)
+  drafts = bridged(drafts_of(reading, ends), reading)
+  prove every draft in drafts {
+    has_earned_label(draft, reading) and is_of_pieces(draft, reading, ends)
   }
 
-  runs.map(run => Stretch {
-    start: reading.input.offset(run.start),
-    end: reading.input.offset(run.end),
-    verdict: run.verdict,
-    telling: reading.telling(run.start, run.end, run.verdict),
+  drafts.map(draft => Stretch {
+    start: reading.input.offset(draft.start),
+    end: reading.input.offset(draft.end),
+    verdict: draft.verdict,
+    telling: reading.telling(draft.start, draft.end, draft.verdict),
   })
 }
 
 // The test of fit gives each piece its own slack, so pieces that each pass it may not pass
-// together. Such a run loses its label.
-fn runs_of(reading: Reading, ends: [Size]) -> List<Run> {
+// together. Such a draft loses its label.
+fn drafts_of(reading: Reading, ends: [Size]) -> List<Draft> {
   proved require rise_to(ends, reading.input.symbols.size)
 
-  claim runs_reach(result, reading, reading.input.source_size())
-  claim every run in result {
-    has_earned_label(run, reading) and is_of_pieces(run, reading, ends)
+  claim drafts_reach(result, reading, reading.input.source_size())
+  claim every draft in result {
+    has_earned_label(draft, reading) and is_of_pieces(draft, reading, ends)
   }
 
   joined = joined_pieces(reading, ends)
-  var runs = List<Run>()
-  for done, run in joined {
-    invariant if runs.last() is some(last) {
+  var drafts = List<Draft>()
+  for done, draft in joined {
+    invariant if drafts.last() is some(last) {
       done > 0 and last.end == joined[done - 1].end
     } else {
       done == 0
     }
 
-    invariant runs_reach(
-      runs,
+    invariant drafts_reach(
+      drafts,
       reading,
       if done == 0 { 0 } else { reading.input.offset(joined[done - 1].end) },
     )
 
-    invariant every earlier in runs {
+    invariant every earlier in drafts {
       has_earned_label(earlier, reading) and is_of_pieces(earlier, reading, ends)
     }
 
-    invariant if runs.last() is some(last) and last.verdict is :known(_) {
+    invariant if drafts.last() is some(last) and last.verdict is :known(_) {
       last.verdict == joined[done - 1].verdict
     }
 
-    is_misfit = run.is_joined
-      and run.verdict is :known(_)
-      and reading.verdict(run.start, run.end) != run.verdict
-    add_run(edit runs, if is_misfit { Run { ..run, verdict: :unfamiliar } } else { run }, reading)
+    is_misfit = draft.is_joined
+      and draft.verdict is :known(_)
+      and reading.verdict(draft.start, draft.end) != draft.verdict
+    add_draft(
+      edit drafts,
+      if is_misfit { Draft { ..draft, verdict: :unfamiliar } } else { draft },
+      reading,
+    )
   }
 
-  runs
+  drafts
 }
 
-fn joined_pieces(reading: Reading, ends: [Size]) -> List<Run> {
+fn joined_pieces(reading: Reading, ends: [Size]) -> List<Draft> {
   proved require rise_to(ends, reading.input.symbols.size)
 
-  claim runs_reach(result, reading, reading.input.source_size())
-  claim every run in result { is_of_pieces(run, reading, ends) }
+  claim drafts_reach(result, reading, reading.input.source_size())
+  claim every draft in result { is_of_pieces(draft, reading, ends) }
 
   input = reading.input
-  var runs = List<Run>(), start: Size = 0
+  var drafts = List<Draft>(), start: Size = 0
   for done, end in ends {
-    invariant start <= input.symbols.size and runs_reach(runs, reading, input.offset(start))
-    invariant every run in runs { is_of_pieces(run, reading, ends) }
+    invariant start <= input.symbols.size and drafts_reach(drafts, reading, input.offset(start))
+    invariant every draft in drafts { is_of_pieces(draft, reading, ends) }
 
-    // A piece may be put off until the next, but the last one takes the runs to the end.
+    // A piece may be put off until the next, but the last one takes the drafts to the end.
     invariant if done == 0 {
       start == 0
     } else {
@@ -106,70 +110,74 @@ fn joined_pieces(reading: Reading, ends: [Size]) -> List<Run> {
     // The end of a text is judged with what comes before it, or a cut-off code would pass.
     if end < input.symbols.size and input.offset(end) >= input.trimmed_size() { continue }
 
-    add_run(edit runs, Run { start, end, verdict: reading.verdict(start, end) }, reading)
+    add_draft(edit drafts, Draft { start, end, verdict: reading.verdict(start, end) }, reading)
     start = end
   }
 
-  runs
+  drafts
 }
 
-// Joins the run to the last one if they have the same label, or are both unknown.
-fn add_run(edit runs: List<Run>, take run: Run, reading: Reading) {
-  proved require is_measured(run, reading)
-    and runs_reach(runs, reading, reading.input.offset(run.start))
-  proved require if runs.last() is some(last) { last.end == run.start } else { run.start == 0 }
+// Joins the draft to the last one if they have the same label, or are both unknown.
+fn add_draft(edit drafts: List<Draft>, take draft: Draft, reading: Reading) {
+  proved require is_measured(draft, reading)
+    and drafts_reach(drafts, reading, reading.input.offset(draft.start))
+  proved require if drafts.last() is some(last) {
+    last.end == draft.start
+  } else {
+    draft.start == 0
+  }
 
-  claim runs_reach(runs, reading, reading.input.offset(old run.end))
+  claim drafts_reach(drafts, reading, reading.input.offset(old draft.end))
 
-  if edit runs.last() is some(last) and last.verdict.label() == run.verdict.label() {
-    last.end = run.end
+  if edit drafts.last() is some(last) and last.verdict.label() == draft.verdict.label() {
+    last.end = draft.end
     last.is_joined = true
-    if last.verdict is :too_short and not reading.is_too_short(last.start, run.end) {
+    if last.verdict is :too_short and not reading.is_too_short(last.start, draft.end) {
       last.verdict = :unfamiliar
     }
   } else {
-    runs.push(run)
+    drafts.push(draft)
   }
 }
 
-// The runs follow one another up to an offset in the source, and each differs from the last in its
-// label.
-spec fn runs_reach(runs: [Run], reading: Reading, offset: Int) -> Bool {
-  if runs.is_empty() { return offset == 0 }
+// The drafts follow one another up to an offset in the source, and each differs from the last in
+// its label.
+spec fn drafts_reach(drafts: [Draft], reading: Reading, offset: Int) -> Bool {
+  if drafts.is_empty() { return offset == 0 }
   input = reading.input
-  (every run in runs { is_measured(run, reading) })
-    and runs[0].start == 0
-    and input.offset(runs[runs.size - 1].end) == offset
-    and every at in 1..runs.size {
-      runs[at - 1].end == runs[at].start
-        and runs[at - 1].verdict.label() != runs[at].verdict.label()
+  (every draft in drafts { is_measured(draft, reading) })
+    and drafts[0].start == 0
+    and input.offset(drafts[drafts.size - 1].end) == offset
+    and every at in 1..drafts.size {
+      drafts[at - 1].end == drafts[at].start
+        and drafts[at - 1].verdict.label() != drafts[at].verdict.label()
     }
 }
 
-// The run has some width, and is called too short exactly if it is. It leaves out no symbols at an
-// end of the input that couldn't be a run.
-spec fn is_measured(run: Run, reading: Reading) -> Bool {
+// The draft has some width, and is called too short exactly if it is. It leaves out no symbols at
+// an end of the input that couldn't be a draft.
+spec fn is_measured(draft: Draft, reading: Reading) -> Bool {
   input = reading.input
-  run.start < run.end <= input.symbols.size
-    and input.offset(run.start) < input.offset(run.end)
-    and (run.start == 0 or input.offset(run.start) > 0)
-    and (run.end == input.symbols.size or input.offset(run.end) < input.trimmed_size())
-    and (run.verdict is :too_short)
-      == (input.length(run.start, run.end) < reading.settings.min_length)
+  draft.start < draft.end <= input.symbols.size
+    and input.offset(draft.start) < input.offset(draft.end)
+    and (draft.start == 0 or input.offset(draft.start) > 0)
+    and (draft.end == input.symbols.size or input.offset(draft.end) < input.trimmed_size())
+    and (draft.verdict is :too_short)
+      == (input.length(draft.start, draft.end) < reading.settings.min_length)
 }
 
-spec fn has_earned_label(run: Run, reading: Reading) -> Bool {
-  run.verdict is not :known(_) or reading.deserves(run.start, run.end, run.verdict)
+spec fn has_earned_label(draft: Draft, reading: Reading) -> Bool {
+  draft.verdict is not :known(_) or reading.deserves(draft.start, draft.end, draft.verdict)
 }
 
-// The run ends where a piece does. Unless another ends inside it, it has the verdict that it
+// The draft ends where a piece does. Unless another ends inside it, it has the verdict that it
 // deserves.
-spec fn is_of_pieces(run: Run, reading: Reading, ends: [Size]) -> Bool {
-  ends.has(run.end)
-    and if run.is_joined {
-      has_inner_cut(run.start, run.end, reading, ends)
+spec fn is_of_pieces(draft: Draft, reading: Reading, ends: [Size]) -> Bool {
+  ends.has(draft.end)
+    and if draft.is_joined {
+      has_inner_cut(draft.start, draft.end, reading, ends)
     } else {
-      reading.deserves(run.start, run.end, run.verdict)
+      reading.deserves(draft.start, draft.end, draft.verdict)
     }
 }
 

@@ -1,4 +1,4 @@
-// Divides two large inputs, each of which is one run with tens of thousands of short numbers.
+// Divides two large inputs, each of which is one chain with tens of thousands of short numbers.
 
 import profilefit { Classifier, Sequence, Stretch }
 import ./support/samples { sample_classifier }
@@ -7,7 +7,7 @@ import ./support/wrong { Wrong }
 const sentence = "Nous avons reçu votre commande 4471 et la facture est dans le colis. "
 const sentence_count = 30_000
 
-// These are too thick with numbers to fit, so a run that ends with enough of them doesn't.
+// These are too thick with numbers to fit, so a chain that ends with enough of them doesn't.
 const item = "4471 commande "
 const item_count = 60_000
 

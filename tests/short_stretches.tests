@@ -104,11 +104,11 @@ test "so do stretches that together fit another profile better, however high the
     == [(0, 5, :known("a")), (5, 9, :too_short), (9, 21, :known("a"))]
 }
 
-test "a run that gets its label as a whole is joined, though no three of its stretches would be" {
+test "a chain that gets its label as a whole is joined, though no three of its stretches would be" {
   expect divided_leniently("{side}bbbbaaaaacccc{side}") == [(0, 37, :known("a"))]
 }
 
-test "a run that doesn't fit as a whole is still joined where it does" {
+test "a chain that doesn't fit as a whole is still joined where it does" {
   text = "{french} commande 4471 commande 4471 commande"
   expect classifier.identify(Sequence.of_text(text)).verdict == :unfamiliar
   expect divided(classifier, text) == [
