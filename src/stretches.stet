@@ -4,6 +4,7 @@ part bridges, proofs/bridges
 
 import ./evidence { Fragment, are_telling }
 import ./reading { Reading, Summary, Verdict, rise_to }
+import ./sequence { Sequence }
 
 // The part of the source in start..end.
 pub data Stretch { start: Size, end: Size, verdict: Verdict, telling: List<Fragment> }
@@ -85,36 +86,50 @@ fn drafts_of(reading: Reading, ends: [Size]) -> List<Draft> {
 }
 
 fn joined_pieces(reading: Reading, ends: [Size]) -> List<Draft> {
+  var drafts = List<Draft>()
+  for piece in judged_pieces(reading, ends) { add_draft(edit drafts, piece, reading) }
+
+  drafts
+}
+
+// Gives each piece the verdict that it gets by itself.
+fn judged_pieces(reading: Reading, ends: [Size]) -> List<Draft> {
   proved require rise_to(ends, reading.input.symbols.size)
 
   claim drafts_reach(result, reading, reading.input.source_size())
-  claim every draft in result { is_of_pieces(draft, reading, ends) }
-
-  input = reading.input
-  var drafts = List<Draft>(), start: Size = 0
-  for done, end in ends {
-    invariant start <= input.symbols.size and drafts_reach(drafts, reading, input.offset(start))
-    invariant every draft in drafts { is_of_pieces(draft, reading, ends) }
-
-    // A piece may be put off until the next, but the last one takes the drafts to the end.
-    invariant if done == 0 {
-      start == 0
-    } else {
-      start <= ends[done - 1]
-        and (ends[done - 1] < input.symbols.size or input.offset(start) == input.source_size())
-    }
-
-    // The space that's added at the start of a text has no width, so it can't be a stretch.
-    if input.offset(end) == input.offset(start) { continue }
-
-    // The end of a text is judged with what comes before it, or a cut-off code would pass.
-    if end < input.symbols.size and input.offset(end) >= input.trimmed_size() { continue }
-
-    add_draft(edit drafts, Draft { start, end, verdict: reading.verdict(start, end) }, reading)
-    start = end
+  claim every piece in result {
+    ends.has(piece.end) and reading.deserves(piece.start, piece.end, piece.verdict)
   }
 
-  drafts
+  if reading.input.source_size() == 0 { return [] }
+
+  cuts = inner_cuts(reading.input, ends)
+  List.filled_by(cuts.size + 1, at => {
+    start = if at == 0 { 0 } else { cuts[at - 1] }
+    end = if at == cuts.size { reading.input.symbols.size } else { cuts[at] }
+    Draft { start, end, verdict: reading.verdict(start, end) }
+  })
+}
+
+// Keeps the ends that lie strictly inside the source. The space that's added at the start of a text
+// has no width, so it can't be a stretch. And the end of a text, with any white space just before
+// it, is judged with what comes before, or a cut-off code would pass.
+fn inner_cuts(input: Sequence, ends: [Size]) -> List<Size> {
+  proved require rise_to(ends, input.symbols.size)
+
+  claim every cut in result {
+    ends.has(cut) and cut < input.symbols.size and 0 < input.offset(cut) < input.trimmed_size()
+  }
+
+  claim every at in 1..result.size { input.offset(result[at - 1]) < input.offset(result[at]) }
+
+  var cuts = List<Size>()
+  for end in ends {
+    start = cuts.last() else 0
+    if input.offset(start) < input.offset(end) < input.trimmed_size() { cuts.push(end) }
+  }
+
+  cuts
 }
 
 // Joins the draft to the last one if they have the same label, or are both unknown.

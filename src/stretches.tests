@@ -3,7 +3,6 @@ import ./model { Model }
 import ./norm { Norm }
 import ./profile { Profile }
 import ./reading { Entry }
-import ./sequence { Sequence }
 import ./settings { Settings }
 import ./smoothing { Smoothing }
 
