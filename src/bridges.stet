@@ -1,36 +1,38 @@
-// Joins drafts that have one label across the short drafts between them. Together they're a chain.
+// Bridges short gaps. A gap is a draft that's too short, between two that have one label, and to
+// bridge it is to make one draft of the three. Drafts that are linked by gaps are a chain.
 
 part of stretches
 
-fn bridged(drafts: [Draft], reading: Reading) -> List<Draft> {
+// Bridges each chain in turn.
+fn bridge_short_gaps(drafts: [Draft], reading: Reading) -> List<Draft> {
   proved require are_in_line(drafts, reading)
 
   claim are_bridged(result, drafts, reading) and has_only_refused_gaps(result, reading)
-  claim joins_whole_chains(result, drafts, drafts.size, reading)
+  claim bridges_whole_chains(result, drafts, drafts.size, reading)
 
-  var joined = List<Draft>(), first: Size = 0
+  var bridged = List<Draft>(), first: Size = 0
   while first < drafts.size {
     invariant first <= drafts.size and not is_linked(drafts, first - 1)
-    invariant are_bridged(joined, drafts[..first], reading)
+    invariant are_bridged(bridged, drafts[..first], reading)
 
     // What's done stays done, since no gap can appear between one chain and the next.
-    invariant has_only_refused_gaps(joined, reading) and has_same_tail(joined, drafts[..first])
+    invariant has_only_refused_gaps(bridged, reading) and has_same_tail(bridged, drafts[..first])
 
     // The chains before this one have each been tried as a whole.
-    invariant joins_whole_chains(joined, drafts, first, reading)
+    invariant bridges_whole_chains(bridged, drafts, first, reading)
 
     last = chain_end(drafts, first)
-    parts = joined_chain(drafts[first..last + 1], reading)
-    proof seam_is_no_gap(joined, parts, drafts, first, last, reading)
-    joined.append(parts)
+    parts = bridge_chain(drafts[first..last + 1], reading)
+    proof seam_is_no_gap(bridged, parts, drafts, first, last, reading)
+    bridged.append(parts)
     first = last + 1
   }
 
-  joined
+  bridged
 }
 
-// A label is only given to what fits as a whole, so a chain that doesn't is joined in parts.
-fn joined_chain(chain: [Draft], reading: Reading) -> List<Draft> {
+// A label is only given to what fits as a whole, so a chain that doesn't is bridged in parts.
+fn bridge_chain(chain: [Draft], reading: Reading) -> List<Draft> {
   proved require are_in_line(chain, reading) and is_chain(chain, 0, chain.size - 1)
 
   claim are_bridged(result, chain, reading) and has_only_refused_gaps(result, reading)
@@ -44,12 +46,12 @@ fn joined_chain(chain: [Draft], reading: Reading) -> List<Draft> {
   verdict = reading.verdict(whole.start, whole.end)
   proof reading.deserves_one_verdict(whole.start, whole.end, verdict)
   if verdict == whole.verdict { return [whole] }
-  partly_joined(chain, reading)
+  bridge_from_left(chain, reading)
 }
 
-// Joins three drafts at a time, from the left, wherever they keep their label. They're judged by
-// their summaries, since reading a growing draft again for each gap would take quadratic time.
-fn partly_joined(chain: [Draft], reading: Reading) -> List<Draft> {
+// Bridges one gap at a time, from the left, wherever three drafts keep their label. They're judged
+// by their summaries, since reading a growing draft again for each gap would take quadratic time.
+fn bridge_from_left(chain: [Draft], reading: Reading) -> List<Draft> {
   proved require are_in_line(chain, reading)
 
   claim are_bridged(result, chain, reading) and has_only_refused_gaps(result, reading)
@@ -119,19 +121,18 @@ fn is_gap(drafts: [Draft], at: Int) -> Bool {
     and drafts[at - 1].verdict == drafts[at + 1].verdict
 }
 
-fn spanning(first: Draft, last: Draft) -> Draft {
-  Draft { ..first, end: last.end, is_joined: true }
-}
-
-// The stretches are the drafts of the reading's pieces, with the short ones joined where they can
+// The stretches are the drafts of the first three steps, with their gaps bridged where they can be.
 // be.
-pub spec fn joins_short_drafts(stretches: [Stretch], reading: Reading) -> Bool {
-  if reading.piece_ends() returns ends and drafts_of(reading, ends) returns drafts {
-    any joined: List<Draft> {
-      are_placed_as(stretches, joined, reading)
-        and are_bridged(joined, drafts, reading)
-        and has_only_refused_gaps(joined, reading)
-        and joins_whole_chains(joined, drafts, drafts.size, reading)
+pub spec fn bridges_short_gaps(stretches: [Stretch], reading: Reading) -> Bool {
+  if reading.piece_ends() returns ends
+      and judged_pieces(reading, ends) returns pieces
+      and join_same_labels(pieces, reading) returns labeled
+      and join_unknowns(labeled, reading) returns drafts {
+    any bridged: List<Draft> {
+      are_placed_as(stretches, bridged, reading)
+        and are_bridged(bridged, drafts, reading)
+        and has_only_refused_gaps(bridged, reading)
+        and bridges_whole_chains(bridged, drafts, drafts.size, reading)
     }
   }
 }
@@ -147,29 +148,26 @@ spec fn are_placed_as(stretches: [Stretch], drafts: [Draft], reading: Reading) -
 
 // Each draft starts where the last one ends, and differs from it in its label.
 spec fn are_in_line(drafts: [Draft], reading: Reading) -> Bool {
-  (every draft in drafts { is_measured(draft, reading) }) and every at in 1..drafts.size {
-    drafts[at - 1].end == drafts[at].start
-      and drafts[at - 1].verdict.label() != drafts[at].verdict.label()
-  }
+  are_touching(drafts, reading)
+    and every at in 1..drafts.size { drafts[at - 1].verdict.label() != drafts[at].verdict.label() }
 }
 
-// The joined drafts lead from the same start to the same end. Each is one of the drafts or a bridge
-// of several, and they take in all the drafts.
-spec fn are_bridged(joined: [Draft], drafts: [Draft], reading: Reading) -> Bool {
-  if drafts.is_empty() { return joined.is_empty() }
+// The bridged drafts lead from the same start to the same end. Each is one of the drafts or a
+// bridge of several, and they take in all the drafts.
+spec fn are_bridged(bridged: [Draft], drafts: [Draft], reading: Reading) -> Bool {
+  if drafts.is_empty() { return bridged.is_empty() }
 
-  not joined.is_empty()
-    and are_in_line(joined, reading)
-    and start_alike(joined[0], drafts[0])
-    and end_alike(joined[joined.size - 1], drafts[drafts.size - 1])
-    and (every whole in joined { drafts.has(whole) or is_bridge(whole, drafts, reading) })
-    and every draft in drafts { joined.any(whole => takes_in(whole, draft)) }
+  not bridged.is_empty()
+    and are_in_line(bridged, reading)
+    and start_alike(bridged[0], drafts[0])
+    and end_alike(bridged[bridged.size - 1], drafts[drafts.size - 1])
+    and (every whole in bridged { drafts.has(whole) or is_bridge(whole, drafts, reading) })
+    and every draft in drafts { bridged.any(whole => takes_in(whole, draft)) }
 }
 
 // It leads from one draft with its label to a later one, and deserves that label as a whole.
 spec fn is_bridge(whole: Draft, drafts: [Draft], reading: Reading) -> Bool {
-  whole.is_joined
-    and whole.verdict is :known(_)
+  whole.verdict is :known(_)
     and reading.deserves(whole.start, whole.end, whole.verdict)
     and drafts.any(first => start_alike(first, whole) and first.end < whole.end)
     and drafts.any(last => end_alike(last, whole))
@@ -227,15 +225,21 @@ spec fn has_only_refused_gaps(drafts: [Draft], reading: Reading) -> Bool {
   }
 }
 
-// Each chain before `end` that can't be made longer, and that keeps its label, is one joined draft.
-spec fn joins_whole_chains(joined: [Draft], drafts: [Draft], end: Int, reading: Reading) -> Bool {
+// Each chain before `end` that can't be made longer, and that keeps its label, is one bridged
+// draft.
+spec fn bridges_whole_chains(
+  bridged: [Draft],
+  drafts: [Draft],
+  end: Int,
+  reading: Reading,
+) -> Bool {
   every last in 0..end {
     every first in 0..last {
       if is_chain(drafts, first, last)
           and not is_linked(drafts, first - 1)
           and not is_linked(drafts, last)
           and keep_label(drafts[first], drafts[last], reading) {
-        joined.any(whole => start_alike(whole, drafts[first]) and end_alike(whole, drafts[last]))
+        bridged.any(whole => start_alike(whole, drafts[first]) and end_alike(whole, drafts[last]))
       }
     }
   }

@@ -10,7 +10,7 @@ import ./sequence { Sequence }
 import ./settings { Settings }
 import ./smoothing { Smoothing }
 import ./stretches {
-  Stretch, are_apart, covers, has_paid_end, is_cut_from, is_judged, joins_short_drafts,
+  Stretch, are_apart, covers, has_paid_end, is_cut_from, is_judged, bridges_short_gaps,
   stretches_of,
 }
 import ./values { has_values_of }
@@ -128,7 +128,7 @@ pub fn Classifier.divide(self, input: Sequence) -> List<Stretch> {
 
   claim covers(result, input.source_size()) and are_apart(result)
   claim every stretch in result { is_judged(stretch, reading) }
-  claim joins_short_drafts(result, reading)
+  claim bridges_short_gaps(result, reading)
   claim every stretch in result {
     has_paid_end(stretch, reading) and is_cut_from(stretch, reading, reading.piece_ends())
   }

@@ -1,4 +1,5 @@
-// Judges the pieces of an input, and joins them into stretches.
+// Turns the pieces of an input into stretches. `stretches_of` takes the four steps in order, and
+// the last of them is in bridges.stet.
 
 part bridges, proofs/bridges
 
@@ -9,13 +10,13 @@ import ./sequence { Sequence }
 // The part of the source in start..end.
 pub data Stretch { start: Size, end: Size, verdict: Verdict, telling: List<Fragment> }
 
-// A stretch to be, by the indexes of its symbols. A joined draft has more than one piece.
-data Draft { start: Size, end: Size, verdict: Verdict, is_joined: Bool = false }
+// A stretch to be, by the indexes of its symbols.
+data Draft { start: Size, end: Size, verdict: Verdict }
 
 pub fn stretches_of(reading: Reading) -> List<Stretch> {
   claim covers(result, reading.input.source_size()) and are_apart(result)
   claim every stretch in result { is_judged(stretch, reading) }
-  claim joins_short_drafts(result, reading)
+  claim bridges_short_gaps(result, reading)
   claim every stretch in result {
     has_paid_end(stretch, reading) and is_cut_from(stretch, reading, reading.piece_ends())
   }
@@ -26,7 +27,10 @@ pub fn stretches_of(reading: Reading) -> List<Stretch> {
   }
 
   ends = reading.piece_ends()
-  drafts = bridged(drafts_of(reading, ends), reading)
+  pieces = judged_pieces(reading, ends)
+  labeled = join_same_labels(pieces, reading)
+  joined = join_unknowns(labeled, reading)
+  drafts = bridge_short_gaps(joined, reading)
   prove every draft in drafts {
     has_earned_label(draft, reading) and is_of_pieces(draft, reading, ends)
   }
@@ -37,59 +41,6 @@ pub fn stretches_of(reading: Reading) -> List<Stretch> {
     verdict: draft.verdict,
     telling: reading.telling(draft.start, draft.end, draft.verdict),
   })
-}
-
-// The test of fit gives each piece its own slack, so pieces that each pass it may not pass
-// together. Such a draft loses its label.
-fn drafts_of(reading: Reading, ends: [Size]) -> List<Draft> {
-  proved require rise_to(ends, reading.input.symbols.size)
-
-  claim drafts_reach(result, reading, reading.input.source_size())
-  claim every draft in result {
-    has_earned_label(draft, reading) and is_of_pieces(draft, reading, ends)
-  }
-
-  joined = joined_pieces(reading, ends)
-  var drafts = List<Draft>()
-  for done, draft in joined {
-    invariant if drafts.last() is some(last) {
-      done > 0 and last.end == joined[done - 1].end
-    } else {
-      done == 0
-    }
-
-    invariant drafts_reach(
-      drafts,
-      reading,
-      if done == 0 { 0 } else { reading.input.offset(joined[done - 1].end) },
-    )
-
-    invariant every earlier in drafts {
-      has_earned_label(earlier, reading) and is_of_pieces(earlier, reading, ends)
-    }
-
-    invariant if drafts.last() is some(last) and last.verdict is :known(_) {
-      last.verdict == joined[done - 1].verdict
-    }
-
-    is_misfit = draft.is_joined
-      and draft.verdict is :known(_)
-      and reading.verdict(draft.start, draft.end) != draft.verdict
-    add_draft(
-      edit drafts,
-      if is_misfit { Draft { ..draft, verdict: :unfamiliar } } else { draft },
-      reading,
-    )
-  }
-
-  drafts
-}
-
-fn joined_pieces(reading: Reading, ends: [Size]) -> List<Draft> {
-  var drafts = List<Draft>()
-  for piece in judged_pieces(reading, ends) { add_draft(edit drafts, piece, reading) }
-
-  drafts
 }
 
 // Gives each piece the verdict that it gets by itself.
@@ -132,41 +83,129 @@ fn inner_cuts(input: Sequence, ends: [Size]) -> List<Size> {
   cuts
 }
 
-// Joins the draft to the last one if they have the same label, or are both unknown.
-fn add_draft(edit drafts: List<Draft>, take draft: Draft, reading: Reading) {
-  proved require is_measured(draft, reading)
-    and drafts_reach(drafts, reading, reading.input.offset(draft.start))
-  proved require if drafts.last() is some(last) {
-    last.end == draft.start
-  } else {
-    draft.start == 0
+// Joins pieces that touch and have one label. The test of fit gives each piece its own slack, so
+// pieces that each pass it may not pass together. They're then unfamiliar.
+fn join_same_labels(pieces: [Draft], reading: Reading) -> List<Draft> {
+  proved require drafts_reach(pieces, reading, reading.input.source_size())
+  proved require every piece in pieces { has_earned_label(piece, reading) }
+
+  claim drafts_reach(result, reading, reading.input.source_size()) and have_labels_apart(result)
+  claim every draft in result {
+    has_earned_label(draft, reading) and is_made_of(draft, pieces)
   }
 
-  claim drafts_reach(drafts, reading, reading.input.offset(old draft.end))
-
-  if edit drafts.last() is some(last) and last.verdict.label() == draft.verdict.label() {
-    last.end = draft.end
-    last.is_joined = true
-    if last.verdict is :too_short and not reading.is_too_short(last.start, draft.end) {
-      last.verdict = :unfamiliar
+  var drafts = List<Draft>(), first: Size = 0
+  while first < pieces.size {
+    invariant first <= pieces.size and have_same_span(drafts, pieces[..first])
+    invariant are_touching(drafts, reading) and have_labels_apart(drafts)
+    invariant every draft in drafts {
+      has_earned_label(draft, reading) and is_made_of(draft, pieces)
     }
-  } else {
+
+    invariant if drafts.last() is some(before) and first < pieces.size {
+      not have_same_label(before, pieces[first])
+    }
+
+    last = last_with_label(pieces, first)
+    var draft = spanning(pieces[first], pieces[last])
+    if last > first and reading.verdict(draft.start, draft.end) != draft.verdict {
+      draft.verdict = :unfamiliar
+    }
+
     drafts.push(draft)
+    first = last + 1
   }
+
+  drafts
 }
 
-// The drafts follow one another up to an offset in the source, and each differs from the last in
-// its label.
+// The last of the pieces that follow this one with its label. If none does, it's this one.
+fn last_with_label(pieces: [Draft], first: Size) -> Size {
+  proved require first < pieces.size
+
+  claim first <= result < pieces.size
+  claim result == first or have_same_label(pieces[first], pieces[result])
+  claim result + 1 == pieces.size or not have_same_label(pieces[first], pieces[result + 1])
+
+  if pieces[first].verdict is not :known(_) { return first }
+
+  var last = first
+  while last + 1 < pieces.size and pieces[last + 1].verdict == pieces[first].verdict { last += 1 }
+
+  last
+}
+
+// Joins unknown drafts that touch, including those that have just lost their label. They're
+// unfamiliar together, unless they're still too short.
+fn join_unknowns(drafts: [Draft], reading: Reading) -> List<Draft> {
+  proved require drafts_reach(drafts, reading, reading.input.source_size())
+  proved require have_labels_apart(drafts)
+  proved require every draft in drafts { has_earned_label(draft, reading) }
+
+  claim drafts_reach(result, reading, reading.input.source_size()) and are_in_line(result, reading)
+  claim every draft in result {
+    has_earned_label(draft, reading) and is_made_of(draft, drafts)
+  }
+
+  var joined = List<Draft>()
+  for done, draft in drafts {
+    invariant have_same_span(joined, drafts[..done]) and are_in_line(joined, reading)
+    invariant every each in joined { has_earned_label(each, reading) and is_made_of(each, drafts) }
+    invariant if joined.last() is some(last) {
+      last.verdict.label() == drafts[done - 1].verdict.label()
+    }
+
+    if draft.verdict is not :known(_)
+        and edit joined.last() is some(last)
+        and last.verdict is not :known(_) {
+      last.end = draft.end
+      if last.verdict is :too_short and not reading.is_too_short(last.start, draft.end) {
+        last.verdict = :unfamiliar
+      }
+    } else {
+      joined.push(draft)
+    }
+  }
+
+  joined
+}
+
+fn spanning(first: Draft, last: Draft) -> Draft { Draft { ..first, end: last.end } }
+
+// The drafts follow one another from the start of the input up to an offset in the source.
 spec fn drafts_reach(drafts: [Draft], reading: Reading, offset: Int) -> Bool {
   if drafts.is_empty() { return offset == 0 }
-  input = reading.input
-  (every draft in drafts { is_measured(draft, reading) })
+  are_touching(drafts, reading)
     and drafts[0].start == 0
-    and input.offset(drafts[drafts.size - 1].end) == offset
-    and every at in 1..drafts.size {
-      drafts[at - 1].end == drafts[at].start
-        and drafts[at - 1].verdict.label() != drafts[at].verdict.label()
-    }
+    and reading.input.offset(drafts[drafts.size - 1].end) == offset
+}
+
+// Each draft starts where the last one ends.
+spec fn are_touching(drafts: [Draft], reading: Reading) -> Bool {
+  (every draft in drafts { is_measured(draft, reading) })
+    and every at in 1..drafts.size { drafts[at - 1].end == drafts[at].start }
+}
+
+// The two lists lead from the same start to the same end.
+spec fn have_same_span(joined: [Draft], drafts: [Draft]) -> Bool {
+  if joined.is_empty() or drafts.is_empty() { return joined.size == drafts.size }
+  joined[0].start == drafts[0].start and joined[joined.size - 1].end == drafts[drafts.size - 1].end
+}
+
+spec fn have_same_label(one: Draft, other: Draft) -> Bool {
+  one.verdict is :known(_) and one.verdict == other.verdict
+}
+
+// No two neighbors have the same label, though both may be unknown.
+spec fn have_labels_apart(drafts: [Draft]) -> Bool {
+  every at in 1..drafts.size { not have_same_label(drafts[at - 1], drafts[at]) }
+}
+
+// The whole is one of the drafts, or else ends with one and has the end of another inside it.
+spec fn is_made_of(whole: Draft, drafts: [Draft]) -> Bool {
+  drafts.has(whole)
+    or (drafts.any(last => last.end == whole.end)
+      and drafts.any(first => whole.start < first.end < whole.end))
 }
 
 // The draft has some width, and is called too short exactly if it is. It leaves out no symbols at
@@ -189,11 +228,8 @@ spec fn has_earned_label(draft: Draft, reading: Reading) -> Bool {
 // deserves.
 spec fn is_of_pieces(draft: Draft, reading: Reading, ends: [Size]) -> Bool {
   ends.has(draft.end)
-    and if draft.is_joined {
-      has_inner_cut(draft.start, draft.end, reading, ends)
-    } else {
-      reading.deserves(draft.start, draft.end, draft.verdict)
-    }
+    and (has_inner_cut(draft.start, draft.end, reading, ends)
+      or reading.deserves(draft.start, draft.end, draft.verdict))
 }
 
 // A cut before the white space at the end of a text doesn't count, since it's never kept.
