@@ -43,6 +43,8 @@ fn bridge_chain(chain: [Draft], reading: Reading) -> List<Draft> {
   if chain.size == 1 { return copy chain }
 
   whole = spanning(chain[0], chain[chain.size - 1])
+  prove chain[0].end < whole.end
+  prove every draft in chain { takes_in(whole, draft) }
   verdict = reading.verdict(whole.start, whole.end)
   proof reading.deserves_one_verdict(whole.start, whole.end, verdict)
   if verdict == whole.verdict { return [whole] }

@@ -119,6 +119,10 @@ pub fn Classifier.identify(self, input: Sequence) -> Identification {
   ranking = reading.ranking(0, end)
     .map(ranked => Candidate { label: @entries[ranked.index].label, cost: ranked.cost })
 
+  proof if reading.ranking(0, end).first() is some(best) {
+    reading.whole_verdict_follows_fit(best.index, verdict)
+  }
+
   Identification { verdict, ranking, telling: reading.telling(0, end, verdict) }
 }
 

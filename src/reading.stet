@@ -1,6 +1,6 @@
 // Reads one input with every profile, so that any part of it can then be judged.
 
-part cuts, summary, proofs/cuts, proofs/summary
+part cuts, summary, proofs/cuts, proofs/reading, proofs/summary
 
 import ./evidence { Fragment, are_heaviest, are_telling, most_telling }
 import ./model { Model }

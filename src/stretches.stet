@@ -31,6 +31,10 @@ pub fn stretches_of(reading: Reading) -> List<Stretch> {
   labeled = join_same_labels(pieces, reading)
   joined = join_unknowns(labeled, reading)
   drafts = bridge_short_gaps(joined, reading)
+
+  // No step cuts a piece, or changes the verdict of one that it leaves alone.
+  prove every draft in labeled { is_of_pieces(draft, reading, ends) }
+  prove every draft in joined { is_of_pieces(draft, reading, ends) }
   prove every draft in drafts {
     has_earned_label(draft, reading) and is_of_pieces(draft, reading, ends)
   }

@@ -56,11 +56,3 @@ proof fn misplacement_adds_up(
     misplacement_adds_up(norm, symbols, costs, start, middle, end - 1)
   }
 }
-
-pub proof fn Reading.deserves_one_verdict(self, start: Int, end: Int, verdict: Verdict) {
-  require @deserves(start, end, verdict)
-
-  claim every other: Verdict {
-    if @deserves(start, end, other) { other == verdict }
-  }
-}
