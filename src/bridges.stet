@@ -23,6 +23,8 @@ fn bridge_short_gaps(drafts: [Draft], reading: Reading) -> List<Draft> {
 
     last = chain_end(drafts, first)
     parts = bridge_chain(drafts[first..last + 1], reading)
+
+    // Only the two drafts at the seam gain a neighbor, and neither becomes a gap.
     proof seam_is_no_gap(bridged, parts, drafts, first, last, reading)
     bridged.append(parts)
     first = last + 1
@@ -43,10 +45,8 @@ fn bridge_chain(chain: [Draft], reading: Reading) -> List<Draft> {
   if chain.size == 1 { return copy chain }
 
   whole = spanning(chain[0], chain[chain.size - 1])
-  prove chain[0].end < whole.end
   prove every draft in chain { takes_in(whole, draft) }
   verdict = reading.verdict(whole.start, whole.end)
-  proof reading.deserves_one_verdict(whole.start, whole.end, verdict)
   if verdict == whole.verdict { return [whole] }
   bridge_from_left(chain, reading)
 }

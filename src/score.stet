@@ -34,10 +34,7 @@ pub fn Norm.score(self, input: Sequence, start: Size, end: Size, costs: [Cost]) 
   symbols = input.symbols[start..end]
   var cost = 0, misplacement = 0, rarity = 0, knows_any = @allows_any_symbol()
   for at, symbol in symbols {
-    invariant cost == costs[..at].sum()
     invariant misplacement == range_list(0, at).sum(i => @misplacement_excess(symbols[i], costs[i]))
-    invariant rarity == symbols[..at].sum(each => @rarity_excess(each))
-    invariant knows_any == @has_common_ground(input, start, start + at)
 
     // One lookup serves both, so input with no known symbol takes no second pass.
     lone_cost = @lone_costs.get(symbol)

@@ -113,6 +113,8 @@ proof fn joining_saves_nothing(
       + leg_price(right.start, right.end, right.choice, costs, penalties)
 
   joined = legs.with_item_at(at - 1, Leg { start: left.start, end: right.end, choice }).without(at)
+
+  // The joined legs still lead from the start to the end.
   prove is_route(joined, costs.size, 0, penalties.size)
 
   // The joined route is one of those that the cheapest was compared with.
