@@ -128,8 +128,8 @@ fn is_gap(drafts: [Draft], at: Int) -> Bool {
 pub spec fn bridges_short_gaps(stretches: [Stretch], reading: Reading) -> Bool {
   if reading.piece_ends() returns ends
       and judged_pieces(reading, ends) returns pieces
-      and join_same_labels(pieces, reading) returns labeled
-      and join_unknowns(labeled, reading) returns drafts {
+      and join_same_labels(pieces, reading) returns grouped
+      and join_unknowns(grouped, reading) returns drafts {
     any bridged: List<Draft> {
       are_placed_as(stretches, bridged, reading)
         and are_bridged(bridged, drafts, reading)

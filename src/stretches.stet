@@ -28,12 +28,12 @@ pub fn stretches_of(reading: Reading) -> List<Stretch> {
 
   ends = reading.piece_ends()
   pieces = judged_pieces(reading, ends)
-  labeled = join_same_labels(pieces, reading)
-  joined = join_unknowns(labeled, reading)
+  grouped = join_same_labels(pieces, reading)
+  joined = join_unknowns(grouped, reading)
   drafts = bridge_short_gaps(joined, reading)
 
   // No step cuts a piece, or changes the verdict of one that it leaves alone.
-  prove every draft in labeled { is_of_pieces(draft, reading, ends) }
+  prove every draft in grouped { is_of_pieces(draft, reading, ends) }
   prove every draft in joined { is_of_pieces(draft, reading, ends) }
   prove every draft in drafts {
     has_earned_label(draft, reading) and is_of_pieces(draft, reading, ends)
@@ -51,7 +51,7 @@ pub fn stretches_of(reading: Reading) -> List<Stretch> {
 fn judged_pieces(reading: Reading, ends: [Size]) -> List<Draft> {
   proved require rise_to(ends, reading.input.symbols.size)
 
-  claim drafts_reach(result, reading, reading.input.source_size())
+  claim cover_input(result, reading)
   claim every piece in result {
     ends.has(piece.end) and reading.deserves(piece.start, piece.end, piece.verdict)
   }
@@ -90,10 +90,10 @@ fn inner_cuts(input: Sequence, ends: [Size]) -> List<Size> {
 // Joins pieces that touch and have one label. The test of fit gives each piece its own slack, so
 // pieces that each pass it may not pass together. They're then unfamiliar.
 fn join_same_labels(pieces: [Draft], reading: Reading) -> List<Draft> {
-  proved require drafts_reach(pieces, reading, reading.input.source_size())
+  proved require cover_input(pieces, reading)
   proved require every piece in pieces { has_earned_label(piece, reading) }
 
-  claim drafts_reach(result, reading, reading.input.source_size()) and have_labels_apart(result)
+  claim cover_input(result, reading) and have_labels_apart(result)
   claim every draft in result {
     has_earned_label(draft, reading) and is_made_of(draft, pieces)
   }
@@ -116,6 +116,7 @@ fn join_same_labels(pieces: [Draft], reading: Reading) -> List<Draft> {
       draft.verdict = :unfamiliar
     }
 
+    prove is_measured(draft, reading)
     drafts.push(draft)
     first = last + 1
   }
@@ -142,11 +143,11 @@ fn last_with_label(pieces: [Draft], first: Size) -> Size {
 // Joins unknown drafts that touch, including those that have just lost their label. They're
 // unfamiliar together, unless they're still too short.
 fn join_unknowns(drafts: [Draft], reading: Reading) -> List<Draft> {
-  proved require drafts_reach(drafts, reading, reading.input.source_size())
+  proved require cover_input(drafts, reading)
   proved require have_labels_apart(drafts)
   proved require every draft in drafts { has_earned_label(draft, reading) }
 
-  claim drafts_reach(result, reading, reading.input.source_size()) and are_in_line(result, reading)
+  claim cover_input(result, reading) and are_in_line(result, reading)
   claim every draft in result {
     has_earned_label(draft, reading) and is_made_of(draft, drafts)
   }
@@ -176,12 +177,12 @@ fn join_unknowns(drafts: [Draft], reading: Reading) -> List<Draft> {
 
 fn spanning(first: Draft, last: Draft) -> Draft { Draft { ..first, end: last.end } }
 
-// The drafts follow one another from the start of the input up to an offset in the source.
-spec fn drafts_reach(drafts: [Draft], reading: Reading, offset: Int) -> Bool {
-  if drafts.is_empty() { return offset == 0 }
+// The drafts follow one another from the start of the input to the end of its source.
+spec fn cover_input(drafts: [Draft], reading: Reading) -> Bool {
+  if drafts.is_empty() { return reading.input.source_size() == 0 }
   are_touching(drafts, reading)
     and drafts[0].start == 0
-    and reading.input.offset(drafts[drafts.size - 1].end) == offset
+    and reading.input.offset(drafts[drafts.size - 1].end) == reading.input.source_size()
 }
 
 // Each draft starts where the last one ends.
