@@ -105,9 +105,11 @@ pub fn Reading.telling(self, start: Size, end: Size, verdict: Verdict) -> List<F
   prove @is_best(best, start, end)
   prove @entries.size == 1 or @is_runner_up(rival, best, start, end)
 
+  is_unfamiliar = verdict is :unfamiliar
+  has_rival = rival != best and not is_unfamiliar
   telling = most_telling(@input, start, end, entry.reach, @settings.max_fragments, at => {
-    rival_cost: Cost? = if rival == best { none } else { @costs[rival][at] }
-    entry.weight(@input.symbols[at], best_costs[at], rival_cost, verdict is :unfamiliar)
+    rival_cost: Cost? = if has_rival { @costs[rival][at] } else { none }
+    entry.weight(@input.symbols[at], best_costs[at], rival_cost, is_unfamiliar)
   })
 
   prove @are_best_support(telling, start, end, verdict, best, rival)
