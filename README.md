@@ -1,11 +1,18 @@
 # profilefit
 
-Tells which language, format or style a text or another sequence is in, from profiles that it
-learns from your samples. It divides mixed input into stretches, shows the fragments that gave each
-away, and says "unknown" for input that is too short or like none of the samples. It also says
-what a whole column holds, and which of its rows don't belong.
+This package tells which language, format or style a text is in. You give it labeled samples, and it
+learns a *profile* for each label by counting their short fragments. An import tool can then ask
+whether a field holds French, German, part numbers or something that it has never seen.
 
-Add it to a project with `stet add PATH/TO/THIS/FOLDER local/profilefit`, and then:
+It can also divide mixed input into stretches, say which rows of a column don't belong, and show the
+fragments that gave each answer away. Input that is too short, or like none of the samples, is
+reported as unknown. Besides text, it takes bytes, or anything else that you can number.
+
+## Getting started
+
+Add the package to your project with `stet add PATH/TO/THIS/FOLDER local/profilefit`. Save this
+program as src/main.stet, and run it with `stet run src/main.stet`. It learns two profiles,
+identifies three fields, and divides a mixed one.
 
 ```stet
 import local/profilefit { Classifier, Sequence }
@@ -42,52 +49,114 @@ french: Nous avons livré votre commande.
 german: Wir haben die Rechnung erhalten.
 ```
 
-Real profiles need more samples than that: see "How well it does". demo/main.stet is a larger
-example, with part numbers and telling fragments. Build it with `stet build demo/main.stet -o
-tmp/demo`, and try `tmp/demo "Guten Morgen" KT-4471`.
+Make the `Classifier` once and keep it. Real profiles need more samples than these, such as 50 lines
+or more for a language, so read "Limits" before you rely on an answer.
 
-## Calls
+demo/main.stet is a larger example, with part numbers and telling fragments. In this folder, build
+it with `stet build demo/main.stet -o tmp/demo`, and try `tmp/demo "Guten Morgen" KT-4471`.
+
+## What's proved, and what's only tested
+
+Nothing proves that a label is the right one. What's proved is that every call that returns keeps
+these rules, whose terms are explained under "The finer rules":
+
+- **Profiles.** A profile's counts are exactly those of its different samples. Merging two gives
+  exactly the profile of training on both sets.
+- **Verdicts.** The ranking has every profile once, cheapest first. `identify` gives the first one's
+  label exactly when the input is long enough and passes that profile's test of fit. At a
+  `tolerance` up to 2.5, a mostly non-Latin profile labels no text or stretch without such a letter.
+- **Stretches.** They cover the input with no gap or overlap, and each cut saves its penalty on some
+  symbols on each side of it. A stretch only has the label of its cheapest profile, and only if all
+  of it is long enough and passes the test of fit. If the only stretch has a label, `identify` gives
+  the same one. Joining short stretches only removes cuts, and takes away or changes no label.
+- **Telling fragments.** Each is a part of the input, with its true count and first place, and the
+  heaviest comes first. In `identify` and `divide`, the weights follow from the costs and limits,
+  and no fragment is left out for a lighter one.
+- **Columns.** Reordering rows, repeating cells or adding blank ones changes neither the verdict,
+  nor the ranking, nor any cell's standing. A column only gets its leader's label, and never with
+  more than `allowed_share` of its values odd. Each row has the verdict that its cell gets alone,
+  and a column of one value has that value's verdict.
+
+Other things are only tested. The tests compare these with slow, plain models:
+
+- which samples are the same, and each profile's costs, limits and known symbols, which the proofs
+  take as given
+- how pieces are joined into stretches, since the proofs alone would let mixed input come back as
+  one stretch that's unknown, or whose label fits it as a whole
+- the order of fragments that tie, and that none is listed twice
+- a column's votes, costs and choice of fragments, which rows are odd rather than doubtful, and
+  which verdict a column of several values gets, including by the rule on non-Latin letters
+
+Examples and generated text are the only check on how text becomes symbols, on which letters and
+profiles are non-Latin, and on whether the limits tell real languages and formats apart.
+
+## Limits
+
+**Samples**
+
+- Near copies all count, and make a profile so strict that it can refuse even its own samples. With
+  300 copies of one sentence that differ in an order number, 29 of the demo's 30 French samples are
+  unfamiliar. So thin out near copies before you train on a column.
+- A profile of a few different values is lenient. One of "shipped", "pending", "cancelled" and
+  "returned" also takes "sending", and with no rival even "giraffe". If a field has a fixed list of
+  values, look them up in that list instead.
+- It takes many samples to notice a close relative of a known language. With the demo's samples, a
+  column of Dutch is called German.
+- Numbered words need more samples than letters do. With 50 lines for each language, most new lines
+  were unknown, and with 3,000 a tenth were.
+- **A profile keeps a copy of its samples,** so if they're private, so is the profile. A `Sequence`
+  keeps its text too. A `Classifier` keeps no samples, though it does hold their fragments.
+- Profiles have no file format. Learn them when your program starts, or in a `const`.
+
+**Labels**
+
+- Short fragments can't show what's missing. Bare numbers, dates, phone numbers and prices can all
+  pass for part numbers, so give each kind that can occur its own profile.
+- A profile with a large alphabet is lenient. If its samples have Latin words, it may take Latin
+  text that has even one non-Latin letter, so a Latin passage may be part of a Chinese stretch. If
+  such letters are half of the profile or less, it may take any Latin text.
+- A language with two scripts, such as Serbian, needs a profile for each.
+
+**Stretches**
+
+- One short number or foreign word can make half a sentence an unfamiliar stretch, and a high
+  `min_length` can make all of it one, though `identify` gives the sentence a label.
+- The demo's French samples have no digits, so "La commande 4471 est prête." is three stretches. If
+  your sentences have numbers, give samples that do too.
+- One short sentence beside an unfamiliar passage may be taken as part of it, and more samples don't
+  cure that. Between two Finnish passages, 15 to 20% of French lines were unknown, against 5 to 7%
+  alone. A cut may also be a word or two out.
+
+**Columns**
+
+- A column can get a label though every row is doubtful. With the demo's samples, a column of the
+  codes FR, DE, ES, IT, NL, BE, AT and CH is called German.
+- Repeats count once, so a column's label can be wrong for most of its rows. Look at the rows'
+  standings as well as the verdict.
+- A near miss in a format may be only doubtful, as "KT-44" is among the demo's part numbers, or may
+  even fit, as "KT4471" does. Many near misses make a column unfamiliar though no row is odd.
+
+**Time**
+
+- A high order is slow to set up. For 200 KB of DNA, `Classifier.new` took under 1 ms at order 4,
+  2 s at 12, and 15 s at 31.
+- `divide` isn't linear when `min_length` is huge. On 2 MB, it took 0.4 s at 100,000, 4 s at a
+  million, and over 10 s at more than the input's size.
+
+## Calls and settings
 
 | Call | What it does |
 |-|-|
 | `Sequence.of_text(text)` | Reads text with no regard to case, or to which digit or apostrophe is which, and skips six invisible characters. Positions in results are byte offsets. |
-| `Sequence.of_exact_text(text)` | The same, but keeps case, digits, apostrophes and those six. |
+| `Sequence.of_exact_text(text)` | Does the same, but keeps case, digits, apostrophes and those six. |
 | `Sequence.of_bytes(bytes)`, `Sequence.of_symbols(numbers)` | Read anything else, such as numbered words or notes. Positions are indexes. |
 | `train(samples, order)` | Makes a Map from each label to its `Profile`. The order is the size of the longest fragment that's counted, 4 by default. |
 | `Profile.of(samples, order)`, `profile.learn(sample)` | Make or add to one profile. `count(symbols)` and `counts` show what it holds. |
 | `profile.merged(other)` | Returns the profile of both sets of samples, which may overlap. It fails if their orders differ. |
-| `Classifier.new(profiles, settings)` | Smooths the profiles. Make it once and keep it. It fails if a profile has learned nothing, as when all its samples were blank. |
+| `Classifier.new(profiles, settings)` | Smooths the profiles. It fails if one has learned nothing, as when all its samples were blank. |
 | `classifier.identify(input)` | Returns a `verdict`, the `ranking` of every profile, and the `telling` fragments. |
-| `classifier.divide(input)` | Returns stretches, each with a `start`, an `end`, a `verdict` and `telling` fragments. See "Short stretches". |
-| `classifier.judge_column(cells)` | Returns a column's `verdict`, `ranking` and `telling` fragments, and a verdict and a `standing` for each of its `rows`. See "Columns". |
-
-Read the samples and the input with the same kind of `Sequence`.
-
-`of_text` reads a text exactly as if it had no byte order mark (U+FEFF), soft hyphen (U+00AD),
-zero-width space (U+200B), direction mark (U+200E, U+200F) or word joiner (U+2060). Positions are
-still those of the text as you gave it. Such a character is in the stretch of the character before
-it, or in the first stretch if it begins the text. The joiners U+200C and U+200D are kept.
-
-It also reads the curly apostrophes U+2018, U+2019 and U+02BC as `'`. As with case, texts that
-differ in them are still different samples.
-
-The end of a text, with any white space just before it, belongs to the last stretch, which is judged
-with it, even if that costs the stretch its label. So a code that's cut off there is judged as one,
-with or without a line break after it.
-
-A profile learns each different sample once, so you can give it a column just as it is. Two samples
-are the same if they were read in the same way from exactly the same text, bytes or symbols. "Merci"
-and "merci" are two samples, and so are "KT-4471" and "KT-1234". Near copies, such as one sentence
-with different order numbers, therefore all count, and still make a profile stricter: it calls more
-new material of its own kind unfamiliar.
-
-**A profile keeps a copy of its samples,** so if they're private, so is the profile. A `Sequence`
-keeps a copy of its text too. A `Classifier` keeps no samples, though it does hold their fragments.
-
-Costs, weights and penalties are in thousandths of a bit: a profile that costs 1,000 less than
-another finds the input twice as likely. A label's fragments are those that most favored it over the
-runner-up, and unfamiliar input's are those that were strangest. A fragment's `count` is the number
-of places where its symbols occur in the input or the stretch, and it's listed at the first of them.
+| `classifier.divide(input)` | Returns stretches, each with a `start`, an `end`, a `verdict` and `telling` fragments. |
+| `classifier.judge_column(cells)` | Returns a column's `verdict`, `ranking` and `telling` fragments, and a verdict and a `standing` for each of its `rows`. |
 
 | Field of `Settings` | Default | What it sets |
 |-|-|-|
@@ -101,36 +170,74 @@ of places where its symbols occur in the input or the stretch, and it's listed a
 `Settings` may gain new fields that have defaults. So if you take one apart by a pattern, end the
 pattern with `..`.
 
-## Non-Latin letters
+## The finer rules
 
-A *non-Latin letter* is a letter from U+0370 up, outside U+1E00 to U+1EFF, with any marks on it. If
-such letters are more than half of the symbols that a profile has counted, white space aside, then
-text without any is *barred* from its label. So a Chinese profile doesn't take Spanish, though its
-samples have some Latin words.
+### Samples and symbols
 
-This goes for ordinary and exact text, in whole inputs, stretches and columns. It changes no cost
-and no ranking, and doesn't apply to bytes or numbered symbols. It has two limits:
+A *symbol* is a character of a text, a byte, or one of your numbers. Read the samples and the input
+with the same kind of `Sequence`.
 
-- One such letter is enough, so a Latin passage may still be part of a Chinese stretch.
-- A language with two scripts, such as Serbian, needs a profile for each.
+A profile learns each different sample once. Two samples are the same if they were read in the same
+way from exactly the same text, bytes or symbols. So "Merci" and "merci" are two, and so are
+"KT-4471" and "KT-1234", or two texts that differ in their apostrophes.
 
-## Short stretches
+`of_text` reads U+2018, U+2019 and U+02BC as `'`. It reads a text exactly as if it had no byte order
+mark (U+FEFF), soft hyphen (U+00AD), zero-width space (U+200B), direction mark (U+200E, U+200F) or
+word joiner (U+2060), but it keeps the joiners U+200C and U+200D. Positions are still those of the
+text as you gave it. A skipped character is in the stretch of the character before it, or in the
+first stretch if it begins the text.
 
-A stretch that's too short is joined to its neighbors when both have the same label, so the number
-doesn't break up "Nous avons reçu votre commande 4471 et la facture est dans le colis." Where
-several follow one another, the whole chain becomes one stretch, and its telling fragments are chosen
-over all of it. This goes for every kind of sequence, and "too short" follows `min_length`.
+### The test of fit
 
-**Like any stretch, the joined one has to get its label as a whole,** short parts included: that
-profile has to find it cheapest, and it has to pass the test of fit. If a chain doesn't, it's joined
-from the left wherever three stretches do. The rest stay apart, and keep their labels. The demo's
-French samples have no digits, so with them "La commande 4471 est prête." is unfamiliar as a whole,
-and is still three stretches. If your input has numbers in its sentences, give samples that do too.
+A *cost* says how much input surprises a profile. Costs, weights and penalties are in thousandths of
+a bit, so a profile that costs 1,000 less than another finds the input twice as likely.
 
-A short stretch at the start or end of the input, or between two different labels, is never joined.
-Nor is an unfamiliar stretch, or one with a label of its own.
+The ranking is by cost, and a tie goes to the label that sorts first. Only the first profile can
+give its label, and only if the input is long enough and passes its *test of fit*. Stretches and
+columns take the same test:
 
-## Columns
+1. The input is within the profile's two limits, on how strangely its symbols are ordered and on how
+   rare they are.
+2. The profile has seen one of its symbols that isn't white space.
+3. It isn't *barred*. Text with no non-Latin letter is barred if such letters are more than half of
+   the symbols that the profile has counted, white space aside. So a Chinese profile doesn't take
+   Spanish, though its samples have some Latin words.
+
+A *non-Latin letter* is a letter from U+0370 up, outside U+1E00 to U+1EFF, with any marks on it.
+Barring changes no cost or ranking, and doesn't apply to bytes or numbered symbols. The last two
+parts of the test are waived once `tolerance` allows any symbol, which takes at least 3.
+
+### Stretches
+
+`divide` cuts the input into *pieces*, first where the best profile changes, and then where that
+profile starts or stops finding the material odd. It judges each piece, and joins those that touch
+if they have the same label, or are both unknown.
+
+A stretch that's too short is then joined to its neighbors if both have the same label, so the
+number needn't break up "Nous avons reçu votre commande 4471 et la facture est dans le colis."
+Stretches that are linked in this way are a *chain*, which only becomes one stretch if it gets the
+label as a whole. If it doesn't, it's joined from the left wherever three stretches do, and the rest
+keep their verdicts. A short stretch stays apart at either end of the input, or between different
+labels.
+
+The end of a text, with any white space just before it, is judged with the last stretch, even if
+that costs the stretch its label. So a code that's cut off there is judged as one, with or without a
+line break after it.
+
+### Telling fragments
+
+Each symbol ends one possible fragment: the longest that the profile could have counted, cut off at
+the start of the input, stretch or cell. A fragment's `weight` is that of its last symbol, added up
+over the places where it's that symbol's fragment. Its `count` is of all the places where its
+symbols occur, and it's listed at the first of them.
+
+For a label, a symbol weighs what the profile saves on it over the runner-up. A lone profile is
+compared with what it would charge for the symbol with nothing before it. For unfamiliar input, a
+symbol weighs as much as the cheapest profile finds it odd.
+
+### Columns
+
+This program says what a column holds, and which of its rows don't belong.
 
 ```stet
 import local/profilefit { Classifier, Sequence }
@@ -199,7 +306,7 @@ second in the ranking. An unfamiliar column's come from all the values, and are 
 the leader. Other columns have none. Each has the `row` where it first occurs, its `start` and `end`
 in that cell, and its `count` and `weight` over those values.
 
-## How well it does
+## Accuracy
 
 These are from translated program messages of about a line each, with profiles of French, German,
 English, Russian, Japanese and Hindi. The defaults were chosen on messages from the same source.
@@ -209,138 +316,17 @@ English, Russian, Japanese and Hindi. The defaults were chosen on messages from 
 | 50 lines | 87 to 97% | 1 to 12% | up to 4% | 96% | 99% | 60% |
 | 600 lines | 87 to 94% | 5 to 13% | under 1% | 99% | 99% | 97% |
 
-- The table leaves out the rule on non-Latin letters, which only turns labels into unknown. With it
-  and 600 lines each of Japanese and Russian, Japanese took none of 300 Spanish lines, and 268 of
-  300 Japanese ones.
-- A close relative of a known language needs many samples to be noticed, as Dutch does here.
-- Short fragments can't show what's missing. A bare number fits a profile of part numbers that are
-  mostly digits, so if both can occur, give numbers a profile too.
-- A profile of a few different values is lenient, however often they came. One of "shipped",
-  "pending", "cancelled" and "returned" also takes "sending", and with no rival even "giraffe". If a
-  field has a fixed list of values, look them up in that list instead.
-- A profile with a large alphabet is lenient. If its samples have Latin words, it may take Latin
-  text that has even one non-Latin letter, or any Latin text if such letters are half of it or less.
-- One short sentence beside an unfamiliar passage may not save enough to pay for a switch, and is
-  then part of the unknown stretch. More samples don't cure that: 15 to 20% of French lines between
-  two Finnish passages were unknown, against 5 to 7% alone. A cut may also be a word or two out.
-- Numbered words need more samples than letters do. With 50 lines for each language, most new lines
-  were unknown, and with 3,000 a tenth were.
-- Time grows in step with the input and with the number of profiles. With two profiles, 20 MB took
-  1.6 s to learn, 2 s to identify and 3 s to divide, and the run peaked at 1 GB. Each further
-  profile holds 4 bytes for each symbol of the input.
-- Time stays in step with the input however many short stretches it has. With three profiles, 21 MB
-  with 300,000 short numbers took 3 s to divide. With 600,000 more, too many for one stretch, 29 MB
-  took 6 s, and the run peaked at 1.7 GB.
-- With few samples, a close relative's column may get a label. With the demo's samples, a column of
-  Dutch is called German.
-- A near miss in a format may be only doubtful, as "KT-44" is among the demo's part numbers, or may
-  even fit, as "KT4471" does. Many near misses make a column unfamiliar though no row is odd.
-- A column takes about a fifth longer than identifying each of its cells does. With three profiles,
-  a million different cells of 6 to 8 symbols took 2 to 3 s, and the run peaked at 0.9 GB. With 20
-  profiles, a million of three words took 30 to 40 s. Each profile holds 32 bytes for each value.
-- A profile's copy of its samples takes about 5 bytes for each character. Merging two profiles of
-  10 MB of samples took 0.1 s, and those that they share take as long as learning them did. To merge
-  many, write `all = all.merged(next)`, which doesn't copy `all`.
+The table was measured without the rule on non-Latin letters, which only turns labels into unknown.
 
-## What's proved
+## Speed and memory
 
-Input passes a profile's *test of fit* when it's within two limits, on how strangely its symbols are
-ordered and on how rare they are, the profile has seen one of them that isn't white space, and it
-isn't barred for having no non-Latin letter. Those last two parts are waived at a `tolerance` so
-high that the limit on rarity allows any symbol.
+At ordinary settings, time grows in step with the input and with the number of profiles. With two
+profiles, 20 MB took 1.6 s to learn, 2 s to identify and 3 s to divide, in 1 GB of memory. With
+three, a column of a million different short cells took 2 to 3 s, in 0.9 GB. With 20, a million
+cells of three words took 30 to 40 s.
 
-### Profiles
+Each profile holds 4 bytes for each symbol of an input, and 32 for each value of a column. Its copy
+of its samples takes about 5 bytes for each character.
 
-- However a profile was made, a fragment's count is the times that it occurs in the profile's
-  different samples, for each fragment no longer than the order.
-- Learning adds just that sample, and changes nothing if it's blank or already there. `train` gives
-  each label just its own samples.
-- Merging two profiles of one order gives exactly the profile of training on both sets of samples,
-  whether or not they overlap. Profiles with the same order and the same samples are equal.
-
-### Verdicts
-
-- The ranking has every profile once, in order of cost and then of label, and a label is that of
-  the first. Each label's costs and limits are made from its own profile.
-- Input or a stretch is called too short exactly when it has fewer symbols than `min_length`.
-- `identify` gives any other input a label exactly when it passes the first profile's test of fit.
-- At a `tolerance` up to 2.5, a profile that's mostly non-Latin letters gives its label to no text
-  or stretch of text that has none. Telling which letters and profiles those are is only tested, and
-  so is this rule for a column's own verdict.
-
-### Stretches
-
-`divide` cuts the input into *pieces*, first where the best profile changes, and then where that
-profile starts or stops finding the material odd. It then joins some of the pieces into stretches.
-
-- The stretches cover the input from start to end, with no gap, no overlap and no empty stretch. No
-  two neighbors have the same label, or are both unknown.
-- A stretch only has the label of the profile that finds it cheapest, and only if the whole stretch
-  passes that profile's test of fit. A stretch of one piece always gets that label if it's long
-  enough and passes.
-- The last stretch is judged with the end of the text, and no cut is kept just before the white
-  space there. If there's only one stretch and it has a label, `identify` gives the input that label.
-- Stretches are only cut between pieces. Each of the two steps that make the pieces finds a cheapest
-  division, where a cut costs `switch_penalty`. In text, that's doubled unless white space comes
-  just before.
-- Each cut saves at least its penalty, both on some symbols just before it and on some just after
-  it. Those symbols needn't be whole stretches.
-- Joining short stretches to their neighbors adds no cut, moves none, and takes away or changes no
-  label. The only parts that gain a label are short stretches between two that have it.
-- A chain of such stretches becomes one if it gets the label as a whole. A short stretch is only left
-  between two with the same label if the three together wouldn't get it.
-
-### Telling fragments
-
-- Each is a part of its input, stretch or cell that isn't empty and has a positive weight, and the
-  heaviest comes first.
-- Each has the count and the first place that its symbols have in the input, the stretch or the
-  values that it's chosen from.
-- In `identify` and `divide`, each symbol ends one possible fragment: the longest that the profile
-  could have counted, cut off at the start of the input or stretch. None of those with a positive
-  weight is left out for a lighter one, or while there's room.
-- There, a fragment's weight is that of its last symbol alone, added up over the places where it's
-  that symbol's fragment. For a label, it's what the profile saves over the runner-up for that input
-  or stretch. A lone profile is compared with what it would charge for the symbol with nothing
-  before it. For unfamiliar input, it's how odd the cheapest profile finds the symbol.
-- If a column has a label, none of its fragments is placed in an odd row. A column that's mixed or
-  too short has none.
-
-### Whole columns
-
-- Two columns with the same values get the same verdict and ranking, and the same cell has the same
-  standing in both. So reordering rows, repeating cells or adding blank ones changes none of those.
-- A column's ranking has every profile once, in order of votes, cost and label. A column only gets
-  the label of the first, and never with more than `allowed_share` of its values odd.
-- A column of one value gets the verdict that the value gets alone.
-- Each row has the verdict that `identify` gives its cell. It's blank exactly when the cell is, and
-  fits exactly when that verdict is the leader's label.
-
-### What isn't proved
-
-The proofs are about calls that return. Indexes and sums are checked at run time where they aren't
-proved.
-
-Nothing proves that a label is the right one. The proofs take as given each symbol's cost, each
-profile's limits, and which symbols it has seen.
-
-Nor do they say that `divide` keeps a cut between two pieces. They'd allow mixed input to come back
-as one unknown stretch, or under one label if it passes that profile's test of fit as a whole.
-
-These are only tested against plain models:
-
-- which samples count as the same, the smoothed costs, and how the limits follow from the samples
-  and `tolerance`
-- how pieces are joined into stretches, and which short stretches are joined first in a chain that
-  doesn't get its label as a whole
-- the fragments' order in a tie, and that none is listed twice
-- a column's votes and costs, which rows are odd rather than doubtful, which verdict a column of
-  several values gets, and which telling fragments it has, with their weights
-
-These are only tested on examples and generated text:
-
-- how text becomes symbols, apostrophes included, which of them count as white space, and that no
-  cut parts a letter from its accent
-- which symbols are non-Latin letters, and which profiles are mostly such letters
-- that the six invisible characters change nothing but positions, and which stretch each is in
-- that the limits tell real languages and formats apart
+Merging two profiles of 10 MB of samples took 0.1 s, but samples that they share take as long as
+learning them did. To merge many, write `all = all.merged(next)`, which doesn't copy `all`.
