@@ -1,8 +1,8 @@
 import profilefit {
   Classifier, ColumnFragment, ColumnJudgment, Row, RowStanding, Sequence, Settings,
 }
-import /test/support/samples { first_lines, sample_classifier }
-import ./helpers { judged }
+import /test/support/samples { sample_classifier }
+import ./helpers { first_lines, judged }
 
 const mostly_french: List<Text> = [
   "Nous avons votre colis",

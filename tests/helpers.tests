@@ -1,7 +1,11 @@
 // The helpers that the tests in this folder share. The demo's profiles are in test/support/.
 
 import profilefit { Classifier, ColumnJudgment, Profile, Sequence, Settings, Stretch, Verdict }
-import /test/support/samples { sample_profiles }
+import /test/support/samples { sample_lines, sample_profiles }
+
+pub fn first_lines(label: Str, count: Size) -> List<Text> {
+  sample_lines().filter(sample => sample.0 == label)[..count].map(sample => sample.1)
+}
 
 pub fn profile_of(texts: [Text]) -> Profile {
   Profile.of(texts.map(text => Sequence.of_text(text)))

@@ -2,8 +2,7 @@
 
 import profilefit { Classifier, EmptyProfile, Profile, Sequence }
 import unicode
-import /test/support/samples { first_lines }
-import ./helpers { profile_of, without_invisibles }
+import ./helpers { first_lines, profile_of, without_invisibles }
 
 test "a sample that two merged profiles share counts once" {
   lines = first_lines("french", 30)

@@ -1,6 +1,6 @@
 import profilefit { Classifier, Profile, Sequence, Verdict }
-import /test/support/samples { first_lines, sample_profiles }
-import ./helpers { profile_of, verdict }
+import /test/support/samples { sample_profiles }
+import ./helpers { first_lines, profile_of, verdict }
 
 // The verdict among the shared profiles and this one.
 fn verdict_with(label: Str, profile: Profile, text: Str) -> Verdict {

@@ -1,8 +1,7 @@
 // A profile that's mostly non-Latin letters, and text that has none.
 
 import profilefit { Classifier, Profile, Row, Sequence, Settings, Verdict }
-import /test/support/samples { first_lines }
-import ./helpers { divided, judged, profile_of, verdict }
+import ./helpers { divided, first_lines, judged, profile_of, verdict }
 
 const chinese: List<Text> = [
   "这款 iPhone 已经停产，请选择更新的型号。",

@@ -16,10 +16,6 @@ pub fn sample_lines() -> List<(Text, Text)> {
   samples
 }
 
-pub fn first_lines(label: Str, count: Size) -> List<Text> {
-  sample_lines().filter(sample => sample.0 == label)[..count].map(sample => sample.1)
-}
-
 pub fn sample_profiles() -> Map<Text, Profile> {
   profilefit.train(sample_lines().map(((label, line)) => (label, Sequence.of_text(line))))
 }
