@@ -116,6 +116,10 @@ fn join_same_labels(pieces: [Draft], reading: Reading) -> List<Draft> {
       draft.verdict = :unfamiliar
     }
 
+    // The draft starts with the first piece and takes in all of it, so it's at least as long.
+    prove pieces[first].end <= draft.end
+    prove reading.input.length(draft.start, draft.end)
+      >= reading.input.length(pieces[first].start, pieces[first].end)
     prove is_measured(draft, reading)
     drafts.push(draft)
     first = last + 1
