@@ -102,6 +102,8 @@ pub fn Reading.telling(self, start: Size, end: Size, verdict: Verdict) -> List<F
   rival = (ranking.get(1) else ranking[0]).index
   entry = @entries[best]
   best_costs = @costs[best]
+
+  // These are the two entries that the claim on the fragments is about.
   prove @is_best(best, start, end)
   prove @entries.size == 1 or @is_runner_up(rival, best, start, end)
 

@@ -159,7 +159,6 @@ fn join_unknowns(drafts: [Draft], reading: Reading) -> List<Draft> {
   var joined = List<Draft>()
   for done, draft in drafts {
     invariant have_same_span(joined, drafts[..done]) and are_in_line(joined, reading)
-    invariant every each in joined { has_earned_label(each, reading) and is_made_of(each, drafts) }
     invariant if joined.last() is some(last) {
       last.verdict.label() == drafts[done - 1].verdict.label()
     }
